@@ -1,0 +1,52 @@
+// A bed of holes, and where a potato falls on it.
+import ./grid { Grid, Lane, Side, Spot, spots }
+
+pub const max_gauge = 7
+
+// The size of a hole or a potato.
+pub type Gauge = Int where 1 <= it <= max_gauge
+
+// Each hole has one bin, which its row and its column share. Each lane has another at its far end.
+pub type Bin = under(Spot) | beyond(Lane)
+
+pub data Bed { side: Side, holes: Grid<Gauge> }
+
+pub fn Bed.hole(self, spot: Spot) -> Gauge { @holes.at(spot) }
+
+// How many holes a potato passes over before it drops. It's `side` if the potato rolls off the end.
+pub fn Bed.holes_passed(self, lane: Lane, potato: Gauge) -> Int {
+  claim 0 <= result <= @side
+  claim every step in 0..result { @hole(lane.spot(step)) < potato }
+  claim result == @side or potato <= @hole(lane.spot(result))
+
+  for step in 0..@side {
+    if potato <= @hole(lane.spot(step)) { return step }
+  }
+
+  @side
+}
+
+pub fn Bed.bin_for(self, lane: Lane, potato: Gauge) -> Bin {
+  // A potato never squeezes through a hole that's too small, or rolls off past one that it fits.
+  claim if result is :under(spot) { potato <= @hole(spot) }
+  claim (result == :beyond(lane)) == every step in 0..@side { @hole(lane.spot(step)) < potato }
+
+  passed = @holes_passed(lane, potato)
+  if passed < @side { :under(lane.spot(passed)) } else { :beyond(lane) }
+}
+
+// The rule that no size of hole repeats in a row or column.
+pub spec fn Bed.is_free_of_repeats(self) -> Bool {
+  every a: Spot {
+    every b: Spot {
+      if a.is_within(@side) and b.is_within(@side) and a.sees(b) { @hole(a) != @hole(b) }
+    }
+  }
+}
+
+pub fn Bed.has_repeats(self) -> Bool {
+  claim result == not @is_free_of_repeats()
+
+  all = spots(@side)
+  all.any(a => all.any(b => a.sees(b) and @hole(a) == @hole(b)))
+}
