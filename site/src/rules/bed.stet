@@ -13,6 +13,13 @@ pub data Bed { side: Side, holes: Grid<Gauge> }
 
 pub fn Bed.hole(self, spot: Spot) -> Gauge { @holes.at(spot) }
 
+// Whether two beds have the same holes. The spots past `side` aren't part of a bed.
+pub spec fn Bed.matches(self, other: Bed) -> Bool {
+  @side == other.side and every spot: Spot {
+    if spot.is_within(@side) { @hole(spot) == other.hole(spot) }
+  }
+}
+
 // How many holes a potato passes over before it drops. It's `side` if the potato rolls off the end.
 pub fn Bed.holes_passed(self, lane: Lane, potato: Gauge) -> Int {
   claim 0 <= result <= @side

@@ -1,0 +1,51 @@
+// What the player is shown, and what counts as an answer.
+import ./bed { Bed, Bin, Gauge }
+import ./crop { Crop }
+import ./grid { Side, Spot, spots }
+
+// A bin's label gives either how many potatoes it caught, or their sizes added up.
+pub type Measure = count | total
+
+pub fn Measure.of_one(self, potato: Gauge) -> Int {
+  match self {
+    :count => 1
+    :total => potato
+  }
+}
+
+pub fn Measure.of_all(self, potatoes: [Gauge]) -> Int {
+  claim result == if self == :count { potatoes.size } else { potatoes.sum(it => Int(it)) }
+
+  potatoes.sum(potato => @of_one(potato))
+}
+
+pub data Label { bin: Bin, measure: Measure, amount: Int }
+
+// Holes come in sizes from 1 to `widest`. If that's more than `side`, each lane leaves one out.
+pub data Puzzle { side: Side, widest: Gauge, crop: Crop, labels: List<Label> }
+
+pub fn Puzzle.label_on(self, bin: Bin) -> Label? { @labels.first_where(label => label.bin == bin) }
+
+// Whether running the crop over this bed fills a bin as its label says.
+pub fn Puzzle.agrees(self, bed: Bed, label: Label) -> Bool {
+  label.measure.of_all(@crop.caught(bed, label.bin)) == label.amount
+}
+
+// All the rules of the puzzle.
+pub spec fn Puzzle.is_answer(self, bed: Bed) -> Bool {
+  bed.side == @side
+    and (every spot: Spot {
+      if spot.is_within(@side) { bed.hole(spot) <= @widest }
+    })
+    and bed.is_free_of_repeats()
+    and (every label in @labels { @agrees(bed, label) })
+}
+
+pub fn Puzzle.accepts(self, bed: Bed) -> Bool {
+  claim result == @is_answer(bed)
+
+  bed.side == @side
+    and spots(@side).all(spot => bed.hole(spot) <= @widest)
+    and not bed.has_repeats()
+    and @labels.all(label => @agrees(bed, label))
+}
