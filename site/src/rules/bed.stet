@@ -57,3 +57,20 @@ pub fn Bed.has_repeats(self) -> Bool {
   all = spots(@side)
   all.any(a => all.any(b => a.sees(b) and @hole(a) == @hole(b)))
 }
+
+pub fn Bin.is_within(self, side: Side) -> Bool {
+  match self {
+    :under(spot) => spot.is_within(side)
+    :beyond(lane) => lane.index() < side
+  }
+}
+
+// Whether a hole is this bin's own, or one that potatoes pass on their way here.
+pub fn Bin.depends_on(self, hole: Spot) -> Bool {
+  match self {
+    :under(spot) =>
+      (hole == spot or hole.sees(spot)) and hole.row <= spot.row and hole.column <= spot.column
+    :beyond(:row(row)) => hole.row == row
+    :beyond(:column(column)) => hole.column == column
+  }
+}

@@ -2,6 +2,7 @@
 import ./bed { Bed, Bin, Gauge }
 import ./crop { Crop }
 import ./grid { Side, Spot, spots }
+import ./sheet { Sheet }
 
 // A bin's label gives either how many potatoes it caught, or their sizes added up.
 pub type Measure = count | total
@@ -23,6 +24,9 @@ pub data Label { bin: Bin, measure: Measure, amount: Int }
 
 // Holes come in sizes from 1 to `widest`. If that's more than `side`, each lane leaves one out.
 pub data Puzzle { side: Side, widest: Gauge, crop: Crop, labels: List<Label> }
+  where labels.all(label => label.bin.is_within(side))
+
+pub fn Puzzle.blank_sheet(self) -> Sheet { Sheet.blank(@side, @widest) }
 
 pub fn Puzzle.label_on(self, bin: Bin) -> Label? { @labels.first_where(label => label.bin == bin) }
 
@@ -48,4 +52,10 @@ pub fn Puzzle.accepts(self, bed: Bed) -> Bool {
     and spots(@side).all(spot => bed.hole(spot) <= @widest)
     and not bed.has_repeats()
     and @labels.all(label => @agrees(bed, label))
+}
+
+pub spec fn Puzzle.has_only_answer(self, answer: Bed) -> Bool {
+  @is_answer(answer) and every bed: Bed {
+    if @is_answer(bed) { bed.matches(answer) }
+  }
 }

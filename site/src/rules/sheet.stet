@@ -15,7 +15,8 @@ pub fn Limits.number(self) -> Gauge? {
 
 pub fn Limits.has(self, size: Int) -> Bool { @low <= size <= @high }
 
-pub data Sheet { side: Side, widest: Gauge, limits: Grid<Limits> }
+pub type Sheet { pub readonly side: Side, pub readonly widest: Gauge, limits: Grid<Limits> }
+  claim every spot: Spot { @limits.at(spot).high <= @widest }
 
 pub fn Sheet.blank(side: Side, widest: Gauge) -> Sheet {
   Sheet { side, widest, limits: Grid.filled(Limits.open(widest)) }
@@ -23,7 +24,18 @@ pub fn Sheet.blank(side: Side, widest: Gauge) -> Sheet {
 
 pub fn Sheet.at(self, spot: Spot) -> Limits { @limits.at(spot) }
 
-pub fn Sheet.set(edit self, spot: Spot, limits: Limits) { @limits.set(spot, limits) }
+pub fn Sheet.set(edit self, spot: Spot, limits: Limits) {
+  require limits.high <= @widest
+
+  @limits.set(spot, limits)
+}
+
+// A copy of the sheet on which one hole is given a number, to see what would follow.
+pub fn Sheet.supposing(self, spot: Spot, size: Gauge) -> Sheet {
+  var trial = self
+  trial.set(spot, Limits.exactly(size))
+  trial
+}
 
 // Whether every note on the sheet is true of this bed.
 pub spec fn Sheet.allows(self, bed: Bed) -> Bool {
@@ -31,6 +43,9 @@ pub spec fn Sheet.allows(self, bed: Bed) -> Bool {
     if spot.is_within(@side) { @at(spot).has(bed.hole(spot)) }
   }
 }
+
+// Whether a bed is still in the running, as far as the notes and the rule against repeats can tell.
+pub spec fn Sheet.fits(self, bed: Bed) -> Bool { @allows(bed) and bed.is_free_of_repeats() }
 
 pub fn Sheet.unnumbered(self) -> List<Spot> {
   spots(@side).filter(spot => @at(spot).number() is none)
@@ -72,6 +87,14 @@ pub fn Sheet.is_taken(self, spot: Spot, size: Gauge) -> Bool {
   }
 
   false
+}
+
+pub fn Sheet.may_be(self, spot: Spot, size: Gauge) -> Bool {
+  claim every bed: Bed {
+    if spot.is_within(@side) and @fits(bed) and bed.hole(spot) == size { result }
+  }
+
+  @at(spot).has(size) and not @is_taken(spot, size)
 }
 
 // The numbered holes that break the rule against repeats.
