@@ -1,0 +1,33 @@
+// The kinds of bed on offer, and which one of them a player has in hand.
+import ./bed { Gauge }
+import ./grid { Side }
+
+// `load` is how many potatoes ride each lane. The setter takes labels off until `labels` are left,
+// or until it can't spare another.
+pub table Level | title: Str  | side: Side | widest: Gauge | load: Int | labels: Int {
+  seedlings     | "Seedlings" | 3          | 3             | 2         | 6
+  earlies       | "Earlies"   | 4          | 4             | 3         | 9
+  maincrop      | "Maincrop"  | 5          | 5             | 3         | 13
+  wonky         | "Wonky"     | 5          | 6             | 4         | 17
+  prize         | "Prize"     | 6          | 6             | 4         | 18
+}
+
+pub const beds_per_level = 100
+
+pub type BedNumber = Int where 1 <= it <= beds_per_level
+
+// The same id always gives the same puzzle.
+pub data BedId { level: Level, number: BedNumber }
+
+pub fn BedId.key(self) -> Text { "{@level.name}-{@number}" }
+
+pub fn BedId.parse(key: Str) -> BedId? {
+  (name, some(digits)) = key.cut('-') else return none
+  BedId { level: try Level.from_name(name), number: try BedNumber.of(try digits.to_int()) }
+}
+
+test "a key reads back as its id" (id: BedId) { expect BedId.parse(id.key()) == id }
+
+test "a key that names no bed is refused" {
+  expect BedId.parse(each("", "prize", "prize-", "prize-0", "prize-101", "chips-1")) is none
+}
