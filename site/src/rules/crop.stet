@@ -21,6 +21,14 @@ pub fn Crop.set_load(edit self, lane: Lane, take potatoes: List<Gauge>) {
   }
 }
 
+// The potatoes that set out toward a bin, whether or not they get there.
+pub fn Crop.riding_to(self, bin: Bin) -> List<Gauge> {
+  match bin {
+    :under(spot) => @load(:row(spot.row)) + @load(:column(spot.column))
+    :beyond(lane) => @load(lane)
+  }
+}
+
 // The potatoes of one lane that land in a bin.
 pub fn Crop.delivered(self, bed: Bed, lane: Lane, bin: Bin) -> List<Gauge> {
   @load(lane).filter(potato => bed.bin_for(lane, potato) == bin)

@@ -6,10 +6,10 @@ import ./grid { Side }
 // or until it can't spare another.
 pub table Level | title: Str  | side: Side | widest: Gauge | load: Int | labels: Int {
   seedlings     | "Seedlings" | 3          | 3             | 2         | 6
-  earlies       | "Earlies"   | 4          | 4             | 3         | 9
-  maincrop      | "Maincrop"  | 5          | 5             | 3         | 13
-  wonky         | "Wonky"     | 5          | 6             | 4         | 17
-  prize         | "Prize"     | 6          | 6             | 4         | 18
+  earlies       | "Earlies"   | 4          | 4             | 3         | 8
+  maincrop      | "Maincrop"  | 5          | 5             | 3         | 10
+  wonky         | "Wonky"     | 5          | 6             | 4         | 12
+  prize         | "Prize"     | 6          | 6             | 4         | 13
 }
 
 pub const beds_per_level = 100

@@ -39,7 +39,7 @@ fn draw_bed(edit rng: Rng, level: Level) -> Bed? {
   sheet.finished_bed()
 }
 
-fn every_size(level: Level) -> List<Gauge> { List.filled_by(level.widest, i => Gauge(i + 1)) }
+fn every_size(level: Level) -> List<Gauge> { Limits.open(level.widest).sizes() }
 
 // Many beds hide too much for any crop to show. One of every size in every lane finds those early.
 fn can_be_deduced(level: Level, bed: Bed) -> Bool {

@@ -15,6 +15,8 @@ pub fn Limits.number(self) -> Gauge? {
 
 pub fn Limits.has(self, size: Int) -> Bool { @low <= size <= @high }
 
+pub fn Limits.sizes(self) -> List<Gauge> { List.filled_by(@high - @low + 1, i => Gauge(@low + i)) }
+
 pub type Sheet { pub readonly side: Side, pub readonly widest: Gauge, limits: Grid<Limits> }
   claim every spot: Spot { @limits.at(spot).high <= @widest }
 

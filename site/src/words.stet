@@ -1,0 +1,92 @@
+// The sentences that the page says about holes, bins and hints.
+import ./rules/bed { Bin, Gauge }
+import ./rules/hint { Hint, Step }
+import ./rules/puzzle { Label, Measure, Puzzle }
+import ./rules/reach
+import ./rules/sheet { Limits, Sheet }
+
+// A hint that would have to list more amounts than this just says that the label's isn't one.
+const most_amounts_listed = 4
+
+// Joins items as in "1, 2 or 3".
+pub fn series(items: [Text], conjunction: Str) -> Text {
+  last = items.last() else return ""
+  if items.size == 1 { return last }
+  "{items[..items.size - 1].join(", ")} {conjunction} {last}"
+}
+
+pub fn sizes(gauges: [Gauge], conjunction: Str) -> Text {
+  series(gauges.map(size => "{size}"), conjunction)
+}
+
+pub fn capitalized(text: Str) -> Text { text[..1].upper_ascii() + text[1..] }
+
+pub fn limits(it: Limits, widest: Gauge) -> Text {
+  if it.number() is some(size) { return "size {size}" }
+  match (it.low > 1, it.high < widest) {
+    (true, true) => "from {it.low} to {it.high}"
+    (true, false) => "at least {it.low}"
+    (false, true) => "at most {it.high}"
+    (false, false) => "unknown"
+  }
+}
+
+pub fn bin(it: Bin) -> Text {
+  match it {
+    :under(spot) => "the bin under {spot.name()}"
+    :beyond(lane) => "the crate at the end of {lane.name()}"
+  }
+}
+
+pub fn amount(measure: Measure, number: Int) -> Text {
+  if number == 0 { return "nothing" }
+  match measure {
+    :count => number.with_noun("potato", "potatoes")
+    :total => "a total size of {number}"
+  }
+}
+
+pub fn label(it: Label) -> Text {
+  "{capitalized(bin(it.bin))} caught {amount(it.measure, it.amount)}."
+}
+
+pub fn hint(puzzle: Puzzle, sheet: Sheet, it: Hint) -> Text {
+  match it {
+    :mistake(spot) =>
+      "Have another look at {spot.name()}. It isn't {limits(sheet.at(spot), sheet.widest)}."
+    :step(step) => "{reasoning(puzzle, sheet, step)} So {step.spot.name()} is {limits(step.limits, sheet.widest)}."
+  }
+}
+
+fn reasoning(puzzle: Puzzle, sheet: Sheet, step: Step) -> Text {
+  repeats = step.dropped(sheet).filter(size => sheet.is_taken(step.spot, size))
+  others = step.dropped(sheet).filter(size => not repeats.has(size))
+  no_repeats = "{step.spot.name()} can't be {sizes(repeats, "or")} without repeating a size in its row or column."
+  if others.is_empty() { return no_repeats }
+  match step.reason {
+    :repeats => no_repeats
+    :only_place(lane, size) =>
+      "{capitalized(lane.name())} needs a {size}, and no other hole there can be one."
+    :label(given) => {
+      from_label = "{label(given)} If {step.spot.name()} were {sizes(others, "or")}, {outcome(puzzle, sheet, step, given, others)}."
+      if repeats.is_empty() { from_label } else { "{from_label} {no_repeats}" }
+    }
+  }
+}
+
+// What the bin would hold if the step's hole had one of these sizes.
+fn outcome(puzzle: Puzzle, sheet: Sheet, step: Step, given: Label, supposed: [Gauge]) -> Text {
+  var amounts = List<Text>()
+  for other in 0..=puzzle.crop.riding_to(given.bin).sum(potato => Int(potato)) {
+    reading = Label { ..given, amount: other }
+    if supposed.any(size => reach.may_read(puzzle, sheet.supposing(step.spot, size), reading)) {
+      amounts.push("{other}")
+    }
+  }
+
+  if amounts.is_empty() or amounts.size > most_amounts_listed { return "it couldn't have" }
+  match given.measure {
+    :count => "it would catch {series(amounts, "or")}"
+    :total => "the total would be {series(amounts, "or")}"
+  }
+}
