@@ -1,0 +1,66 @@
+// Painting a potato, which has a face and wears its size on its belly.
+import browser
+import math { tau }
+import ./brush { Pen }
+import ./layout { Point }
+import ./scene { Potato }
+
+const skins: List<Text> = ["#e9c27c", "#e2b36c", "#efcf93", "#e6b583"]
+const peel = "#7b4f24"
+const ink = "#3a2412"
+const outline_points = 28
+
+pub fn paint(pen: Pen, potato: Potato) {
+  pen.save()
+  pen.translate(potato.at.x, potato.at.y)
+  pen.rotate(potato.tilt)
+  paint_body(pen, potato)
+  paint_eyes(pen, potato.radius)
+  figure = min(12.0 + potato.radius * 0.58, potato.radius * 1.45)
+  brush.write(pen, "{potato.size}", Point { x: 0.0, y: potato.radius * 0.2 }, figure, ink)
+  pen.restore()
+}
+
+fn paint_body(pen: Pen, potato: Potato) {
+  radius = potato.radius
+  trace_skin(pen, potato, Point { x: 1.5, y: 3.0 })
+  pen.fill_style = "rgb(30 15 5 / 0.3)"
+  pen.fill()
+
+  shine = pen.create_radial_gradient(-radius * 0.35, -radius * 0.4, 0, 0, 0, radius * 1.2)
+  shine.add_color_stop(0, "#fbe8bd")
+  shine.add_color_stop(0.6, skins[potato.looks % skins.size])
+  shine.add_color_stop(1, "#bd8844")
+  trace_skin(pen, potato, Point { x: 0.0, y: 0.0 })
+  pen.fill_style = shine
+  pen.fill()
+  brush.outline(pen, peel, 1.6)
+
+  for side in [-1.0, 1.0] {
+    height = 0.35 * (F64(potato.looks) * 1.7 + side).sin() + 0.1
+    freckle = Point { x: side * radius * 0.7, y: height * radius }
+    brush.disc(pen, freckle, radius * 0.055, "rgb(123 79 36 / 0.55)")
+  }
+}
+
+// An oval with a few lumps, which differ from one potato to the next.
+fn trace_skin(pen: Pen, potato: Potato, center: Point) {
+  twist = F64(potato.looks) * 1.3
+  pen.begin_path()
+  for point in 0..outline_points {
+    angle = tau * F64(point) / F64(outline_points)
+    lumps = 0.045 * (3.0 * angle + twist).sin() + 0.03 * (2.0 * angle + 2.0 * twist).sin()
+    reach = potato.radius * (1.0 + lumps)
+    pen.line_to(center.x + 1.04 * reach * angle.cos(), center.y + 0.9 * reach * angle.sin())
+  }
+
+  pen.close_path()
+}
+
+fn paint_eyes(pen: Pen, radius: F64) {
+  for side in [-1.0, 1.0] {
+    eye = Point { x: side * radius * 0.3, y: -radius * 0.56 }
+    brush.disc(pen, eye, radius * 0.19, "#fffaf0")
+    brush.disc(pen, eye.plus(radius * 0.04, radius * 0.03), radius * 0.1, ink)
+  }
+}
