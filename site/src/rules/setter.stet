@@ -102,10 +102,9 @@ fn doubt(sheet: Sheet) -> Int {
 }
 
 fn with_fewer_labels(edit rng: Rng, labelled: Puzzle, wanted: Int) -> Puzzle {
-  // The labels of empty bins are the dullest, so they're the first to go.
   var candidates = labelled.labels
   rng.shuffle(edit candidates)
-  candidates.sort_by(label => label.amount > 0)
+  candidates.sort_by(label => not is_dull(labelled, label))
 
   var puzzle = labelled
   for spare in candidates {
@@ -115,6 +114,14 @@ fn with_fewer_labels(edit rng: Rng, labelled: Puzzle, wanted: Int) -> Puzzle {
   }
 
   puzzle
+}
+
+// These labels are the first to go. A crate is only of interest if it might catch the widest size.
+fn is_dull(puzzle: Puzzle, label: Label) -> Bool {
+  match label.bin {
+    :under(_) => label.amount == 0
+    :beyond(lane) => not puzzle.crop.load(lane).has(puzzle.widest)
+  }
 }
 
 fn is_solvable(puzzle: Puzzle) -> Bool { deduce.solve(puzzle).unnumbered().is_empty() }

@@ -39,3 +39,8 @@ test "trying every bed finds just one answer" {
   puzzle = set(BedId { level: each(Level.seedlings, Level.earlies), number: each(1..=10) }).puzzle
   expect count_answers(puzzle, puzzle.blank_sheet(), spots(puzzle.side)) == 1
 }
+
+test "most wonky beds have a label on a crate" {
+  puzzles = List.filled_by(20, i => set(BedId { level: :wonky, number: i + 1 }).puzzle)
+  expect puzzles.count(puzzle => puzzle.labels.any(label => label.bin is :beyond(_))) > 10
+}
