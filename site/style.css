@@ -1,6 +1,63 @@
 @import "stet/look";
 
-@palette { color: #c2402b; gray: warm }
+@palette { color: #b93a26; gray: warm }
 
-.board { width: 700px; }
+:root {
+  --font-sans: ui-rounded, "Trebuchet MS", system-ui, sans-serif;
+  --font-heading: Rockwell, "Roboto Slab", Georgia, serif;
+  --radius: 0.7rem;
+  --straw: light-dark(#f5e8cb, #241b14);
+  --furrow: light-dark(#efdfbc, #2a2018);
+  --paper: light-dark(#fffaee, #362a20);
+  --edge: light-dark(#d9c398, #54422f);
+  --leaf: light-dark(#2c6e3f, #8fd6a0);
+}
+
+body {
+  min-height: 100dvh;
+  background: repeating-linear-gradient(100deg, var(--straw) 0 46px, var(--furrow) 46px 92px) fixed;
+}
+
+.page {
+  /* The board is as big as the window's height allows, and the panel takes a column beside it. */
+  --board: max(26rem, min(100dvh - 6.5rem, 100vw - 27rem, 60rem));
+  width: calc(var(--board) + 24rem);
+  margin-inline: auto;
+  padding-block: 1rem;
+}
+
+.masthead { display: flex; align-items: center; gap: 0.5rem; margin-block-end: 0.75rem; }
+h1 { flex: 1; font-size: 1.75rem; color: var(--primary-text); }
+main { display: grid; grid-template-columns: var(--board) 1fr; gap: 1.5rem; align-items: start; }
+
+.board { position: relative; }
 canvas { display: block; width: 100%; aspect-ratio: 1; }
+.hole { position: absolute; min-height: 0; padding: 0; border-radius: 8%; background: none; cursor: pointer; }
+@media (hover: hover) { .hole:hover { background: rgb(255 255 255 / 0.14); } }
+button { touch-action: manipulation; }
+
+.panel { display: grid; gap: 0.75rem; }
+.card { display: grid; gap: 0.5rem; padding: 1rem; background: var(--paper); border: 1px solid var(--edge); }
+.card header { display: flex; align-items: center; justify-content: space-between; }
+.card h2 { font-size: 1.2rem; }
+.facts { min-height: 1.75rem; }
+
+.tag { padding: 0.1em 0.45em; border-radius: 0.4em; font-weight: 700; white-space: nowrap; }
+.tag.count { background: #fff6df; color: #3a2412; box-shadow: 0 0 0 1px #b99f6d; }
+.tag.total { background: #24508c; color: white; }
+
+.keys { display: grid; grid-template-columns: 3.9rem; grid-auto-flow: column; grid-auto-columns: 1fr; gap: 0.3rem; align-items: center; }
+.keys span { font-size: 0.85rem; color: var(--muted-foreground); }
+.keys button { min-width: 0; padding: 0; font-weight: 700; background: var(--straw); border: 1px solid var(--edge); }
+.keys button:hover { border-color: var(--leaf); }
+.keys.sizes button { height: 3rem; font-size: 1.35rem; }
+.keys button[aria-pressed="true"] { background: #2f5d48; border-color: #2f5d48; color: white; }
+
+.tools { display: flex; justify-content: space-between; }
+
+@media (max-width: 55rem) {
+  .page { width: auto; max-width: 36rem; padding: 0.5rem; }
+  h1 { font-size: 1.1rem; }
+  main { grid-template-columns: minmax(0, 1fr); gap: 0.5rem; }
+  .card { padding: 0.75rem; }
+}

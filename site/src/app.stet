@@ -1,21 +1,40 @@
+import icons { Icon }
 import site
-import ./belt { Belt }
-import ./picture/scene
-import ./rules/level { BedId }
-import ./rules/setter
+import ./board { Board }
+import ./game
+import ./keypad { Keypad }
+import ./keys
 
 const config = site.Config { base: "./" }
 
-var setting = setter.set(BedId { level: :wonky, number: 1 })
-
 view Page() {
-  <main>
-    <h1>"Holes in the Harvester Belt"</h1>
-    <div class="board">
-      <Belt
-        scene={scene.still(@setting.puzzle, @setting.puzzle.blank_sheet())}
-        description="The grader"
-      />
-    </div>
-  </main>
+  <div class="page" on.keydown={keys.press(event)}>
+    <header class="masthead">
+      <h1>"Holes in the Harvester Belt"</h1>
+    </header>
+    <main>
+      <Board/>
+      <div class="panel">
+        <Keypad/>
+        <Tools/>
+      </div>
+    </main>
+  </div>
+}
+
+view Tools() {
+  <div class="tools">
+    <button class="ghost" disabled={not game.history.can_undo()} on.click={game.undo()}>
+      <Icon name={icons.undo_2}/>
+      "Undo"
+    </button>
+    <button class="ghost" disabled={not game.history.can_redo()} on.click={game.redo()}>
+      <Icon name={icons.redo_2}/>
+      "Redo"
+    </button>
+    <button class="ghost" disabled={game.is_blank} on.click={game.start_over()}>
+      <Icon name={icons.rotate_ccw}/>
+      "Start over"
+    </button>
+  </div>
 }

@@ -1,7 +1,80 @@
 import test_tabs { css, open_tab }
+import ./player { fill, hole, paint_at, says, seedlings }
+import ./rules/samples { spot }
 
-test "the page paints the belt" with test_tabs {
+with test_tabs
+
+test "each hole and each lane is read out" {
   tab = open_tab("/")
-  box = tab.bounding_box(css("canvas"))
-  expect tab.color_at(css("canvas"), box.width / 2.0, box.height / 2.0).a == 255
+  expect says(tab, "A1") == "A1, unknown. Its bin caught a total size of 7."
+  expect says(tab, "C1") == "C1, unknown."
+  expect says(tab, "C3") == "C3, unknown. Its bin caught 1 potato."
+  expect tab.name_of(css("canvas"))
+    == "Row 1 carries 1 and 2. Row 2 carries 2 and 3. Row 3 carries 1 and 2."
+      + " Column A carries 1 and 3. Column B carries 1 and 3. Column C carries 2 and 3."
+}
+
+test "the keypad numbers the selected hole, notes its limits, and rubs them out" {
+  tab = open_tab("/")
+  tab.click(hole("C1"))
+  expect tab.is_visible("Hole C1") and tab.is_disabled("Erase")
+  tab.click("At least 2")
+  expect says(tab, "C1") == "C1, at least 2."
+  tab.click("At most 2")
+  expect says(tab, "C1") == "C1, size 2."
+  expect tab.texts(css(".keys [aria-pressed=true]")) == ["2"]
+  tab.click("Size 2")
+  expect says(tab, "C1") == "C1, unknown."
+  tab.click("At most 2")
+  expect tab.texts(css(".keys [aria-pressed=true]")) == ["≤2"]
+  tab.click("Erase")
+  expect says(tab, "C1") == "C1, unknown."
+}
+
+test "the keyboard moves within the bed, and marks it" {
+  tab = open_tab("/")
+  for key in ["up", "right", "right", "right", "l", "2"] { tab.press(key) }
+  expect says(tab, "C1") == "C1, at least 2." and tab.is_focused(hole("C1"))
+  for key in ["down", "left", "left", "m", "2"] { tab.press(key) }
+  expect says(tab, "A2") == "A2, at most 2."
+  for key in ["3", "4", "0"] { tab.press(key) }
+  expect says(tab, "A2") == "A2, size 3."
+  tab.press("backspace")
+  expect says(tab, "A2") == "A2, unknown."
+}
+
+test "holding a number down marks the hole once" {
+  tab = open_tab("/")
+  tab.click(hole("C1"))
+  tab.key_down("2")
+  tab.key_repeat("2")
+  tab.key_up("2")
+  expect says(tab, "C1") == "C1, size 2."
+}
+
+test "undo and redo go a mark at a time, and starting over can be undone" {
+  tab = open_tab("/")
+  expect tab.is_disabled("Undo") and tab.is_disabled("Start over")
+  fill(tab, "..1 2.. ...")
+  tab.press("ctrl+z")
+  expect (says(tab, "C1"), says(tab, "A2")) == ("C1, size 1.", "A2, unknown.")
+  tab.click("Redo")
+  tab.click("Start over")
+  expect (says(tab, "C1"), says(tab, "A2")) == ("C1, unknown.", "A2, unknown.")
+  tab.click("Undo")
+  expect (says(tab, "C1"), says(tab, "A2")) == ("C1, size 1.", "A2, size 2.")
+}
+
+test "a hole is painted at its size, and in red while it repeats" {
+  tab = open_tab("/")
+  dark = (0x1e, 0x15, 0x11)
+  red = (0x7c, 0x16, 0x08)
+  beside = seedlings.hole(spot("C1")).plus(25.0, 0.0)
+  fill(tab, "..1 ... ...")
+  expect paint_at(tab, beside) != dark
+  fill(tab, "..3 ... ...")
+  expect paint_at(tab, beside) == dark
+  fill(tab, "3.. ... ...")
+  expect paint_at(tab, beside) == red
+  expect says(tab, "C1") == "C1, size 3, repeated."
 }

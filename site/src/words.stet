@@ -1,5 +1,6 @@
 // The sentences that the page says about holes, bins and hints.
 import ./rules/bed { Bin, Gauge }
+import ./rules/grid { Spot, lanes }
 import ./rules/hint { Hint, Step }
 import ./rules/puzzle { Label, Measure, Puzzle }
 import ./rules/reach
@@ -48,6 +49,22 @@ pub fn amount(measure: Measure, number: Int) -> Text {
 
 pub fn label(it: Label) -> Text {
   "{capitalized(bin(it.bin))} caught {amount(it.measure, it.amount)}."
+}
+
+// What a screen reader says of a hole.
+pub fn hole(puzzle: Puzzle, sheet: Sheet, spot: Spot) -> Text {
+  repeated = if sheet.is_repeated(spot) { ", repeated" } else { "" }
+  marks = "{spot.name()}, {limits(sheet.at(spot), sheet.widest)}{repeated}."
+  given = puzzle.label_on(:under(spot)) else return marks
+  "{marks} Its bin caught {amount(given.measure, given.amount)}."
+}
+
+// What a screen reader says of the rest of the picture.
+pub fn crop(puzzle: Puzzle) -> Text {
+  loads = lanes(puzzle.side)
+    .map(lane => "{capitalized(lane.name())} carries {sizes(puzzle.crop.load(lane), "and")}.")
+  crates = puzzle.labels.filter(it => it.bin is :beyond(_)).map(label)
+  (loads + crates).join(" ")
 }
 
 pub fn hint(puzzle: Puzzle, sheet: Sheet, it: Hint) -> Text {

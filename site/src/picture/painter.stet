@@ -1,7 +1,8 @@
 // Painting a scene on a canvas.
 import browser
+import ../rules/grid { Lane, Spot }
 import ./brush { Pen }
-import ./layout { Area, Layout }
+import ./layout { Area, Layout, margin }
 import ./machine
 import ./potato
 import ./scene { Hole, Scene, Tag }
@@ -24,9 +25,29 @@ pub fn paint(canvas: HTMLCanvasElement, scene: Scene) {
   pen.set_transform(scale, 0, 0, scale, 0, 0)
   pen.clear_rect(0, 0, scene.layout.extent(), scene.layout.extent())
   machine.paint(pen, scene.layout)
+  if scene.focus.selected is some(spot) { paint_selection(pen, scene.layout, spot) }
   for hole in scene.holes { paint_hole(pen, scene.layout, hole) }
   for tag in scene.tags { paint_tag(pen, tag) }
-  for each_potato in scene.potatoes { potato.paint(pen, each_potato) }
+  watched = scene.focus.selected.map(spot => scene.layout.hole(spot))
+  for each_potato in scene.potatoes { potato.paint(pen, each_potato, watched) }
+}
+
+// The two lanes are lit as far as the selected hole, since only those parts decide what it catches.
+fn paint_selection(pen: Pen, layout: Layout, spot: Spot) {
+  for (lane, ahead) in [(Lane.row(spot.row), spot.column), (Lane.column(spot.column), spot.row)] {
+    brush.slab(
+      pen,
+      layout.stretch(lane, margin, layout.hopper_end() + 7.0).inset(7.0),
+      7.0,
+      "rgb(255 205 90 / 0.42)",
+    )
+    for step in 0..ahead {
+      brush.slab(pen, layout.tile(lane.spot(step)).inset(1.2), 6.0, "rgb(255 236 160 / 0.36)")
+    }
+  }
+
+  brush.slab(pen, layout.tile(spot).inset(1.2), 6.0, "rgb(255 226 120 / 0.7)")
+  brush.frame(pen, layout.tile(spot).inset(1.5), 7.0, "#ffc933", 4.5)
 }
 
 fn paint_hole(pen: Pen, layout: Layout, hole: Hole) {
@@ -44,12 +65,17 @@ fn paint_notes(pen: Pen, layout: Layout, hole: Hole) {
   at = layout.hole(hole.spot)
   (inner, outer) = (layout.radius(hole.limits.low), layout.radius(hole.limits.high))
   has_notes = hole.limits.low > 1 or hole.limits.high < layout.widest
-  brush.disc(pen, at, outer, if has_notes { "#b9d2c1" } else { "#97b6a2" })
+  brush.disc(
+    pen,
+    at,
+    outer,
+    if has_notes { "rgb(255 255 255 / 0.45)" } else { "rgb(255 255 255 / 0.14)" },
+  )
   if has_notes { brush.disc(pen, at, inner, "#eef5e9") }
   pen.set_line_dash([3.0, 6.0])
   brush.ring(pen, at, outer, "#4d685a", 2.0)
   pen.set_line_dash(List<F64>())
-  brush.write(pen, hole.caption, at, 25.0, if has_notes { pencil } else { "#5c7d6b" })
+  brush.write(pen, hole.caption, at, 25.0, if has_notes { pencil } else { "#4d685a" })
 }
 
 fn paint_tag(pen: Pen, tag: Tag) {

@@ -10,12 +10,12 @@ const peel = "#7b4f24"
 const ink = "#3a2412"
 const outline_points = 28
 
-pub fn paint(pen: Pen, potato: Potato) {
+pub fn paint(pen: Pen, potato: Potato, watched: Point?) {
   pen.save()
   pen.translate(potato.at.x, potato.at.y)
   pen.rotate(potato.tilt)
   paint_body(pen, potato)
-  paint_eyes(pen, potato.radius)
+  paint_eyes(pen, potato.radius, gaze(potato, watched))
   figure = min(12.0 + potato.radius * 0.58, potato.radius * 1.45)
   brush.write(pen, "{potato.size}", Point { x: 0.0, y: potato.radius * 0.2 }, figure, ink)
   pen.restore()
@@ -57,10 +57,21 @@ fn trace_skin(pen: Pen, potato: Potato, center: Point) {
   pen.close_path()
 }
 
-fn paint_eyes(pen: Pen, radius: F64) {
+// The angle that a potato looks in. With nothing to watch, it looks down at the belt.
+fn gaze(potato: Potato, watched: Point?) -> F64 {
+  target = watched else return tau / 4.0
+  (target.y - potato.at.y).atan2(target.x - potato.at.x) - potato.tilt
+}
+
+fn paint_eyes(pen: Pen, radius: F64, angle: F64) {
   for side in [-1.0, 1.0] {
     eye = Point { x: side * radius * 0.3, y: -radius * 0.56 }
     brush.disc(pen, eye, radius * 0.19, "#fffaf0")
-    brush.disc(pen, eye.plus(radius * 0.04, radius * 0.03), radius * 0.1, ink)
+    brush.disc(
+      pen,
+      eye.plus(radius * 0.08 * angle.cos(), radius * 0.08 * angle.sin()),
+      radius * 0.1,
+      ink,
+    )
   }
 }

@@ -12,12 +12,22 @@ pub data Tag { at: Point, measure: Measure, text: Text }
 // `looks` picks one of the many shapes that a potato can have.
 pub data Potato { at: Point, size: Gauge, radius: F64, tilt: F64, looks: Int }
 
-pub data Scene { layout: Layout, holes: List<Hole>, tags: List<Tag>, potatoes: List<Potato> }
+// What the player's attention is drawn to.
+pub data Focus { selected: Spot? = none }
 
-pub fn still(puzzle: Puzzle, sheet: Sheet) -> Scene {
+pub data Scene {
+  layout: Layout,
+  focus: Focus,
+  holes: List<Hole>,
+  tags: List<Tag>,
+  potatoes: List<Potato>,
+}
+
+pub fn compose(puzzle: Puzzle, sheet: Sheet, focus: Focus) -> Scene {
   layout = Layout.of(puzzle)
   Scene {
     layout,
+    focus,
     holes: holes(sheet),
     tags: puzzle.labels.map(label => Tag {
       at: layout.tag(label.bin),
@@ -29,12 +39,11 @@ pub fn still(puzzle: Puzzle, sheet: Sheet) -> Scene {
 }
 
 fn holes(sheet: Sheet) -> List<Hole> {
-  clashes = sheet.clashes()
   spots(sheet.side).map(spot => Hole {
     spot,
     limits: sheet.at(spot),
     caption: caption(sheet.at(spot), sheet.widest),
-    is_repeated: clashes.has(spot),
+    is_repeated: sheet.is_repeated(spot),
   })
 }
 

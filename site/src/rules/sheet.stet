@@ -99,10 +99,12 @@ pub fn Sheet.may_be(self, spot: Spot, size: Gauge) -> Bool {
   @at(spot).has(size) and not @is_taken(spot, size)
 }
 
-// The numbered holes that break the rule against repeats.
-pub fn Sheet.clashes(self) -> List<Spot> {
-  spots(@side).filter(spot => @at(spot).number() is some(size) and @is_taken(spot, size))
+pub fn Sheet.is_repeated(self, spot: Spot) -> Bool {
+  @at(spot).number() is some(size) and @is_taken(spot, size)
 }
+
+// The numbered holes that break the rule against repeats.
+pub fn Sheet.clashes(self) -> List<Spot> { spots(@side).filter(spot => @is_repeated(spot)) }
 
 pub type Mark = exactly(Gauge) | at_least(Gauge) | at_most(Gauge) | erase
 

@@ -1,0 +1,42 @@
+// The picture of the bed, under a button for each hole so that keys and screen readers work on it.
+import ./belt { Belt }
+import ./game
+import ./picture/layout { Layout }
+import ./picture/scene
+import ./rules/grid { Spot, spots }
+import ./words
+
+pub view Board() {
+  live layout = Layout.of(game.setting.puzzle)
+  live picture =
+    scene.compose(game.setting.puzzle, game.sheet, scene.Focus { selected: game.selected })
+
+  <div class="board">
+    <Belt scene={@picture} description={words.crop(game.setting.puzzle)}/>
+    <div role="group" aria-label="Holes">
+      for spot in spots(@layout.side) key spot.name() { <HoleButton layout={@layout} spot={spot}/> }
+    </div>
+  </div>
+}
+
+view HoleButton(layout: Layout, spot: Spot) {
+  live tile = layout.tile(spot)
+  live percent = 100.0 / layout.extent()
+
+  <button
+    id="hole-{spot.row}-{spot.column}"
+    class="plain hole"
+    aria-label={words.hole(game.setting.puzzle, game.sheet, spot)}
+    aria-current={if spot == game.selected { "true" }}
+    tabindex={if spot == game.selected { 0 } else { -1 }}
+    style.left="{@tile.x * @percent}%"
+    style.top="{@tile.y * @percent}%"
+    style.width="{@tile.width * @percent}%"
+    style.height="{@tile.height * @percent}%"
+    on.click={game.select(spot)}
+  ></button>
+}
+
+pub fn focus_selected_hole() {
+  Window.focus("hole-{game.selected.row}-{game.selected.column}")
+}

@@ -1,0 +1,75 @@
+// What's known about the selected hole, and the buttons that mark it.
+import icons { Icon }
+import ./game
+import ./picture/scene
+import ./rules/puzzle { Label }
+import ./rules/sheet { Limits, Mark }
+import ./words
+
+pub view Keypad() {
+  live sizes = Limits.open(game.sheet.widest).sizes()
+
+  <section class="card keypad" aria-label="The selected hole">
+    <header>
+      <h2>"Hole {game.selected.name()}"</h2>
+      <button
+        class="ghost small"
+        disabled={game.sheet.shows(game.selected, :erase)}
+        on.click={game.mark(:erase)}
+      >
+        <Icon name={icons.eraser}/>
+        "Erase"
+      </button>
+    </header>
+    <Facts/>
+    <div class="keys sizes">
+      <span>"Size"</span>
+      for size in @sizes {
+        <Key mark={:exactly(size)} name="Size {size}" face="{size}"/>
+      }
+    </div>
+
+    // Every hole is at least 1 and at most the widest, so those two get a gap and not a key.
+    <div class="keys">
+      <span>"At least"</span>
+      <span></span>
+      for size in @sizes[1..] {
+        <Key mark={:at_least(size)} name="At least {size}" face="≥{size}"/>
+      }
+    </div>
+    <div class="keys">
+      <span>"At most"</span>
+      for size in @sizes[..@sizes.size - 1] {
+        <Key mark={:at_most(size)} name="At most {size}" face="≤{size}"/>
+      }
+      <span></span>
+    </div>
+  </section>
+}
+
+view Key(mark: Mark, name: Str, face: Str) {
+  <button
+    aria-label={name}
+    aria-pressed={game.sheet.shows(game.selected, mark)}
+    on.click={game.mark(mark)}
+  >
+    {face}
+  </button>
+}
+
+view Facts() {
+  live puzzle = game.setting.puzzle
+
+  <p class="facts">
+    if @puzzle.label_on(:under(game.selected)) is some(label) {
+      <Tag label={label}/>
+      " Its bin caught {words.amount(label.measure, label.amount)}."
+    } else {
+      "Its bin has no label."
+    }
+  </p>
+}
+
+pub view Tag(label: Label) {
+  <span class="tag {label.measure.name}" aria-hidden="true">{scene.label_text(label)}</span>
+}

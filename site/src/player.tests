@@ -1,0 +1,31 @@
+// What a player does and sees, for the page tests to share.
+import test_tabs { BrowserTab, css }
+import ./picture/layout { Layout, Point }
+import ./rules/grid { spots }
+
+pub fn hole(name: Str) -> Text { css(".hole[aria-label^='{name},']") }
+
+// What a screen reader says of a hole.
+pub fn says(tab: BrowserTab, name: Str) -> Text { tab.name_of(hole(name)) }
+
+// Types rows of sizes, such as "12 2.", where a dot leaves a hole alone.
+pub fn fill(tab: BrowserTab, text: Str) {
+  rows = text.words().list()
+  for spot in spots(rows.size) {
+    digit = rows[spot.row][spot.column..spot.column + 1]
+    if digit == "." { continue }
+    tab.click(hole(spot.name()))
+    tab.press(digit)
+  }
+}
+
+// The first bed's picture. Its answer is 321 132 213.
+pub const seedlings = Layout { side: 3, widest: 3, load: 2 }
+
+// The canvas's color at a point that's given in the picture's units.
+pub fn paint_at(tab: BrowserTab, at: Point, layout: Layout = seedlings) -> (Int, Int, Int) {
+  canvas = css(".board canvas")
+  scale = tab.bounding_box(canvas).width / layout.extent()
+  color = tab.color_at(canvas, at.x * scale, at.y * scale)
+  (color.r, color.g, color.b)
+}
