@@ -24,6 +24,10 @@ pub fn Point.toward(self, other: Point, share: F64) -> Point {
   @plus((other.x - @x) * share, (other.y - @y) * share)
 }
 
+pub fn Point.distance_along(self, lane: Lane, other: Point) -> F64 {
+  if lane is :row(_) { other.x - @x } else { other.y - @y }
+}
+
 pub data Area { x: F64, y: F64, width: F64, height: F64 }
 
 pub fn Area.middle(self) -> Point { Point { x: @x + @width / 2.0, y: @y + @height / 2.0 } }

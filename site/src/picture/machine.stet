@@ -10,14 +10,15 @@ const dark_red = "#84261a"
 const cream = "#fff3d6"
 const belt_green = "#86a893"
 const steel = "#3b3f42"
+const turns_a_second = 0.4
 
-pub fn paint(pen: Pen, layout: Layout) {
+pub fn paint(pen: Pen, layout: Layout, running_for: F64) {
   for lane in lanes(layout.side) {
     paint_box(pen, layout.hopper(lane), "#5a3d28")
     paint_box(pen, layout.crate(lane), "#7a5636")
   }
 
-  paint_motor(pen, layout)
+  paint_motor(pen, layout, running_for * turns_a_second)
   paint_chassis(pen, layout)
   for spot in spots(layout.side) { paint_tile(pen, layout.tile(spot)) }
   for lane in lanes(layout.side) { paint_lane_name(pen, layout, lane) }
@@ -76,7 +77,7 @@ fn paint_lane_name(pen: Pen, layout: Layout, lane: Lane) {
 }
 
 // A flywheel fills the corner between the hoppers, and drives the belt through a small pulley.
-fn paint_motor(pen: Pen, layout: Layout) {
+fn paint_motor(pen: Pen, layout: Layout, turns: F64) {
   corner = layout.hopper_end()
   radius = (corner - margin) * 0.38
   hub = Point { x: margin + radius + 10.0, y: margin + radius + 10.0 }
@@ -91,16 +92,23 @@ fn paint_motor(pen: Pen, layout: Layout) {
     )
   }
 
-  brush.disc(pen, hub, radius * 0.6, steel)
-  for number in 0..14 {
-    tread = spoke_end(hub, radius + 1.0, F64(number) / 14.0)
-    brush.line(pen, spoke_end(hub, radius - 4.0, F64(number) / 14.0), tread, steel, radius * 0.2)
+  paint_wheel(pen, hub, radius, turns)
+}
+
+fn paint_wheel(pen: Pen, hub: Point, radius: F64, turns: F64) {
+  for tread in 0..14 {
+    brush.disc(pen, spoke_end(hub, radius, turns + F64(tread) / 14.0), radius * 0.11, steel)
   }
 
   brush.disc(pen, hub, radius - 1.0, steel)
   brush.disc(pen, hub, radius * 0.7, "#eab530")
   for number in 0..6 {
-    brush.disc(pen, spoke_end(hub, radius * 0.45, F64(number) / 6.0), radius * 0.11, "#a87714")
+    brush.disc(
+      pen,
+      spoke_end(hub, radius * 0.45, turns + F64(number) / 6.0),
+      radius * 0.11,
+      "#a87714",
+    )
   }
 
   brush.disc(pen, hub, radius * 0.2, paint_red)

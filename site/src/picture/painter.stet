@@ -1,15 +1,18 @@
 // Painting a scene on a canvas.
 import browser
 import ../rules/grid { Lane, Spot }
+import ../rules/puzzle { Measure }
+import ../rules/sheet { Limits }
 import ./brush { Pen }
 import ./layout { Area, Layout, margin }
 import ./machine
 import ./potato
-import ./scene { Hole, Scene, Tag }
+import ./scene { Hole, Scene, Tag, Verdict }
 
 const darkness = "#1e1511"
 const chalk = "#fff3d6"
 const pencil = "#20362b"
+const rim = "#4d685a"
 const alarm = "#ff5a3c"
 
 // The canvas gets a pixel for each of the screen's, so that it's sharp at any size.
@@ -24,12 +27,24 @@ pub fn paint(canvas: HTMLCanvasElement, scene: Scene) {
   scale = F64(pixels) / scene.layout.extent()
   pen.set_transform(scale, 0, 0, scale, 0, 0)
   pen.clear_rect(0, 0, scene.layout.extent(), scene.layout.extent())
-  machine.paint(pen, scene.layout)
-  if scene.focus.selected is some(spot) { paint_selection(pen, scene.layout, spot) }
-  for hole in scene.holes { paint_hole(pen, scene.layout, hole) }
+  paint_scene(pen, scene)
+}
+
+fn paint_scene(pen: Pen, scene: Scene) {
+  layout = scene.layout
+  watched = scene.focus.selected.map(spot => layout.hole(spot))
+  machine.paint(pen, layout, scene.running_for)
+  if scene.focus.selected is some(spot) { paint_selection(pen, layout, spot) }
+  for hole in scene.holes { paint_hole(pen, layout, hole) }
+  for it in scene.potatoes {
+    if it.is_in_hole { potato.paint(pen, it, watched) }
+  }
+
+  for hole in scene.holes { paint_caption(pen, layout, hole) }
   for tag in scene.tags { paint_tag(pen, tag) }
-  watched = scene.focus.selected.map(spot => scene.layout.hole(spot))
-  for each_potato in scene.potatoes { potato.paint(pen, each_potato, watched) }
+  for it in scene.potatoes {
+    if not it.is_in_hole { potato.paint(pen, it, watched) }
+  }
 }
 
 // The two lanes are lit as far as the selected hole, since only those parts decide what it catches.
@@ -55,31 +70,49 @@ fn paint_hole(pen: Pen, layout: Layout, hole: Hole) {
   size = hole.limits.number() else return paint_notes(pen, layout, hole)
   radius = layout.radius(size)
   brush.disc(pen, at.plus(0.0, 1.5), radius + 2.5, "#c5dbcb")
-  brush.disc(pen, at, radius + 2.0, if hole.is_repeated { alarm } else { "#4d685a" })
+  brush.disc(pen, at, radius + 2.0, if hole.is_repeated { alarm } else { rim })
   brush.disc(pen, at, radius, if hole.is_repeated { "#7c1608" } else { darkness })
-  brush.write(pen, hole.caption, at, 14.0 + radius * 0.55, chalk)
 }
 
 // An unnumbered hole is chalked on the belt, as a band from its lower limit to its upper one.
 fn paint_notes(pen: Pen, layout: Layout, hole: Hole) {
   at = layout.hole(hole.spot)
   (inner, outer) = (layout.radius(hole.limits.low), layout.radius(hole.limits.high))
-  has_notes = hole.limits.low > 1 or hole.limits.high < layout.widest
-  brush.disc(
-    pen,
-    at,
-    outer,
-    if has_notes { "rgb(255 255 255 / 0.45)" } else { "rgb(255 255 255 / 0.14)" },
-  )
-  if has_notes { brush.disc(pen, at, inner, "#eef5e9") }
+  is_noted = has_notes(layout, hole)
+  brush.disc(pen, at, outer, "rgb(255 255 255 / {if is_noted { 0.45 } else { 0.14 }})")
+  if is_noted { brush.disc(pen, at, inner, "#eef5e9") }
   pen.set_line_dash([3.0, 6.0])
-  brush.ring(pen, at, outer, "#4d685a", 2.0)
+  brush.ring(pen, at, outer, rim, 2.0)
   pen.set_line_dash(List<F64>())
-  brush.write(pen, hole.caption, at, 25.0, if has_notes { pencil } else { "#4d685a" })
+}
+
+fn has_notes(layout: Layout, hole: Hole) -> Bool { hole.limits != Limits.open(layout.widest) }
+
+fn paint_caption(pen: Pen, layout: Layout, hole: Hole) {
+  at = layout.hole(hole.spot)
+  if hole.limits.number() is some(size) {
+    brush.write(
+      pen,
+      hole.caption,
+      at,
+      14.0 + layout.radius(size) * 0.55,
+      chalk,
+      halo: "rgb(30 21 17 / 0.85)",
+    )
+  } else {
+    brush.write(pen, hole.caption, at, 25.0, if has_notes(layout, hole) { pencil } else { rim })
+  }
+}
+
+table tag_colors(verdict: Verdict, measure: Measure) -> (Str, Str) {
+  :right     | _      => ("#23753c", "#ffffff")
+  :wrong     | _      => ("#c81e1e", "#ffffff")
+  :undecided | :count => ("#fff6df", "#3a2412")
+  :undecided | :total => ("#24508c", "#ffffff")
 }
 
 fn paint_tag(pen: Pen, tag: Tag) {
-  (paper, ink) = if tag.measure == :count { ("#fff6df", "#3a2412") } else { ("#24508c", "#ffffff") }
+  (paper, ink) = tag_colors(tag.verdict, tag.measure)
   brush.set_font(pen, 21.0)
   width = pen.measure_text(tag.text).width + 16.0
   card = Area { x: tag.at.x - width / 2.0, y: tag.at.y - 12.5, width, height: 25.0 }

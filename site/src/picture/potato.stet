@@ -3,7 +3,7 @@ import browser
 import math { tau }
 import ./brush { Pen }
 import ./layout { Point }
-import ./scene { Potato }
+import ./motion { Potato }
 
 const skins: List<Text> = ["#e9c27c", "#e2b36c", "#efcf93", "#e6b583"]
 const peel = "#7b4f24"
@@ -14,11 +14,16 @@ pub fn paint(pen: Pen, potato: Potato, watched: Point?) {
   pen.save()
   pen.translate(potato.at.x, potato.at.y)
   pen.rotate(potato.tilt)
+  if potato.is_in_hole { pen.global_alpha = 0.8 }
   paint_body(pen, potato)
-  paint_eyes(pen, potato.radius, gaze(potato, watched))
-  figure = min(12.0 + potato.radius * 0.58, potato.radius * 1.45)
-  brush.write(pen, "{potato.size}", Point { x: 0.0, y: potato.radius * 0.2 }, figure, ink)
+  if not potato.is_in_hole { paint_face(pen, potato, watched) }
   pen.restore()
+}
+
+fn paint_face(pen: Pen, potato: Potato, watched: Point?) {
+  paint_eyes(pen, potato.radius, gaze(potato, watched))
+  figure = min(11.0 + potato.radius * 0.58, potato.radius * 1.3)
+  brush.write(pen, "{potato.size}", Point { x: 0.0, y: potato.radius * 0.24 }, figure, ink)
 }
 
 fn paint_body(pen: Pen, potato: Potato) {

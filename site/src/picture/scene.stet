@@ -3,38 +3,42 @@ import ../rules/bed { Gauge }
 import ../rules/grid { Spot, lanes, spots }
 import ../rules/puzzle { Label, Measure, Puzzle }
 import ../rules/sheet { Limits, Sheet }
-import ./layout { Layout, Point, hopper_scale }
+import ./layout { Layout, Point }
+import ./motion { Potato }
+import ./run { Run }
 
 pub data Hole { spot: Spot, limits: Limits, caption: Text, is_repeated: Bool }
 
-pub data Tag { at: Point, measure: Measure, text: Text }
+pub type Verdict = undecided | right | wrong
 
-// `looks` picks one of the many shapes that a potato can have.
-pub data Potato { at: Point, size: Gauge, radius: F64, tilt: F64, looks: Int }
+pub data Tag { at: Point, measure: Measure, text: Text, verdict: Verdict = :undecided }
 
 // What the player's attention is drawn to.
 pub data Focus { selected: Spot? = none }
 
+// `running_for` is how long the machine has been going, in seconds.
 pub data Scene {
   layout: Layout,
   focus: Focus,
   holes: List<Hole>,
   tags: List<Tag>,
   potatoes: List<Potato>,
+  running_for: F64 = 0.0,
 }
 
 pub fn compose(puzzle: Puzzle, sheet: Sheet, focus: Focus) -> Scene {
   layout = Layout.of(puzzle)
+  tags = puzzle.labels.map(label => resting_tag(layout, label))
+  Scene { layout, focus, holes: holes(sheet), tags, potatoes: waiting_potatoes(puzzle, layout) }
+}
+
+// The same scene, some way into a run.
+pub fn Scene.during(self, puzzle: Puzzle, run: Run, seconds: F64) -> Scene {
   Scene {
-    layout,
-    focus,
-    holes: holes(sheet),
-    tags: puzzle.labels.map(label => Tag {
-      at: layout.tag(label.bin),
-      measure: label.measure,
-      text: label_text(label),
-    }),
-    potatoes: waiting_potatoes(puzzle, layout),
+    ..self,
+    tags: puzzle.labels.map(label => running_tag(@layout, label, run, seconds)),
+    potatoes: run.rides.map(ride => motion.during(@layout, run, ride, seconds)),
+    running_for: min(seconds, run.duration()),
   }
 }
 
@@ -64,18 +68,31 @@ pub table symbol(measure: Measure) -> Str {
 
 pub fn label_text(label: Label) -> Text { "{symbol(label.measure)}{label.amount}" }
 
+fn resting_tag(layout: Layout, label: Label) -> Tag {
+  Tag { at: layout.tag(label.bin), measure: label.measure, text: label_text(label) }
+}
+
+// A tag counts up as its bin fills. It can't be called right until the last potato is down.
+fn running_tag(layout: Layout, label: Label, run: Run, seconds: F64) -> Tag {
+  tag = resting_tag(layout, label)
+  so_far = label.measure.of_all(run.landed(label.bin, seconds))
+  is_over = seconds >= run.duration()
+  if is_over and so_far == label.amount {
+    return Tag { ..tag, text: "{tag.text} ✓", verdict: :right }
+  }
+
+  Tag {
+    ..tag,
+    text: "{symbol(label.measure)}{so_far}/{label.amount}",
+    verdict: if is_over or so_far > label.amount { :wrong } else { :undecided },
+  }
+}
+
 fn waiting_potatoes(puzzle: Puzzle, layout: Layout) -> List<Potato> {
   var potatoes = List<Potato>()
-  for number, lane in lanes(puzzle.side) {
+  for lane in lanes(puzzle.side) {
     for position, size in puzzle.crop.load(lane) {
-      looks = number * 5 + position
-      potatoes.push(Potato {
-        at: layout.queue_place(lane, position),
-        size,
-        radius: layout.radius(size) * hopper_scale,
-        tilt: 0.2 * (F64(looks) * 2.4).sin(),
-        looks,
-      })
+      potatoes.push(motion.waiting(layout, lane, position, size))
     }
   }
 

@@ -1,4 +1,5 @@
-import ../rules/samples { sample_puzzle, sheet_of, spot }
+import ../rules/bed { Bed }
+import ../rules/samples { bed_of, sample_bed, sample_puzzle, sheet_of, spot }
 
 test "each hole is captioned with its number or its limits" {
   var sheet = sheet_of("2.. ... ...", 4)
@@ -22,4 +23,53 @@ test "each lane's potatoes wait beside that lane" {
   expect potatoes.filter(it => it.at.y < 170.0 and 192.0 < it.at.x < 292.0).map(it => it.size)
     == [1, 3, 3]
   expect potatoes.size == 15
+}
+
+fn running(bed: Bed, seconds: F64) -> Scene {
+  puzzle = sample_puzzle()
+  compose(puzzle, puzzle.blank_sheet(), Focus {}).during(puzzle, Run(puzzle, bed), seconds)
+}
+
+fn readings(scene: Scene) -> List<Text> { scene.tags.map(tag => "{tag.text} {tag.verdict.name}") }
+
+test "tags count up during a run, and are only ticked when it's over" {
+  expect readings(running(sample_bed(), 0.0))
+    == ["×0/3 undecided", "Σ0/8 undecided", "Σ0/10 undecided", "Σ0/4 undecided"]
+  expect readings(running(sample_bed(), 3.0))
+    == ["×2/3 undecided", "Σ2/8 undecided", "Σ4/10 undecided", "Σ4/4 undecided"]
+  expect readings(running(sample_bed(), 60.0))
+    == ["×3 ✓ right", "Σ8 ✓ right", "Σ10 ✓ right", "Σ4 ✓ right"]
+}
+
+test "a wrong bed leaves tags showing what they caught against what they should have" {
+  expect readings(running(bed_of("413 341 132"), 60.0))
+    == ["×7/3 wrong", "Σ2/8 wrong", "Σ10 ✓ right", "Σ0/4 wrong"]
+}
+
+test "each potato comes to rest inside its own hole or crate" {
+  scene = running(sample_bed(), 60.0)
+  sizes_in = scene.holes.map(hole => {
+    middle = scene.layout.hole(hole.spot)
+    reach = scene.layout.radius(sample_bed().hole(hole.spot))
+    scene.potatoes
+      .filter(it => (it.at.x - middle.x).hypot(it.at.y - middle.y) < reach)
+      .map(it => it.size)
+  })
+
+  expect sizes_in == [[1, 2, 1], [], [3, 3], [2, 3, 3], [4, 2, 4], [], [4], [], []]
+  crated = scene.potatoes.filter(it => not it.is_in_hole)
+  expect crated.map(it => (it.size, it.at.x, it.at.y))
+    == [(4, 536.0, 232.0), (5, 536.0, 432.0), (4, 442.0, 526.0)]
+}
+
+test "no potato jumps from one frame to the next" {
+  var before = running(sample_bed(), 0.0).potatoes
+  for frame in 1..480 {
+    after = running(sample_bed(), F64(frame) / 60.0).potatoes
+    for i, it in after {
+      expect (it.at.x - before[i].at.x).hypot(it.at.y - before[i].at.y) < 8.0
+    }
+
+    before = after
+  }
 }
