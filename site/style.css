@@ -40,9 +40,9 @@ button { touch-action: manipulation; }
 .card { display: grid; gap: 0.5rem; padding: 1rem; background: var(--paper); border: 1px solid var(--edge); }
 .card header { display: flex; align-items: center; justify-content: space-between; }
 .card h2 { font-size: 1.2rem; }
-.facts { min-height: 1.75rem; }
+.facts { min-height: 2lh; }
 
-.tag { padding: 0.1em 0.45em; border-radius: 0.4em; font-weight: 700; white-space: nowrap; }
+.tag { margin-inline-end: 0.2em; padding: 0.1em 0.45em; border-radius: 0.4em; font-weight: 700; white-space: nowrap; }
 .tag.count { background: #fff6df; color: #3a2412; box-shadow: 0 0 0 1px #b99f6d; }
 .tag.total { background: #24508c; color: white; }
 
@@ -52,6 +52,11 @@ button { touch-action: manipulation; }
 .keys button:hover { border-color: var(--leaf); }
 .keys.sizes button { height: 3rem; font-size: 1.35rem; }
 .keys button[aria-pressed="true"] { background: #2f5d48; border-color: #2f5d48; color: white; }
+
+.standing p { min-height: 2lh; color: var(--muted-foreground); }
+.standing .primary { height: 2.75rem; font-size: 1rem; }
+.stage-repeating h2, .stage-misgraded h2 { color: var(--primary-text); }
+.stage-graded h2 { color: var(--leaf); }
 
 .tools { display: flex; justify-content: space-between; }
 

@@ -4,6 +4,7 @@ import ./board { Board }
 import ./game
 import ./keypad { Keypad }
 import ./keys
+import ./status { Status }
 
 const config = site.Config { base: "./" }
 
@@ -16,6 +17,7 @@ view Page() {
       <Board/>
       <div class="panel">
         <Keypad/>
+        <Status/>
         <Tools/>
       </div>
     </main>

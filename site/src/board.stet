@@ -2,14 +2,13 @@
 import ./belt { Belt }
 import ./game
 import ./picture/layout { Layout }
-import ./picture/scene
+import ./picture/scene { Focus, Scene }
 import ./rules/grid { Spot, spots }
 import ./words
 
 pub view Board() {
   live layout = Layout.of(game.setting.puzzle)
-  live picture =
-    scene.compose(game.setting.puzzle, game.sheet, scene.Focus { selected: game.selected })
+  live picture = current_scene()
 
   <div class="board">
     <Belt scene={@picture} description={words.crop(game.setting.puzzle)}/>
@@ -17,6 +16,17 @@ pub view Board() {
       for spot in spots(@layout.side) key spot.name() { <HoleButton layout={@layout} spot={spot}/> }
     </div>
   </div>
+}
+
+fn current_scene() -> Scene {
+  // The selection would only distract from the potatoes while they ride.
+  focus = Focus { selected: if game.stage == :running { none } else { game.selected } }
+  still = scene.compose(game.setting.puzzle, game.sheet, focus)
+  if game.run is some(run) {
+    still.during(game.setting.puzzle, run, game.run_seconds)
+  } else {
+    still
+  }
 }
 
 view HoleButton(layout: Layout, spot: Spot) {

@@ -1,16 +1,38 @@
 // The state of play, and each thing that the player can do to it.
 import extra/undo { History }
+import ./picture/prize
+import ./picture/run { Run }
 import ./rules/grid { Spot }
 import ./rules/level { BedId }
 import ./rules/setter
 import ./rules/sheet { Mark, Sheet }
+
+// A hidden tab gets no frames, so a longer gap than this, in milliseconds, counts as this one.
+const longest_frame = 250.0
+
+pub type Stage = numbering | repeating | ready | running | misgraded | graded
 
 pub var setting = setter.set(BedId { level: :seedlings, number: 1 })
 pub var sheet = @setting.puzzle.blank_sheet()
 pub var selected = Spot { row: 0, column: 0 }
 pub var history = History<Sheet>.new()
 
+// A run stays on show after it ends, until the sheet changes.
+pub var run: Run? = none
+pub var run_seconds = 0.0
+
+pub live stage = current_stage()
 pub live is_blank = @sheet == @setting.puzzle.blank_sheet()
+
+fn current_stage() -> Stage {
+  if @run is some(run) {
+    if @run_seconds < run.duration() { return :running }
+    return if @setting.puzzle.accepts(run.bed) { :graded } else { :misgraded }
+  }
+
+  if not @sheet.clashes().is_empty() { return :repeating }
+  if @sheet.unnumbered().is_empty() { :ready } else { :numbering }
+}
 
 pub fn select(spot: Spot) { @selected = spot }
 
@@ -30,12 +52,44 @@ pub fn mark(it: Mark) {
 
 pub fn start_over() { change_sheet(@setting.puzzle.blank_sheet()) }
 
-pub fn undo() { @history.undo(edit @sheet) }
+pub fn undo() {
+  if @history.undo(edit @sheet) { after_change() }
+}
 
-pub fn redo() { @history.redo(edit @sheet) }
+pub fn redo() {
+  if @history.redo(edit @sheet) { after_change() }
+}
 
 fn change_sheet(take changed: Sheet) {
   if changed == @sheet { return }
   @history.record(@sheet)
   @sheet = changed
+  after_change()
+}
+
+fn after_change() {
+  play.stop()
+  @run = none
+}
+
+pub fn run_or_skip() {
+  if @run is some(run) and @stage == :running {
+    @run_seconds = run.duration()
+  } else if @stage != :repeating and @sheet.finished_bed() is some(bed) {
+    play(Run(@setting.puzzle, bed))
+  }
+}
+
+action play(take started: Run) {
+  restart if running
+
+  end = started.duration() + prize.duration
+  @run = started
+  @run_seconds = if Window.matches_media("(prefers-reduced-motion: reduce)") { end } else { 0.0 }
+  var last_frame = await Window.next_frame()
+  while @run_seconds < end {
+    now = await Window.next_frame()
+    @run_seconds += min(now - last_frame, longest_frame) / 1000.0
+    last_frame = now
+  }
 }

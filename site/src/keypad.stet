@@ -67,6 +67,9 @@ view Facts() {
     } else {
       "Its bin has no label."
     }
+    if game.stage is :graded | :misgraded and game.run is some(run) {
+      " This run put in {words.contents(@puzzle.crop.caught(run.bed, :under(game.selected)))}."
+    }
   </p>
 }
 

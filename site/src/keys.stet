@@ -4,7 +4,7 @@ import ./board
 import ./game
 import ./rules/sheet { Limits, Mark }
 
-type Action = mark(Mark) | move(down: Int, right: Int) | undo | redo
+type Action = mark(Mark) | move(down: Int, right: Int) | undo | redo | run
 
 var listener = shortcuts.Listener()
 
@@ -17,6 +17,7 @@ live commands = marking_commands() + [
   Command { id: Action.move(0, 1), label: "Go right", keys: "right" },
   Command { id: Action.undo, label: "Undo", keys: "mod+z" },
   Command { id: Action.redo, label: "Redo", keys: "mod+shift+z" },
+  Command { id: Action.run, label: "Run the belt", keys: "r" },
 ]
 
 fn marking_commands() -> List<Command<Action>> {
@@ -38,5 +39,6 @@ pub fn press(event: KeyEvent) {
     }
     :undo => game.undo()
     :redo => game.redo()
+    :run => if not event.repeat { game.run_or_skip() }
   }
 }

@@ -29,3 +29,7 @@ pub fn paint_at(tab: BrowserTab, at: Point, layout: Layout = seedlings) -> (Int,
   color = tab.color_at(canvas, at.x * scale, at.y * scale)
   (color.r, color.g, color.b)
 }
+
+pub const first_answer = "321 132 213"
+
+pub fn status(tab: BrowserTab) -> Text { tab.texts(css(".standing [role=status] > *")).join(": ") }

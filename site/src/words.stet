@@ -1,5 +1,5 @@
 // The sentences that the page says about holes, bins and hints.
-import ./rules/bed { Bin, Gauge }
+import ./rules/bed { Bed, Bin, Gauge }
 import ./rules/grid { Spot, lanes }
 import ./rules/hint { Hint, Step }
 import ./rules/puzzle { Label, Measure, Puzzle }
@@ -65,6 +65,20 @@ pub fn crop(puzzle: Puzzle) -> Text {
     .map(lane => "{capitalized(lane.name())} carries {sizes(puzzle.crop.load(lane), "and")}.")
   crates = puzzle.labels.filter(it => it.bin is :beyond(_)).map(label)
   (loads + crates).join(" ")
+}
+
+// How many labels a run got wrong, and the first of them.
+pub fn mismatches(puzzle: Puzzle, bed: Bed) -> Text {
+  wrong = puzzle.labels.filter(it => not puzzle.agrees(bed, it))
+  first = wrong.first() else return ""
+  caught = Label { ..first, amount: first.measure.of_all(puzzle.crop.caught(bed, first.bin)) }
+  count = wrong.size.with_noun("label doesn't", "labels don't")
+  "{count} match. {label(caught)} Its label says {first.amount}."
+}
+
+pub fn contents(potatoes: [Gauge]) -> Text {
+  if potatoes.is_empty() { return "nothing" }
+  series(potatoes.sorted().map(size => "a {size}"), "and")
 }
 
 pub fn hint(puzzle: Puzzle, sheet: Sheet, it: Hint) -> Text {

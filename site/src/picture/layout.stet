@@ -1,4 +1,5 @@
 // Where each part of the harvester is, in the picture's own units. It's as wide as it's tall.
+import math { tau }
 import ../rules/bed { Bin, Gauge }
 import ../rules/grid { Lane, Side, Spot, lanes }
 import ../rules/puzzle { Puzzle }
@@ -22,6 +23,11 @@ pub fn Point.plus(self, x: F64, y: F64) -> Point { Point { x: @x + x, y: @y + y 
 
 pub fn Point.toward(self, other: Point, share: F64) -> Point {
   @plus((other.x - @x) * share, (other.y - @y) * share)
+}
+
+// The point at this distance, a fraction of a turn clockwise from the right.
+pub fn Point.around(self, distance: F64, turns: F64) -> Point {
+  @plus(distance * (turns * tau).cos(), distance * (turns * tau).sin())
 }
 
 pub fn Point.distance_along(self, lane: Lane, other: Point) -> F64 {
@@ -89,6 +95,14 @@ pub fn Layout.mouth(self, bin: Bin) -> Point {
 
 pub fn Layout.tag(self, bin: Bin) -> Point {
   @mouth(bin).plus(0.0, if bin is :beyond(:column(_)) { 34.0 } else { 43.0 })
+}
+
+// A flywheel fills the corner between the hoppers.
+pub fn Layout.wheel_radius(self) -> F64 { (@hopper_end() - margin) * 0.37 }
+
+pub fn Layout.wheel(self) -> Point {
+  inset = margin + @wheel_radius() + 10.0
+  Point { x: inset, y: inset }
 }
 
 // Where a potato waits. The last of a load is nearest the belt.

@@ -1,9 +1,8 @@
 // Painting the harvester itself, which is the same whatever the player has marked.
 import browser
-import math { tau }
 import ../rules/grid { Lane, column_letter, lanes, spots }
 import ./brush { Pen }
-import ./layout { Area, Layout, Point, margin, rail }
+import ./layout { Area, Layout, Point, rail }
 
 const paint_red = "#c2402b"
 const dark_red = "#84261a"
@@ -76,11 +75,9 @@ fn paint_lane_name(pen: Pen, layout: Layout, lane: Lane) {
   }
 }
 
-// A flywheel fills the corner between the hoppers, and drives the belt through a small pulley.
+// The flywheel drives the belt through a small pulley under the chassis.
 fn paint_motor(pen: Pen, layout: Layout, turns: F64) {
-  corner = layout.hopper_end()
-  radius = (corner - margin) * 0.38
-  hub = Point { x: margin + radius + 10.0, y: margin + radius + 10.0 }
+  (hub, radius, corner) = (layout.wheel(), layout.wheel_radius(), layout.hopper_end())
   pulley = Point { x: corner + 6.0, y: corner + 6.0 }
   for side in [-1.0, 1.0] {
     brush.line(
@@ -97,23 +94,14 @@ fn paint_motor(pen: Pen, layout: Layout, turns: F64) {
 
 fn paint_wheel(pen: Pen, hub: Point, radius: F64, turns: F64) {
   for tread in 0..14 {
-    brush.disc(pen, spoke_end(hub, radius, turns + F64(tread) / 14.0), radius * 0.11, steel)
+    brush.disc(pen, hub.around(radius, turns + F64(tread) / 14.0), radius * 0.11, steel)
   }
 
   brush.disc(pen, hub, radius - 1.0, steel)
   brush.disc(pen, hub, radius * 0.7, "#eab530")
   for number in 0..6 {
-    brush.disc(
-      pen,
-      spoke_end(hub, radius * 0.45, turns + F64(number) / 6.0),
-      radius * 0.11,
-      "#a87714",
-    )
+    brush.disc(pen, hub.around(radius * 0.45, turns + F64(number) / 6.0), radius * 0.11, "#a87714")
   }
 
   brush.disc(pen, hub, radius * 0.2, paint_red)
-}
-
-fn spoke_end(hub: Point, length: F64, turns: F64) -> Point {
-  hub.plus(length * (turns * tau).cos(), length * (turns * tau).sin())
 }

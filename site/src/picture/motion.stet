@@ -1,5 +1,5 @@
 // Where each potato is at each moment of a run.
-import math { pi, tau }
+import math { pi }
 import ../rules/bed { Gauge }
 import ../rules/grid { Lane }
 import ./layout { Layout, Point, hopper_scale }
@@ -81,16 +81,15 @@ fn riding(layout: Layout, ride: Ride, queued: Potato, seconds: F64) -> Potato {
 fn heaped(layout: Layout, run: Run, ride: Ride, potato: Potato) -> Potato {
   fellows = run.rides.filter(other => other.bin == ride.bin)
   place = fellows.find(ride) else panic("the ride isn't part of this run")
-  angle = tau * F64(place) / F64(fellows.size)
-  (radius, spread, turn) = match ride.bin {
-    :under(spot) =>
-      (potato.radius * 0.46, layout.radius(run.bed.hole(spot)) - potato.radius * 0.5, 0.8)
-    :beyond(_) => (potato.radius * 0.85, if fellows.size > 1 { 14.0 } else { 0.0 }, 0.3)
+  turns = F64(place) / F64(fellows.size)
+  (radius, spread) = match ride.bin {
+    :under(spot) => (potato.radius * 0.46, layout.radius(run.bed.hole(spot)) - potato.radius * 0.5)
+    :beyond(_) => (potato.radius * 0.85, if fellows.size > 1 { 15.0 } else { 0.0 })
   }
 
   Potato {
     ..potato,
-    at: layout.mouth(ride.bin).plus(spread * (angle + turn).cos(), spread * (angle + turn).sin()),
+    at: layout.mouth(ride.bin).around(spread, turns + 0.125),
     radius,
     is_in_hole: ride.bin is :under(_),
   }

@@ -7,6 +7,7 @@ import ./brush { Pen }
 import ./layout { Area, Layout, margin }
 import ./machine
 import ./potato
+import ./prize
 import ./scene { Hole, Scene, Tag, Verdict }
 
 const darkness = "#1e1511"
@@ -35,6 +36,7 @@ fn paint_scene(pen: Pen, scene: Scene) {
   watched = scene.focus.selected.map(spot => layout.hole(spot))
   machine.paint(pen, layout, scene.running_for)
   if scene.focus.selected is some(spot) { paint_selection(pen, layout, spot) }
+  for ghost in scene.ghosts { potato.paint_ghost(pen, ghost) }
   for hole in scene.holes { paint_hole(pen, layout, hole) }
   for it in scene.potatoes {
     if it.is_in_hole { potato.paint(pen, it, watched) }
@@ -45,6 +47,8 @@ fn paint_scene(pen: Pen, scene: Scene) {
   for it in scene.potatoes {
     if not it.is_in_hole { potato.paint(pen, it, watched) }
   }
+
+  if scene.won_for is some(seconds) { prize.paint(pen, layout, seconds) }
 }
 
 // The two lanes are lit as far as the selected hole, since only those parts decide what it catches.

@@ -20,6 +20,13 @@ pub fn paint(pen: Pen, potato: Potato, watched: Point?) {
   pen.restore()
 }
 
+pub fn paint_ghost(pen: Pen, potato: Potato) {
+  trace_skin(pen, potato, potato.at)
+  pen.fill_style = "rgb(30 15 5 / 0.3)"
+  pen.fill()
+  brush.write(pen, "{potato.size}", potato.at, 20.0, "#d9b98a")
+}
+
 fn paint_face(pen: Pen, potato: Potato, watched: Point?) {
   paint_eyes(pen, potato.radius, gaze(potato, watched))
   figure = min(11.0 + potato.radius * 0.58, potato.radius * 1.3)

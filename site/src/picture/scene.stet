@@ -16,14 +16,17 @@ pub data Tag { at: Point, measure: Measure, text: Text, verdict: Verdict = :unde
 // What the player's attention is drawn to.
 pub data Focus { selected: Spot? = none }
 
-// `running_for` is how long the machine has been going, in seconds.
+// `running_for` is how long the machine has been going, and `won_for` is how long ago a run ended
+// with every label right. Both are in seconds.
 pub data Scene {
   layout: Layout,
   focus: Focus,
   holes: List<Hole>,
   tags: List<Tag>,
   potatoes: List<Potato>,
+  ghosts: List<Potato> = [],  // These mark where potatoes waited, so that the clues stay on show.
   running_for: F64 = 0.0,
+  won_for: F64? = none,
 }
 
 pub fn compose(puzzle: Puzzle, sheet: Sheet, focus: Focus) -> Scene {
@@ -38,7 +41,13 @@ pub fn Scene.during(self, puzzle: Puzzle, run: Run, seconds: F64) -> Scene {
     ..self,
     tags: puzzle.labels.map(label => running_tag(@layout, label, run, seconds)),
     potatoes: run.rides.map(ride => motion.during(@layout, run, ride, seconds)),
+    ghosts: waiting_potatoes(puzzle, @layout),
     running_for: min(seconds, run.duration()),
+    won_for: if seconds >= run.duration() and puzzle.accepts(run.bed) {
+      seconds - run.duration()
+    } else {
+      none
+    },
   }
 }
 

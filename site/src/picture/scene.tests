@@ -57,6 +57,7 @@ test "each potato comes to rest inside its own hole or crate" {
   })
 
   expect sizes_in == [[1, 2, 1], [], [3, 3], [2, 3, 3], [4, 2, 4], [], [4], [], []]
+  expect scene.ghosts == compose(sample_puzzle(), Sheet.blank(3, 4), Focus {}).potatoes
   crated = scene.potatoes.filter(it => not it.is_in_hole)
   expect crated.map(it => (it.size, it.at.x, it.at.y))
     == [(4, 536.0, 232.0), (5, 536.0, 432.0), (4, 442.0, 526.0)]
