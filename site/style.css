@@ -53,8 +53,12 @@ button { touch-action: manipulation; }
 .keys.sizes button { height: 3rem; font-size: 1.35rem; }
 .keys button[aria-pressed="true"] { background: #2f5d48; border-color: #2f5d48; color: white; }
 
-.standing p { min-height: 2lh; color: var(--muted-foreground); }
-.standing .primary { height: 2.75rem; font-size: 1rem; }
+.standing [role="status"] { min-height: 4.75rem; }
+.standing p { color: var(--muted-foreground); }
+.standing .hint { padding-inline-start: 0.7rem; border-inline-start: 4px solid light-dark(#7a35c9, #c79bff); color: inherit; }
+.actions { display: flex; gap: 0.5rem; }
+.actions > * { flex: 1; height: 2.75rem; font-size: 1rem; }
+.actions > :not(.primary) { background: var(--straw); border: 1px solid var(--edge); }
 .stage-repeating h2, .stage-misgraded h2 { color: var(--primary-text); }
 .stage-graded h2 { color: var(--leaf); }
 

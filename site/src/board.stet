@@ -3,6 +3,7 @@ import ./belt { Belt }
 import ./game
 import ./picture/layout { Layout }
 import ./picture/scene { Focus, Scene }
+import ./rules/bed { Bin }
 import ./rules/grid { Spot, spots }
 import ./words
 
@@ -20,13 +21,18 @@ pub view Board() {
 
 fn current_scene() -> Scene {
   // The selection would only distract from the potatoes while they ride.
-  focus = Focus { selected: if game.stage == :running { none } else { game.selected } }
+  selected = if game.stage == :running { none } else { some(game.selected) }
+  focus = Focus { selected, cited: cited_bin() }
   still = scene.compose(game.setting.puzzle, game.sheet, focus)
   if game.run is some(run) {
     still.during(game.setting.puzzle, run, game.run_seconds)
   } else {
     still
   }
+}
+
+fn cited_bin() -> Bin? {
+  if game.hint is some(:step(step)) and step.reason is :label(label) { label.bin } else { none }
 }
 
 view HoleButton(layout: Layout, spot: Spot) {

@@ -3,9 +3,10 @@ import extra/undo { History }
 import ./picture/prize
 import ./picture/run { Run }
 import ./rules/grid { Spot }
+import ./rules/hint { Hint, next_hint }
 import ./rules/level { BedId }
 import ./rules/setter
-import ./rules/sheet { Mark, Sheet }
+import ./rules/sheet { Limits, Mark, Sheet }
 
 // A hidden tab gets no frames, so a longer gap than this, in milliseconds, counts as this one.
 const longest_frame = 250.0
@@ -16,6 +17,7 @@ pub var setting = setter.set(BedId { level: :seedlings, number: 1 })
 pub var sheet = @setting.puzzle.blank_sheet()
 pub var selected = Spot { row: 0, column: 0 }
 pub var history = History<Sheet>.new()
+pub var hint: Hint? = none
 
 // A run stays on show after it ends, until the sheet changes.
 pub var run: Run? = none
@@ -70,6 +72,28 @@ fn change_sheet(take changed: Sheet) {
 fn after_change() {
   play.stop()
   @run = none
+  @hint = none
+}
+
+pub live has_hint = @stage is :numbering | :repeating | :misgraded
+
+// The first call shows a hint, and the second acts on it.
+pub fn hint_or_follow() {
+  if @hint is some(shown) { return follow(shown) }
+  if not @has_hint { return }
+  found = next_hint(@setting, @sheet) else return
+  select(found.spot())
+  @hint = found
+}
+
+fn follow(shown: Hint) {
+  var marked = @sheet
+  marked.set(
+    shown.spot(),
+    if shown is :step(step) { step.limits } else { Limits.open(@sheet.widest) },
+  )
+  select(shown.spot())
+  change_sheet(marked)
 }
 
 pub fn run_or_skip() {
@@ -84,6 +108,7 @@ action play(take started: Run) {
   restart if running
 
   end = started.duration() + prize.duration
+  @hint = none
   @run = started
   @run_seconds = if Window.matches_media("(prefers-reduced-motion: reduce)") { end } else { 0.0 }
   var last_frame = await Window.next_frame()

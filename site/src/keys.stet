@@ -4,7 +4,7 @@ import ./board
 import ./game
 import ./rules/sheet { Limits, Mark }
 
-type Action = mark(Mark) | move(down: Int, right: Int) | undo | redo | run
+type Action = mark(Mark) | move(down: Int, right: Int) | undo | redo | run | hint
 
 var listener = shortcuts.Listener()
 
@@ -18,6 +18,7 @@ live commands = marking_commands() + [
   Command { id: Action.undo, label: "Undo", keys: "mod+z" },
   Command { id: Action.redo, label: "Redo", keys: "mod+shift+z" },
   Command { id: Action.run, label: "Run the belt", keys: "r" },
+  Command { id: Action.hint, label: "Get a hint, or follow it", keys: "h" },
 ]
 
 fn marking_commands() -> List<Command<Action>> {
@@ -39,6 +40,7 @@ pub fn press(event: KeyEvent) {
     }
     :undo => game.undo()
     :redo => game.redo()
+    :hint => if not event.repeat { game.hint_or_follow() }
     :run => if not event.repeat { game.run_or_skip() }
   }
 }

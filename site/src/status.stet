@@ -5,30 +5,53 @@ import ./words
 
 pub view Status() {
   <section class="card standing stage-{game.stage.name}" aria-label="Progress">
-    <div role="status"><Message/></div>
-
-    // This is one button throughout, so that it keeps the focus as the stage changes.
-    <button
-      class="primary"
-      disabled={game.stage is :numbering | :repeating}
-      on.click={game.run_or_skip()}
-    >
-      match game.stage {
-        :running => {
-          <Icon name={icons.fast_forward}/>
-          "Skip to the end"
-        }
-        :misgraded | :graded => {
-          <Icon name={icons.play}/>
-          "Watch again"
-        }
-        else => {
-          <Icon name={icons.play}/>
-          "Run the belt"
-        }
+    <div role="status">
+      if game.hint is some(hint) {
+        <p class="hint">{words.hint(game.setting.puzzle, game.sheet, hint)}</p>
+      } else {
+        <Message/>
       }
-    </button>
+    </div>
+    <div class="actions">
+      if game.has_hint { <HintButton/> }
+      <RunButton/>
+    </div>
   </section>
+}
+
+// These two change their words and stay the same buttons, so that they keep the focus.
+view HintButton() {
+  <button on.click={game.hint_or_follow()}>
+    match game.hint {
+      none => {
+        <Icon name={icons.lightbulb}/>
+        "Hint"
+      }
+      some(:mistake(_)) => {
+        <Icon name={icons.eraser}/>
+        "Rub it out"
+      }
+      some(:step(_)) => {
+        <Icon name={icons.pencil}/>
+        "Mark it"
+      }
+    }
+  </button>
+}
+
+view RunButton() {
+  <button
+    class="primary"
+    disabled={game.stage is :numbering | :repeating}
+    on.click={game.run_or_skip()}
+  >
+    <Icon name={if game.stage == :running { icons.fast_forward } else { icons.play }}/>
+    match game.stage {
+      :running => "Skip to the end"
+      :misgraded | :graded => "Watch again"
+      :numbering | :repeating | :ready => "Run the belt"
+    }
+  </button>
 }
 
 view Message() {

@@ -1,5 +1,5 @@
 import test_tabs { BrowserTab, css, open_blank_tab, open_tab, wait }
-import ./player { fill, first_answer, hole, paint_at, seedlings, status }
+import ./player { fill, first_answer, hole, paint_at, says, seedlings, status }
 import ./rules/samples { spot }
 
 with test_tabs
@@ -85,4 +85,41 @@ test "someone who asks for less motion gets the result at once" {
   fill(tab, first_answer)
   tab.click("Run the belt")
   expect status(tab).starts_with("Graded!")
+}
+
+test "a hint explains a step, and only marks it when asked" {
+  tab = filled("3.. ... ...")
+  tab.click("Hint")
+  expect status(tab)
+    .starts_with("The bin under A3 caught a total size of 3. If A2 were 2, the total would be 1.")
+  expect tab.is_visible("Hole A2") and says(tab, "A2") == "A2, unknown."
+  cited_edge = seedlings.tile(spot("A3")).middle().plus(-45.0, 0.0)
+  expect paint_at(tab, cited_edge) == (0x7a, 0x35, 0xc9)
+
+  // The mark goes to the hint's hole, though the player has looked at another since.
+  tab.click(hole("C1"))
+  tab.click("Mark it")
+  expect (says(tab, "A2"), says(tab, "C1")) == ("A2, size 1.", "C1, unknown.")
+  expect paint_at(tab, cited_edge) != (0x7a, 0x35, 0xc9)
+  tab.click("Undo")
+  expect says(tab, "A2") == "A2, unknown."
+}
+
+test "a hint points out a wrong mark, and goes when the sheet changes" {
+  tab = filled("... 2.. ...")
+  tab.click("Hint")
+  expect status(tab) == "Have another look at A2. It isn't size 2."
+  tab.click("Rub it out")
+  expect says(tab, "A2") == "A2, unknown."
+  tab.click("Hint")
+  fill(tab, "3.. ... ...")
+  expect status(tab).starts_with("8 holes to number") and tab.is_visible("Hint")
+}
+
+test "following every hint grades the bed" {
+  tab = filled("... ... ...")
+  for _ in 0..20 { tab.press("h") }
+  tab.click("Run the belt")
+  tab.click("Skip to the end")
+  expect status(tab).starts_with("Graded!") and not tab.is_visible("Hint")
 }

@@ -1,5 +1,6 @@
 // Painting a scene on a canvas.
 import browser
+import ../rules/bed { Bin }
 import ../rules/grid { Lane, Spot }
 import ../rules/puzzle { Measure }
 import ../rules/sheet { Limits }
@@ -36,6 +37,7 @@ fn paint_scene(pen: Pen, scene: Scene) {
   watched = scene.focus.selected.map(spot => layout.hole(spot))
   machine.paint(pen, layout, scene.running_for)
   if scene.focus.selected is some(spot) { paint_selection(pen, layout, spot) }
+  if scene.focus.cited is some(bin) { paint_citation(pen, layout, bin) }
   for ghost in scene.ghosts { potato.paint_ghost(pen, ghost) }
   for hole in scene.holes { paint_hole(pen, layout, hole) }
   for it in scene.potatoes {
@@ -67,6 +69,16 @@ fn paint_selection(pen: Pen, layout: Layout, spot: Spot) {
 
   brush.slab(pen, layout.tile(spot).inset(1.2), 6.0, "rgb(255 226 120 / 0.7)")
   brush.frame(pen, layout.tile(spot).inset(1.5), 7.0, "#ffc933", 4.5)
+}
+
+fn paint_citation(pen: Pen, layout: Layout, bin: Bin) {
+  area = match bin {
+    :under(spot) => layout.tile(spot)
+    :beyond(lane) => layout.crate(lane)
+  }
+
+  brush.slab(pen, area.inset(5.0), 5.0, "rgb(200 150 255 / 0.35)")
+  brush.frame(pen, area.inset(5.0), 5.0, "#7a35c9", 4.0)
 }
 
 fn paint_hole(pen: Pen, layout: Layout, hole: Hole) {

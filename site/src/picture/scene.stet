@@ -1,5 +1,5 @@
 // All that one frame shows, as plain values. The painter adds nothing but decoration.
-import ../rules/bed { Gauge }
+import ../rules/bed { Bin, Gauge }
 import ../rules/grid { Spot, lanes, spots }
 import ../rules/puzzle { Label, Measure, Puzzle }
 import ../rules/sheet { Limits, Sheet }
@@ -13,8 +13,8 @@ pub type Verdict = undecided | right | wrong
 
 pub data Tag { at: Point, measure: Measure, text: Text, verdict: Verdict = :undecided }
 
-// What the player's attention is drawn to.
-pub data Focus { selected: Spot? = none }
+// What the player's attention is drawn to. `cited` is the bin that a hint reasons from.
+pub data Focus { selected: Spot? = none, cited: Bin? = none }
 
 // `running_for` is how long the machine has been going, and `won_for` is how long ago a run ended
 // with every label right. Both are in seconds.

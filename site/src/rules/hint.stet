@@ -11,6 +11,13 @@ pub data Step { spot: Spot, limits: Limits, reason: Reason }
 
 pub type Hint = mistake(Spot) | step(Step)
 
+pub fn Hint.spot(self) -> Spot {
+  match self {
+    :mistake(spot) => spot
+    :step(step) => step.spot
+  }
+}
+
 // A wrong mark comes first, since anything that's deduced from it could be wrong too.
 pub fn next_hint(setting: Setting, sheet: Sheet) -> Hint? {
   require sheet.side == setting.puzzle.side
