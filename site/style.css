@@ -10,6 +10,7 @@
   --furrow: light-dark(#efdfbc, #2a2018);
   --paper: light-dark(#fffaee, #362a20);
   --edge: light-dark(#d9c398, #54422f);
+  --chosen: light-dark(#2f5d48, #3d7a5e);
   --leaf: light-dark(#2c6e3f, #8fd6a0);
 }
 
@@ -29,6 +30,19 @@ body {
 .masthead { display: flex; align-items: center; gap: 0.5rem; margin-block-end: 0.75rem; }
 h1 { flex: 1; font-size: 1.75rem; color: var(--primary-text); }
 main { display: grid; grid-template-columns: var(--board) 1fr; gap: 1.5rem; align-items: start; }
+
+.levels { display: flex; gap: 0.15rem; padding: 0.2rem; border: 1px solid var(--edge); border-radius: var(--radius); background: var(--paper); }
+.levels a { flex: 1; display: grid; padding: 0.2rem 0.7rem; border-radius: 0.5rem; color: inherit; font-weight: 600; line-height: 1.2; text-align: center; text-decoration: none; }
+.levels small { font-size: 0.7rem; font-weight: 400; color: inherit; }
+.levels a:hover { background: var(--straw); }
+.levels a[aria-current] { background: var(--chosen); color: white; }
+
+dialog { background: var(--paper); }
+.beds { display: grid; grid-template-columns: repeat(auto-fill, minmax(2.4rem, 1fr)); gap: 0.25rem; }
+.beds a { display: grid; place-items: center; aspect-ratio: 1; border-radius: 50%; background: var(--straw); color: inherit; text-decoration: none; }
+.beds a.begun { background: #ffd970; color: #3a2412; }
+.beds a.graded { background: #24508c; color: white; }
+.beds a[aria-current] { box-shadow: 0 0 0 2px var(--primary-text); font-weight: 700; }
 
 .board { position: relative; }
 canvas { display: block; width: 100%; aspect-ratio: 1; }
@@ -51,7 +65,7 @@ button { touch-action: manipulation; }
 .keys button { min-width: 0; padding: 0; font-weight: 700; background: var(--straw); border: 1px solid var(--edge); }
 .keys button:hover { border-color: var(--leaf); }
 .keys.sizes button { height: 3rem; font-size: 1.35rem; }
-.keys button[aria-pressed="true"] { background: #2f5d48; border-color: #2f5d48; color: white; }
+.keys button[aria-pressed="true"] { background: var(--chosen); border-color: var(--chosen); color: white; }
 
 .standing [role="status"] { min-height: 4.75rem; }
 .standing p { color: var(--muted-foreground); }
@@ -66,7 +80,10 @@ button { touch-action: manipulation; }
 
 @media (max-width: 55rem) {
   .page { width: auto; max-width: 36rem; padding: 0.5rem; }
-  h1 { font-size: 1.1rem; }
+  .masthead { flex-wrap: wrap; gap: 0.25rem 0; margin-block-end: 0.25rem; }
+  h1 { font-size: 1rem; }
+  .levels { order: 1; width: 100%; font-size: 0.8rem; }
+  .levels a { padding-inline: 0.2rem; }
   main { grid-template-columns: minmax(0, 1fr); gap: 0.5rem; }
   .card { padding: 0.75rem; }
 }

@@ -1,9 +1,11 @@
 import icons { Icon }
 import site
+import widgets/toasts
 import ./board { Board }
 import ./game
 import ./keypad { Keypad }
 import ./keys
+import ./picker { BedChooser, Levels }
 import ./status { Status }
 
 const config = site.Config { base: "./" }
@@ -12,6 +14,8 @@ view Page() {
   <div class="page" on.keydown={keys.press(event)}>
     <header class="masthead">
       <h1>"Holes in the Harvester Belt"</h1>
+      <Levels/>
+      <BedChooser/>
     </header>
     <main>
       <Board/>
@@ -21,6 +25,7 @@ view Page() {
         <Tools/>
       </div>
     </main>
+    <toasts.ToastList/>
   </div>
 }
 

@@ -1,7 +1,11 @@
 // The state of play, and each thing that the player can do to it.
+import router
+import storage
 import extra/undo { History }
+import widgets/toasts
 import ./picture/prize
 import ./picture/run { Run }
+import ./progress { Progress }
 import ./rules/grid { Spot }
 import ./rules/hint { Hint, next_hint }
 import ./rules/level { BedId }
@@ -13,8 +17,12 @@ const longest_frame = 250.0
 
 pub type Stage = numbering | repeating | ready | running | misgraded | graded
 
-pub var setting = setter.set(BedId { level: :seedlings, number: 1 })
-pub var sheet = @setting.puzzle.blank_sheet()
+live saved = storage.slot("harvester-belt", Progress(), on.outside_change: take_outside_marks())
+pub live progress = @saved.value
+
+pub var id = bed_in_address() else @progress.last_bed()
+pub live setting = setter.set(@id)
+pub var sheet = @progress.sheet(@id)
 pub var selected = Spot { row: 0, column: 0 }
 pub var history = History<Sheet>.new()
 pub var hint: Hint? = none
@@ -34,6 +42,45 @@ fn current_stage() -> Stage {
 
   if not @sheet.clashes().is_empty() { return :repeating }
   if @sheet.unnumbered().is_empty() { :ready } else { :numbering }
+}
+
+fn bed_in_address() -> BedId? { BedId.parse(try router.query("bed")) }
+
+task follow_address {
+  restart on router.query("bed")
+
+  if bed_in_address() is some(wanted) { return open(wanted) }
+  if router.query("bed") is not none {
+    toasts.show("That link doesn't lead to a bed.", kind: :warning)
+  }
+
+  router.replace("?bed={@id.key()}")
+}
+
+fn open(wanted: BedId) {
+  @saved.change(it => it.visit(wanted))
+  if wanted == @id { return }
+  @id = wanted
+  @selected = Spot { row: 0, column: 0 }
+  load_sheet()
+}
+
+// Another tab may have this bed open too. Undo would then rub out its work, so the history goes.
+fn take_outside_marks() {
+  if @progress.sheet(@id) != @sheet { load_sheet() }
+}
+
+fn load_sheet() {
+  @sheet = @progress.sheet(@id)
+  @history.clear()
+  clear_run_and_hint()
+}
+
+task record_grade {
+  run while @stage == :graded
+
+  graded = @id
+  @saved.change(it => it.grade(graded))
 }
 
 pub fn select(spot: Spot) { @selected = spot }
@@ -70,6 +117,12 @@ fn change_sheet(take changed: Sheet) {
 }
 
 fn after_change() {
+  (changed_id, changed_sheet) = (@id, @sheet)
+  @saved.change(it => it.keep(changed_id, changed_sheet))
+  clear_run_and_hint()
+}
+
+fn clear_run_and_hint() {
   play.stop()
   @run = none
   @hint = none

@@ -15,6 +15,11 @@ pub view Status() {
     <div class="actions">
       if game.has_hint { <HintButton/> }
       <RunButton/>
+      if game.stage == :graded and game.progress.next_ungraded(game.id) is some(next) {
+        <a class="button primary" href="?bed={next.key()}">
+          "Next bed" <Icon name={icons.arrow_right}/>
+        </a>
+      }
     </div>
   </section>
 }
@@ -41,7 +46,7 @@ view HintButton() {
 
 view RunButton() {
   <button
-    class="primary"
+    class.primary={game.stage is :ready | :running}
     disabled={game.stage is :numbering | :repeating}
     on.click={game.run_or_skip()}
   >

@@ -19,6 +19,10 @@ pub type BedNumber = Int where 1 <= it <= beds_per_level
 // The same id always gives the same puzzle.
 pub data BedId { level: Level, number: BedNumber }
 
+pub fn Level.beds(self) -> List<BedId> {
+  List.filled_by(beds_per_level, i => BedId { level: self, number: i + 1 })
+}
+
 pub fn BedId.key(self) -> Text { "{@level.name}-{@number}" }
 
 pub fn BedId.parse(key: Str) -> BedId? {

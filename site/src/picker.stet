@@ -1,0 +1,61 @@
+// Choosing a level, and a bed within it. Each is a link, so any bed can be shared by its address.
+import icons { Icon }
+import widgets/dialog
+import ./game
+import ./rules/level { BedId, Level, beds_per_level }
+
+pub view Levels() {
+  <nav class="levels" aria-label="Levels">
+    for level in Level.all {
+      <a
+        href="?bed={game.progress.last_bed_at(level).key()}"
+        aria-label={level.title}
+        aria-current={if level == game.id.level { "page" }}
+      >
+        {level.title}
+        <small>"{level.side}×{level.side}"</small>
+      </a>
+    }
+  </nav>
+}
+
+pub view BedChooser() {
+  var is_open = false
+
+  <button class="ghost" aria-haspopup="dialog" on.click={@is_open = true}>
+    <Icon name={if game.progress.is_graded(game.id) { icons.award } else { icons.layout_grid }}/>
+    "Bed {game.id.number}"
+  </button>
+  if @is_open {
+    <Beds level={game.id.level} on.close={@is_open = false}/>
+  }
+}
+
+view Beds(level: Level, on.close) {
+  <dialog.Dialog aria-label="Choose a bed" on.close={on.close()}>
+    <h2>{level.title}</h2>
+    <p>"{game.progress.graded_count(level)} of {beds_per_level} graded"</p>
+    <div class="beds">
+      for id in level.beds() key id.number { <BedLink id={id} on.choose={on.close()}/> }
+    </div>
+    <footer><button on.click={on.close()}>"Close"</button></footer>
+  </dialog.Dialog>
+}
+
+view BedLink(id: BedId, on.choose) {
+  live is_graded = game.progress.is_graded(id)
+  live is_begun = game.progress.is_begun(id)
+  live note = if @is_graded { ", graded" } else if @is_begun { ", begun" } else { "" }
+
+  <a
+    href="?bed={id.key()}"
+    class.graded={@is_graded}
+    class.begun={@is_begun}
+    aria-label="Number {id.number}{@note}"
+    aria-current={if id == game.id { "page" }}
+    autofocus={id == game.id}
+    on.click={on.choose()}
+  >
+    "{id.number}"
+  </a>
+}

@@ -1,0 +1,83 @@
+import test_tabs { css, open_tab, wait }
+import ./player { fill, first_answer, hole, says, status }
+
+with test_tabs
+
+test "each level keeps its own marks, and undo doesn't reach back into another bed" {
+  tab = open_tab("/")
+  fill(tab, "... ... .2.")
+  tab.click("Maincrop")
+  expect tab.address() == "/?bed=maincrop-1" and status(tab).starts_with("25 holes to number")
+  expect tab.is_disabled("Undo") and tab.count(css(".hole")) == 25
+  tab.click(hole("E5"))
+  tab.back()
+  expect says(tab, "B3") == "B3, size 2." and tab.is_visible("Hole A1")
+}
+
+test "a later visit comes back to the same bed, with its marks" {
+  tab = open_tab("/?bed=earlies-7")
+  tab.click("At most 3")
+  tab.visit("/")
+  expect tab.address() == "/?bed=earlies-7" and says(tab, "A1").starts_with("A1, at most 3.")
+  tab.click("Wonky")
+  tab.click("Earlies")
+  expect tab.is_visible("Bed 7")
+}
+
+test "the list of beds shows which are graded and which are begun" {
+  tab = open_tab("/")
+  fill(tab, first_answer)
+  tab.click("Run the belt")
+  tab.click("Skip to the end")
+  tab.click("Next bed")
+  expect status(tab).starts_with("9 holes to number")
+  tab.click("Size 1")
+  tab.click("Bed 2")
+  expect tab.is_visible("1 of 100 graded")
+  expect tab.is_visible("Number 1, graded") and tab.is_visible("Number 2, begun")
+  tab.click("Number 40")
+  expect tab.is_visible("Bed 40") and not tab.is_visible("1 of 100 graded")
+}
+
+test "neither a wrong run nor one that's left halfway grades a bed" {
+  tab = open_tab("/")
+  tab.set_frame_rate(5)
+  fill(tab, each("321 213 132", first_answer))
+  tab.click("Run the belt")
+  if says(tab, "A2") == "A2, size 2." { tab.click("Skip to the end") }
+  tab.click("Earlies")
+  wait(15s)
+  expect status(tab).starts_with("16 holes to number")
+  tab.click("Seedlings")
+  tab.click("Bed 1")
+  expect tab.is_visible("0 of 100 graded")
+}
+
+test "a link to no bed says so, and opens one that exists" {
+  tab = open_tab("/?bed=prize-101")
+  expect tab.is_visible("That link doesn't lead to a bed.")
+  expect tab.address() == "/?bed=seedlings-1"
+}
+
+test "two tabs share one bed's marks, and leave each other's beds alone" {
+  first = open_tab("/?bed=seedlings-1")
+  second = open_tab("/?bed=seedlings-1")
+  third = open_tab("/?bed=earlies-1")
+  third.click("Size 4")
+  fill(first, "..1 ... ...")
+  fill(second, "... 1.. ...")
+  wait(100ms)
+  expect (says(first, "A2"), says(second, "C1")) == ("A2, size 1.", "C1, size 1.")
+  expect first.is_disabled("Undo") and third.is_enabled("Undo")
+  third.reload()
+  expect says(third, "A1").starts_with("A1, size 4.")
+}
+
+test "a bed can still be played when nothing can be saved" {
+  tab = open_tab("/")
+  tab.set_storage_full(true)
+  fill(tab, first_answer)
+  tab.press("r")
+  tab.press("r")
+  expect status(tab).starts_with("Graded!")
+}

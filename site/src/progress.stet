@@ -1,0 +1,74 @@
+// What's kept between visits. Each bed goes by its key, such as "earlies-3".
+import json { Json }
+import ./rules/grid { spots }
+import ./rules/level { BedId, Level, beds_per_level }
+import ./rules/sheet { Limits, Sheet }
+
+// `marks` has two digits for each hole, its lower and upper limits. `recent` has the last bed that
+// was opened at each level, with the latest at the end.
+pub type Progress {
+  marks: Map<Text, Text> = Map(),
+  graded: Set<Text> = Set(),
+  recent: List<Text> = [],
+}
+
+pub Progress is Json
+
+pub fn Progress.new() -> Progress { Progress {} }
+
+pub fn Progress.keep(edit self, id: BedId, sheet: Sheet) {
+  if sheet == blank_sheet(id) {
+    _ = @marks.swap_remove(id.key())
+  } else {
+    @marks[id.key()] =
+      spots(sheet.side).map(spot => "{sheet.at(spot).low}{sheet.at(spot).high}").join("")
+  }
+}
+
+// Marks that make no sense for the bed, as if someone had edited them, give a blank sheet.
+pub fn Progress.sheet(self, id: BedId) -> Sheet {
+  digits = @marks.get(id.key()) else return blank_sheet(id)
+  read_sheet(id, digits) else blank_sheet(id)
+}
+
+fn blank_sheet(id: BedId) -> Sheet { Sheet.blank(id.level.side, id.level.widest) }
+
+fn read_sheet(id: BedId, digits: [u8]) -> Sheet? {
+  var sheet = blank_sheet(id)
+  if digits.size != 2 * sheet.side * sheet.side { return none }
+  for i, spot in spots(sheet.side) {
+    (low, high) = (try digits[2 * i].to_digit(10), try digits[2 * i + 1].to_digit(10))
+    if not (1 <= low <= high <= sheet.widest) { return none }
+    sheet.set(spot, Limits { low, high })
+  }
+
+  sheet
+}
+
+pub fn Progress.is_begun(self, id: BedId) -> Bool { @marks.has(id.key()) }
+
+pub fn Progress.is_graded(self, id: BedId) -> Bool { @graded.has(id.key()) }
+
+pub fn Progress.grade(edit self, id: BedId) { @graded.add(id.key()) }
+
+pub fn Progress.graded_count(self, level: Level) -> Int { level.beds().count(id => @is_graded(id)) }
+
+// The first bed after this one that hasn't been graded, going round to the start if need be.
+pub fn Progress.next_ungraded(self, id: BedId) -> BedId? {
+  left = id.level.beds().filter(other => other != id and not @is_graded(other))
+  left.min_by(other => (other.number - id.number).floor_mod(beds_per_level))
+}
+
+pub fn Progress.visit(edit self, id: BedId) {
+  @recent.retain(key => BedId.parse(key)?.level != id.level)
+  @recent.push(id.key())
+}
+
+pub fn Progress.last_bed(self) -> BedId {
+  @recent.filter_map(key => BedId.parse(key)).last() else BedId { level: :seedlings, number: 1 }
+}
+
+pub fn Progress.last_bed_at(self, level: Level) -> BedId {
+  visited = @recent.filter_map(key => BedId.parse(key))
+  visited.last_where(id => id.level == level) else BedId { level, number: 1 }
+}
