@@ -77,6 +77,13 @@ button { touch-action: manipulation; }
 .stage-graded h2 { color: var(--leaf); }
 
 .tools { display: flex; justify-content: space-between; }
+.rules { gap: 0.4rem; }
+.intro { padding: 0.25rem; font-size: 0.85rem; }
+
+.guide { width: min(48rem, 100vw - 1rem); max-width: none; }
+.guide header { display: flex; align-items: center; justify-content: space-between; }
+.lesson { display: grid; grid-template-columns: repeat(auto-fit, minmax(16rem, 1fr)); gap: 1.25rem; align-items: start; }
+.lesson .stack { --gap: 0.6rem; }
 
 @media (max-width: 55rem) {
   .page { width: auto; max-width: 36rem; padding: 0.5rem; }

@@ -3,9 +3,11 @@ import site
 import widgets/toasts
 import ./board { Board }
 import ./game
+import ./help { HelpButton, Rules }
 import ./keypad { Keypad }
 import ./keys
 import ./picker { BedChooser, Levels }
+import ./rules/level { first_bed }
 import ./status { Status }
 
 const config = site.Config { base: "./" }
@@ -16,13 +18,22 @@ view Page() {
       <h1>"Holes in the Harvester Belt"</h1>
       <Levels/>
       <BedChooser/>
+      <HelpButton/>
     </header>
+
+    // On a phone the rules are below the fold, so the very first bed has a word above it.
+    if game.id == first_bed {
+      <p class="narrow-only intro">
+        "Each potato drops through the first hole that fits. Number the holes from what landed in each bin."
+      </p>
+    }
     <main>
       <Board/>
       <div class="panel">
         <Keypad/>
         <Status/>
         <Tools/>
+        <Rules/>
       </div>
     </main>
     <toasts.ToastList/>

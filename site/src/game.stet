@@ -3,6 +3,7 @@ import router
 import storage
 import extra/undo { History }
 import widgets/toasts
+import ./frames
 import ./picture/prize
 import ./picture/run { Run }
 import ./progress { Progress }
@@ -11,9 +12,6 @@ import ./rules/hint { Hint, next_hint }
 import ./rules/level { BedId }
 import ./rules/setter
 import ./rules/sheet { Limits, Mark, Sheet }
-
-// A hidden tab gets no frames, so a longer gap than this, in milliseconds, counts as this one.
-const longest_frame = 250.0
 
 pub type Stage = numbering | repeating | ready | running | misgraded | graded
 
@@ -163,11 +161,10 @@ action play(take started: Run) {
   end = started.duration() + prize.duration
   @hint = none
   @run = started
-  @run_seconds = if Window.matches_media("(prefers-reduced-motion: reduce)") { end } else { 0.0 }
-  var last_frame = await Window.next_frame()
+  @run_seconds = if frames.is_motion_reduced() { end } else { 0.0 }
+  var clock = await frames.start()
   while @run_seconds < end {
-    now = await Window.next_frame()
-    @run_seconds += min(now - last_frame, longest_frame) / 1000.0
-    last_frame = now
+    elapsed = await clock.tick()
+    @run_seconds += elapsed
   }
 }

@@ -4,22 +4,28 @@ import ./board
 import ./game
 import ./rules/sheet { Limits, Mark }
 
-type Action = mark(Mark) | move(down: Int, right: Int) | undo | redo | run | hint
+pub type Action = mark(Mark) | move(down: Int, right: Int) | undo | redo | run | hint
+
+// These are the ones that the guide lists.
+pub const tool_commands: List<Command<Action>> = [
+  Command { id: :mark(:erase), label: "Erase", keys: "backspace" },
+  Command { id: :hint, label: "Get a hint, or follow it", keys: "h" },
+  Command { id: :run, label: "Run the belt", keys: "r" },
+  Command { id: :undo, label: "Undo", keys: "mod+z" },
+  Command { id: :redo, label: "Redo", keys: "mod+shift+z" },
+]
+
+const other_commands: List<Command<Action>> = [
+  Command { id: :mark(:erase), label: "Erase", keys: "delete" },
+  Command { id: :move(-1, 0), label: "Go up", keys: "up" },
+  Command { id: :move(1, 0), label: "Go down", keys: "down" },
+  Command { id: :move(0, -1), label: "Go left", keys: "left" },
+  Command { id: :move(0, 1), label: "Go right", keys: "right" },
+]
 
 var listener = shortcuts.Listener()
 
-live commands = marking_commands() + [
-  Command { id: Action.mark(:erase), label: "Erase", keys: "backspace" },
-  Command { id: Action.mark(:erase), label: "Erase", keys: "delete" },
-  Command { id: Action.move(-1, 0), label: "Go up", keys: "up" },
-  Command { id: Action.move(1, 0), label: "Go down", keys: "down" },
-  Command { id: Action.move(0, -1), label: "Go left", keys: "left" },
-  Command { id: Action.move(0, 1), label: "Go right", keys: "right" },
-  Command { id: Action.undo, label: "Undo", keys: "mod+z" },
-  Command { id: Action.redo, label: "Redo", keys: "mod+shift+z" },
-  Command { id: Action.run, label: "Run the belt", keys: "r" },
-  Command { id: Action.hint, label: "Get a hint, or follow it", keys: "h" },
-]
+live commands = marking_commands() + tool_commands + other_commands
 
 fn marking_commands() -> List<Command<Action>> {
   Limits.open(game.sheet.widest).sizes().flat_map(size => [

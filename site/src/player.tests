@@ -23,10 +23,14 @@ pub fn fill(tab: BrowserTab, text: Str) {
 pub const seedlings = Layout { side: 3, widest: 3, load: 2 }
 
 // The canvas's color at a point that's given in the picture's units.
-pub fn paint_at(tab: BrowserTab, at: Point, layout: Layout = seedlings) -> (Int, Int, Int) {
-  canvas = css(".board canvas")
-  scale = tab.bounding_box(canvas).width / layout.extent()
-  color = tab.color_at(canvas, at.x * scale, at.y * scale)
+pub fn paint_at(
+  tab: BrowserTab,
+  at: Point,
+  layout: Layout = seedlings,
+  canvas: Str = ".board canvas",
+) -> (Int, Int, Int) {
+  scale = tab.bounding_box(css(canvas)).width / layout.extent()
+  color = tab.color_at(css(canvas), at.x * scale, at.y * scale)
   (color.r, color.g, color.b)
 }
 

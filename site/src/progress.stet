@@ -1,7 +1,7 @@
 // What's kept between visits. Each bed goes by its key, such as "earlies-3".
 import json { Json }
 import ./rules/grid { spots }
-import ./rules/level { BedId, Level, beds_per_level }
+import ./rules/level { BedId, Level, beds_per_level, first_bed }
 import ./rules/sheet { Limits, Sheet }
 
 // `marks` has two digits for each hole, its lower and upper limits. `recent` has the last bed that
@@ -65,7 +65,7 @@ pub fn Progress.visit(edit self, id: BedId) {
 }
 
 pub fn Progress.last_bed(self) -> BedId {
-  @recent.filter_map(key => BedId.parse(key)).last() else BedId { level: :seedlings, number: 1 }
+  @recent.filter_map(key => BedId.parse(key)).last() else first_bed
 }
 
 pub fn Progress.last_bed_at(self, level: Level) -> BedId {

@@ -19,6 +19,8 @@ pub type BedNumber = Int where 1 <= it <= beds_per_level
 // The same id always gives the same puzzle.
 pub data BedId { level: Level, number: BedNumber }
 
+pub const first_bed = BedId { level: :seedlings, number: 1 }
+
 pub fn Level.beds(self) -> List<BedId> {
   List.filled_by(beds_per_level, i => BedId { level: self, number: i + 1 })
 }

@@ -1,0 +1,89 @@
+// The rules in brief, and a longer guide with a small bed that runs by itself.
+import icons { Icon }
+import widgets/dialog
+import widgets/shortcuts { KeyCaps }
+import ./belt { Belt }
+import ./example
+import ./frames
+import ./keys
+
+pub view Rules() {
+  <section class="card rules" aria-label="The rules">
+    <p>
+      "Potatoes ride along each row and down each column. Each drops through the "
+      <strong>"first hole at least its own size"</strong>
+      ", or rolls off the end."
+    </p>
+    <Legend/>
+  </section>
+}
+
+view Legend() {
+  <p><span class="tag count">"×2"</span> " This bin caught 2 potatoes."</p>
+  <p><span class="tag total">"Σ7"</span> " The sizes in this bin add up to 7."</p>
+}
+
+pub view HelpButton() {
+  var is_open = false
+
+  <button class="ghost icon" aria-label="How to play" on.click={@is_open = true}>
+    <Icon name={icons.circle_help}/>
+  </button>
+  if @is_open { <Guide on.close={@is_open = false}/> }
+}
+
+view Guide(on.close) {
+  <dialog.Dialog class="guide" aria-label="How to play" on.close={on.close()}>
+    <header>
+      <h2>"How to play"</h2>
+      <button class="ghost icon" aria-label="Close" on.click={on.close()}>
+        <Icon name={icons.x}/>
+      </button>
+    </header>
+    <div class="lesson">
+      <Example/>
+      <div class="stack">
+        <p>
+          "Work out the size of every hole. No size repeats in a row or column, and there's always "
+          "one answer, which takes no guessing."
+        </p>
+        <p>
+          "Each potato drops through the first hole that's at least its own size. A hole's bin "
+          "catches from both its row and its column. A potato that fits nowhere rolls into the crate."
+        </p>
+        <Legend/>
+        <p>
+          "Here B2 is hidden behind two larger holes, so it catches nothing. In a puzzle, the rest of "
+          "its row and column would give it away."
+        </p>
+        <p>"On Wonky beds there's one more size than there are holes in a lane."</p>
+      </div>
+    </div>
+    <div class="wide-only stack">
+      <p>
+        "Arrow keys move, and a digit numbers a hole. To note a limit, press " <KeyCaps keys="l"/>
+        " for at least or " <KeyCaps keys="m"/> " for at most, and then the digit."
+      </p>
+      <shortcuts.Sheet commands={keys.tool_commands}/>
+    </div>
+  </dialog.Dialog>
+}
+
+view Example() {
+  var seconds = 0.0
+
+  task play {
+    if frames.is_motion_reduced() {
+      @seconds = example.loop_seconds()
+      return
+    }
+
+    var clock = await frames.start()
+    loop {
+      elapsed = await clock.tick()
+      @seconds = (@seconds + elapsed) % example.loop_seconds()
+    }
+  }
+
+  <Belt scene={example.scene_at(@seconds)} description={example.description()}/>
+}
