@@ -16,7 +16,7 @@
 
 body {
   min-height: 100dvh;
-  background: repeating-linear-gradient(100deg, var(--straw) 0 46px, var(--furrow) 46px 92px) fixed;
+  background: repeating-linear-gradient(100deg, var(--straw) 0 46px, var(--furrow) 46px 92px);
 }
 
 .page {
@@ -28,7 +28,7 @@ body {
 }
 
 .masthead { display: flex; align-items: center; gap: 0.5rem; margin-block-end: 0.75rem; }
-h1 { flex: 1; font-size: 1.75rem; color: var(--primary-text); }
+h1 { flex: 1; margin: 0; font-size: 1.75rem; color: var(--primary-text); }
 main { display: grid; grid-template-columns: var(--board) 1fr; gap: 1.5rem; align-items: start; }
 
 .levels { display: flex; gap: 0.15rem; padding: 0.2rem; border: 1px solid var(--edge); border-radius: var(--radius); background: var(--paper); }
@@ -38,7 +38,7 @@ main { display: grid; grid-template-columns: var(--board) 1fr; gap: 1.5rem; alig
 .levels a[aria-current] { background: var(--chosen); color: white; }
 
 dialog { background: var(--paper); }
-.beds { display: grid; grid-template-columns: repeat(auto-fill, minmax(2.4rem, 1fr)); gap: 0.25rem; }
+.beds { display: grid; grid-template-columns: repeat(10, 1fr); gap: 0.2rem; font-size: 0.85rem; }
 .beds a { display: grid; place-items: center; aspect-ratio: 1; border-radius: 50%; background: var(--straw); color: inherit; text-decoration: none; }
 .beds a.begun { background: #ffd970; color: #3a2412; }
 .beds a.graded { background: #24508c; color: white; }
@@ -52,9 +52,13 @@ button { touch-action: manipulation; }
 
 .panel { display: grid; gap: 0.75rem; }
 .card { display: grid; gap: 0.5rem; padding: 1rem; background: var(--paper); border: 1px solid var(--edge); }
+.card :is(h2, p, header) { margin: 0; }
 .card header { display: flex; align-items: center; justify-content: space-between; }
 .card h2 { font-size: 1.2rem; }
-.facts { min-height: 2lh; }
+.loads { display: flex; flex-wrap: wrap; gap: 0.25rem 1rem; }
+.loads > span { display: flex; align-items: center; gap: 0.15rem; font-size: 0.85rem; color: var(--muted-foreground); }
+.spud { width: 1.4rem; border-radius: 55% 45% 50% 48%; background: #e9c27c; color: #3a2412; font-size: 0.9rem; line-height: 1.3rem; text-align: center; }
+.spud:first-of-type { margin-inline-start: 0.2rem; }
 
 .tag { margin-inline-end: 0.2em; padding: 0.1em 0.45em; border-radius: 0.4em; font-weight: 700; white-space: nowrap; }
 .tag.count { background: #fff6df; color: #3a2412; box-shadow: 0 0 0 1px #b99f6d; }
@@ -67,7 +71,7 @@ button { touch-action: manipulation; }
 .keys.sizes button { height: 3rem; font-size: 1.35rem; }
 .keys button[aria-pressed="true"] { background: var(--chosen); border-color: var(--chosen); color: white; }
 
-.standing [role="status"] { min-height: 4.75rem; }
+.standing [role="status"] { display: grid; gap: 0.2rem; align-content: start; min-height: 5.25rem; }
 .standing p { color: var(--muted-foreground); }
 .standing .hint { padding-inline-start: 0.7rem; border-inline-start: 4px solid light-dark(#7a35c9, #c79bff); color: inherit; }
 .actions { display: flex; gap: 0.5rem; }
@@ -77,7 +81,7 @@ button { touch-action: manipulation; }
 .stage-graded h2 { color: var(--leaf); }
 
 .tools { display: flex; justify-content: space-between; }
-.rules { gap: 0.4rem; }
+.rules { gap: 0.6rem; }
 .intro { padding: 0.25rem; font-size: 0.85rem; }
 
 .guide { width: min(48rem, 100vw - 1rem); max-width: none; }
@@ -92,5 +96,7 @@ button { touch-action: manipulation; }
   .levels { order: 1; width: 100%; font-size: 0.8rem; }
   .levels a { padding-inline: 0.2rem; }
   main { grid-template-columns: minmax(0, 1fr); gap: 0.5rem; }
-  .card { padding: 0.75rem; }
+  .panel { gap: 0.5rem; }
+  .card { gap: 0.35rem; padding: 0.6rem 0.75rem; }
+  .keys.sizes button { height: 2.6rem; }
 }

@@ -31,6 +31,15 @@ test "the keypad numbers the selected hole, notes its limits, and rubs them out"
   expect says(tab, "C1") == "C1, unknown."
 }
 
+test "the keypad lists the potatoes that ride toward the selected hole" {
+  tab = open_tab("/")
+  tab.click(hole("C1"))
+  expect tab.texts(css(".loads > span")) == ["Row 1 1 2", "Column C 2 3"]
+  expect tab.texts(css(".facts")) == ["Its bin has no label."]
+  tab.click(hole("A2"))
+  expect tab.texts(css(".loads > span")) == ["Row 2 2 3", "Column A 1 3"]
+}
+
 test "the keyboard moves within the bed, and marks it" {
   tab = open_tab("/")
   for key in ["up", "right", "right", "right", "l", "2"] { tab.press(key) }

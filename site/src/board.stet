@@ -11,7 +11,7 @@ pub view Board() {
   live layout = Layout.of(game.setting.puzzle)
   live picture = current_scene()
 
-  <div class="board">
+  <div id="board" class="board">
     <Belt scene={@picture} description={words.crop(game.setting.puzzle)}/>
     <div role="group" aria-label="Holes">
       for spot in spots(@layout.side) key spot.name() { <HoleButton layout={@layout} spot={spot}/> }

@@ -152,6 +152,9 @@ pub fn run_or_skip() {
     @run_seconds = run.duration()
   } else if @stage != :repeating and @sheet.finished_bed() is some(bed) {
     play(Run(@setting.puzzle, bed))
+
+    // On a phone, the button can be a long way below the bed.
+    Window.scroll_into_view("board")
   }
 }
 

@@ -2,6 +2,7 @@
 import icons { Icon }
 import ./game
 import ./picture/scene
+import ./rules/grid { Lane }
 import ./rules/puzzle { Label }
 import ./rules/sheet { Limits, Mark }
 import ./words
@@ -21,6 +22,10 @@ pub view Keypad() {
         "Erase"
       </button>
     </header>
+    <p class="loads">
+      <Load lane={:row(game.selected.row)}/>
+      <Load lane={:column(game.selected.column)}/>
+    </p>
     <Facts/>
     <div class="keys sizes">
       <span>"Size"</span>
@@ -57,6 +62,13 @@ view Key(mark: Mark, name: Str, face: Str) {
   </button>
 }
 
+view Load(lane: Lane) {
+  <span>
+    "{words.capitalized(lane.name())} "
+    for i, size in game.setting.puzzle.crop.load(lane) key i { <b class="spud">"{size} "</b> }
+  </span>
+}
+
 view Facts() {
   live puzzle = game.setting.puzzle
 
@@ -73,6 +85,6 @@ view Facts() {
   </p>
 }
 
-pub view Tag(label: Label) {
+view Tag(label: Label) {
   <span class="tag {label.measure.name}" aria-hidden="true">{scene.label_text(label)}</span>
 }

@@ -65,7 +65,10 @@ view Message() {
   match game.stage {
     :numbering => {
       <h2>"{game.sheet.unnumbered().size.with_noun("hole", "holes")} to number"</h2>
-      <p>"Sizes go from 1 to {@puzzle.widest}, and none repeats in a row or column."</p>
+      <p>
+        "Sizes go from 1 to {@puzzle.widest}, and none repeats in a row or column."
+        if @puzzle.widest > @puzzle.side { " Each lane leaves one size out." }
+      </p>
     }
     :repeating => {
       <h2>"A size repeats"</h2>

@@ -8,7 +8,7 @@ const paint_red = "#c2402b"
 const dark_red = "#84261a"
 const cream = "#fff3d6"
 const belt_green = "#86a893"
-const steel = "#3b3f42"
+const steel = "#4a4f53"
 const turns_a_second = 0.4
 
 pub fn paint(pen: Pen, layout: Layout, running_for: F64) {

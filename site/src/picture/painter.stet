@@ -5,7 +5,7 @@ import ../rules/grid { Lane, Spot }
 import ../rules/puzzle { Measure }
 import ../rules/sheet { Limits }
 import ./brush { Pen }
-import ./layout { Area, Layout, margin }
+import ./layout { Area, Layout, cell, margin }
 import ./machine
 import ./potato
 import ./prize
@@ -16,6 +16,8 @@ const chalk = "#fff3d6"
 const pencil = "#20362b"
 const rim = "#4d685a"
 const alarm = "#ff5a3c"
+const tag_font = 22.0
+const tag_padding = 14.0
 
 // The canvas gets a pixel for each of the screen's, so that it's sharp at any size.
 pub fn paint(canvas: HTMLCanvasElement, scene: Scene) {
@@ -45,7 +47,7 @@ fn paint_scene(pen: Pen, scene: Scene) {
   }
 
   for hole in scene.holes { paint_caption(pen, layout, hole) }
-  for tag in scene.tags { paint_tag(pen, tag) }
+  for tag in scene.tags { paint_tag(pen, layout, tag) }
   for it in scene.potatoes {
     if not it.is_in_hole { potato.paint(pen, it, watched) }
   }
@@ -115,8 +117,10 @@ fn paint_caption(pen: Pen, layout: Layout, hole: Hole) {
       chalk,
       halo: "rgb(30 21 17 / 0.85)",
     )
+  } else if has_notes(layout, hole) {
+    brush.write(pen, hole.caption, at, 25.0, pencil, halo: "#eef5e9")
   } else {
-    brush.write(pen, hole.caption, at, 25.0, if has_notes(layout, hole) { pencil } else { rim })
+    brush.write(pen, hole.caption, at, 25.0, rim)
   }
 }
 
@@ -127,12 +131,15 @@ table tag_colors(verdict: Verdict, measure: Measure) -> (Str, Str) {
   :undecided | :total => ("#24508c", "#ffffff")
 }
 
-fn paint_tag(pen: Pen, tag: Tag) {
+// A long tally is squeezed to stay within its own cell, or the narrower crate at the end of a row.
+fn paint_tag(pen: Pen, layout: Layout, tag: Tag) {
   (paper, ink) = tag_colors(tag.verdict, tag.measure)
-  brush.set_font(pen, 21.0)
-  width = pen.measure_text(tag.text).width + 16.0
+  room = min(cell - 4.0, 2.0 * (layout.extent() - tag.at.x)) - tag_padding
+  brush.set_font(pen, tag_font)
+  text_width = pen.measure_text(tag.text).width
+  width = min(text_width, room) + tag_padding
   card = Area { x: tag.at.x - width / 2.0, y: tag.at.y - 12.5, width, height: 25.0 }
   brush.slab(pen, Area { ..card, y: card.y + 2.0 }, 7.0, "rgb(0 0 0 / 0.3)")
   brush.slab(pen, card, 7.0, paper)
-  brush.write(pen, tag.text, tag.at, 21.0, ink)
+  brush.write(pen, tag.text, tag.at, tag_font * min(room / text_width, 1.0), ink)
 }
