@@ -29,6 +29,7 @@ body {
 
 .masthead { display: flex; align-items: center; gap: 0.5rem; margin-block-end: 0.75rem; }
 h1 { flex: 1; margin: 0; font-size: 1.75rem; color: var(--primary-text); }
+.masthead .icon { background: none; color: inherit; }
 main { display: grid; grid-template-columns: var(--board) 1fr; gap: 1.5rem; align-items: start; }
 
 .levels { display: flex; gap: 0.15rem; padding: 0.2rem; border: 1px solid var(--edge); border-radius: var(--radius); background: var(--paper); }

@@ -2,6 +2,7 @@ import icons { Icon }
 import site
 import widgets/toasts
 import ./board { Board }
+import ./chimes { SoundButton }
 import ./game
 import ./help { HelpButton, Rules }
 import ./keypad { Keypad }
@@ -18,6 +19,7 @@ view Page() {
       <h1>"Holes in the Harvester Belt"</h1>
       <Levels/>
       <BedChooser/>
+      <SoundButton/>
       <HelpButton/>
     </header>
 

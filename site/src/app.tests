@@ -87,3 +87,11 @@ test "a hole is painted at its size, and in red while it repeats" {
   expect paint_at(tab, beside) == red
   expect says(tab, "C1") == "C1, size 3, repeated."
 }
+
+test "the sound stays off once it's switched off" {
+  tab = open_tab("/")
+  expect tab.attribute("Sound", "aria-pressed") == "true"
+  tab.click("Sound")
+  tab.reload()
+  expect tab.attribute("Sound", "aria-pressed") == "false"
+}

@@ -3,6 +3,7 @@ import router
 import storage
 import extra/undo { History }
 import widgets/toasts
+import ./chimes
 import ./frames
 import ./picture/prize
 import ./picture/run { Run }
@@ -79,6 +80,7 @@ task record_grade {
 
   graded = @id
   @saved.change(it => it.grade(graded))
+  chimes.fanfare()
 }
 
 pub fn select(spot: Spot) { @selected = spot }
@@ -151,6 +153,7 @@ pub fn run_or_skip() {
   if @run is some(run) and @stage == :running {
     @run_seconds = run.duration()
   } else if @stage != :repeating and @sheet.finished_bed() is some(bed) {
+    chimes.wake()
     play(Run(@setting.puzzle, bed))
 
     // On a phone, the button can be a long way below the bed.
@@ -168,6 +171,7 @@ action play(take started: Run) {
   var clock = await frames.start()
   while @run_seconds < end {
     elapsed = await clock.tick()
+    for size in started.landing_between(@run_seconds, @run_seconds + elapsed) { chimes.plop(size) }
     @run_seconds += elapsed
   }
 }

@@ -64,3 +64,8 @@ pub fn Run.duration(self) -> F64 { last_landing(@rides) }
 pub fn Run.landed(self, bin: Bin, seconds: F64) -> List<Gauge> {
   @rides.filter(ride => ride.bin == bin and ride.has_landed(seconds)).map(ride => ride.size)
 }
+
+// The potatoes that land after one time, and by another.
+pub fn Run.landing_between(self, from: F64, to: F64) -> List<Gauge> {
+  @rides.filter(ride => ride.has_landed(to) and not ride.has_landed(from)).map(ride => ride.size)
+}

@@ -18,3 +18,13 @@ test "a run ends with each bin holding what the rules put there" (bed: Bed, crop
     expect run.landed(bin, run.duration()) == crop.caught(bed, bin)
   }
 }
+
+test "each potato lands in just one frame" {
+  run = Run(sample_puzzle(), sample_bed())
+  var heard = List<Gauge>()
+  for frame in 0..100 {
+    heard.extend(run.landing_between(F64(frame) / 10.0, F64(frame + 1) / 10.0))
+  }
+
+  expect heard.sorted() == [1, 1, 2, 2, 2, 3, 3, 3, 3, 4, 4, 4, 4, 4, 5]
+}
