@@ -1,4 +1,4 @@
-import test_tabs { css, open_tab }
+import test_tabs { css, open_blank_tab, open_tab }
 import ./player { fill, hole, paint_at, says, seedlings }
 import ./rules/samples { spot }
 
@@ -94,4 +94,12 @@ test "the sound stays off once it's switched off" {
   tab.click("Sound")
   tab.reload()
   expect tab.attribute("Sound", "aria-pressed") == "false"
+}
+
+test "the whole bed is painted when the canvas happens to have its default width" {
+  tab = open_blank_tab()
+  tab.resize(316, 700)
+  tab.visit("/")
+  expect tab.bounding_box(css("canvas")).width == 300.0
+  expect paint_at(tab, seedlings.tag(:under(spot("A3"))).plus(-6.0, -10.5)) == (0x24, 0x50, 0x8c)
 }

@@ -23,7 +23,7 @@ const tag_padding = 14.0
 pub fn paint(canvas: HTMLCanvasElement, scene: Scene) {
   pen = canvas.get_context("2d") else return
   pixels = (F64(canvas.client_width) * window.device_pixel_ratio).round().to_int_clamped(1, 4096)
-  if canvas.width != pixels {
+  if canvas.width != pixels or canvas.height != pixels {
     canvas.width = pixels
     canvas.height = pixels
   }
