@@ -34,6 +34,11 @@ pub fn Bed.holes_passed(self, lane: Lane, potato: Gauge) -> Int {
 }
 
 pub fn Bed.bin_for(self, lane: Lane, potato: Gauge) -> Bin {
+  claim result == :beyond(lane) or any step in 0..@side {
+    result == :under(lane.spot(step))
+      and every earlier in 0..step { @hole(lane.spot(earlier)) < potato }
+  }
+
   // A potato never squeezes through a hole that's too small, or rolls off past one that it fits.
   claim if result is :under(spot) { potato <= @hole(spot) }
   claim (result == :beyond(lane)) == every step in 0..@side { @hole(lane.spot(step)) < potato }
