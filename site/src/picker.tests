@@ -1,5 +1,8 @@
 import test_tabs { css, open_tab, wait }
 import ./player { fill, first_answer, hole, says, status }
+import ./rules/grid { spots }
+import ./rules/level { BedId, Level }
+import ./rules/setter
 
 with test_tabs
 
@@ -80,4 +83,29 @@ test "a bed can still be played when nothing can be saved" {
   tab.press("r")
   tab.press("r")
   expect status(tab).starts_with("Graded!")
+}
+
+// The tests of the setter don't run in a browser, so this checks that it sets the same beds there.
+test "each level's last bed has the answer that the setter gave outside the browser" {
+  set_time_limit(2m)
+  id = BedId { level: each(Level.all), number: 100 }
+  answer = setter.set(id).answer
+  tab = open_tab("/?bed={id.key()}")
+  for spot in spots(answer.side) {
+    tab.click(hole(spot.name()))
+    tab.click("Size {answer.hole(spot)}")
+  }
+
+  tab.click("Run the belt")
+  tab.click("Skip to the end")
+  expect status(tab).starts_with("Graded!: All {2 * id.level.side * id.level.load} potatoes")
+  tab.click("Next bed")
+  expect tab.address() == "/?bed={id.level.name}-1"
+}
+
+test "clicking about at random breaks nothing" {
+  set_time_limit(2m)
+  tab = open_tab(each("/", "/?bed=wonky-3"))
+  tab.set_frame_rate(2)
+  tab.run_random_steps(60)
 }

@@ -25,8 +25,8 @@ fn follow_hints(setting: Setting, edit sheet: Sheet) {
 test "hints alone finish every bed" {
   set_time_limit(5m)
   level = each(Level.all)
-  for number in 1..=100 {
-    setting = setter.set(BedId { level, number })
+  for id in level.beds() {
+    setting = setter.set(id)
     var sheet = setting.puzzle.blank_sheet()
     follow_hints(setting, edit sheet)
     expect sheet.finished_bed() == setting.answer

@@ -22,6 +22,22 @@ test "an id keeps its puzzle" {
   expect first.puzzle.crop == crop_of("12 23 12", "13 13 23")
 }
 
+fn fingerprint(id: BedId) -> Int {
+  setting = set(id)
+  holes = spots(id.level.side).sum(it => (it.row * 7 + it.column + 1) * setting.answer.hole(it))
+  labels = setting.puzzle.labels.sum(it => it.amount)
+  potatoes = lanes(id.level.side).sum(lane => Measure.total.of_all(setting.puzzle.crop.load(lane)))
+  id.number * (holes + labels + potatoes)
+}
+
+// These sums were recorded, not worked out. They change if the setter or the solver's strength
+// does.
+test "no bed has changed" {
+  set_time_limit(5m)
+  expect Level.all.map(level => level.beds().sum(fingerprint))
+    == [1025641, 3102106, 7132793, 8244871, 14581097]
+}
+
 // This tries every bed that has no repeats, and shares none of the solver's reasoning.
 fn count_answers(puzzle: Puzzle, sheet: Sheet, left: [Spot]) -> Int {
   spot = left.first() else return Int(sheet.finished_bed() is some(bed) and puzzle.accepts(bed))
