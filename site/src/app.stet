@@ -1,6 +1,7 @@
 import icons { Icon }
 import site
 import widgets/toasts
+import widgets/tooltips
 import ./board { Board }
 import ./chimes { SoundButton }
 import ./game
@@ -39,6 +40,7 @@ view Page() {
       </div>
     </main>
     <toasts.ToastList/>
+    <tooltips.Tooltips/>
   </div>
 }
 

@@ -44,6 +44,7 @@ pub view SoundButton() {
   <button
     class="ghost icon"
     aria-label="Sound"
+    data-tip={if @muted.value { "Sound is off" } else { "Sound is on" }}
     aria-pressed={not @muted.value}
     on.click={@muted.set(not @muted.value)}
   >

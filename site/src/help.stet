@@ -26,7 +26,12 @@ view Legend() {
 pub view HelpButton() {
   var is_open = false
 
-  <button class="ghost icon" aria-label="How to play" on.click={@is_open = true}>
+  <button
+    class="ghost icon"
+    aria-label="How to play"
+    data-tip="How to play"
+    on.click={@is_open = true}
+  >
     <Icon name={icons.circle_help}/>
   </button>
   if @is_open { <Guide on.close={@is_open = false}/> }

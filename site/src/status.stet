@@ -44,11 +44,12 @@ view HintButton() {
   </button>
 }
 
+// The second click of a double click is ignored, or it would skip the run that the first began.
 view RunButton() {
   <button
     class.primary={game.stage is :ready | :running}
     disabled={game.stage is :numbering | :repeating}
-    on.click={game.run_or_skip()}
+    on.click={if event.click_count < 2 { game.run_or_skip() }}
   >
     <Icon name={if game.stage == :running { icons.fast_forward } else { icons.play }}/>
     match game.stage {

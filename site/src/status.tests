@@ -131,3 +131,9 @@ test "on a short screen, running the belt brings the bed into view" {
   wait(1s)
   expect tab.bounding_box(css(".board")).y > -1.0
 }
+
+test "a double click starts the run, and doesn't skip it" {
+  tab = filled(first_answer)
+  tab.double_click("Run the belt")
+  expect status(tab).starts_with("Here they come")
+}
