@@ -1,5 +1,6 @@
-import test_tabs { css, open_blank_tab, open_tab }
+import test_tabs { BrowserTab, css, open_blank_tab, open_tab }
 import ./player { fill, hole, paint_at, says, seedlings }
+import ./rules/grid { spots }
 import ./rules/samples { spot }
 
 with test_tabs
@@ -102,4 +103,32 @@ test "the whole bed is painted when the canvas happens to have its default width
   tab.visit("/")
   expect tab.bounding_box(css("canvas")).width == 300.0
   expect paint_at(tab, seedlings.tag(:under(spot("A3"))).plus(-6.0, -10.5)) == (0x24, 0x50, 0x8c)
+}
+
+test "the holes ahead of the selected one are lit, in its row and its column" {
+  tab = open_tab("/")
+  tab.click(hole("C2"))
+  lit = spots(3).filter(it => paint_at(tab, seedlings.tile(it).middle().plus(-41.0, -31.0)).0 > 160)
+  expect lit.map(it => it.name()) == ["C1", "A2", "B2", "C2"]
+}
+
+// Which points of a hole's middle have pencil on them.
+fn pencil_marks(tab: BrowserTab, name: Str) -> List<Bool> {
+  middle = seedlings.hole(spot(name))
+  List.filled_by(
+    30,
+    i => paint_at(tab, middle.plus(F64(i % 10 * 2 - 18), F64(i / 10 * 4 - 4))).1 < 90,
+  )
+}
+
+test "a lower limit and an upper limit are written differently on the belt" {
+  tab = open_tab("/")
+  tab.click(hole("C1"))
+  expect not pencil_marks(tab, "C1").has(true)
+  tab.click("At least 2")
+  lower = pencil_marks(tab, "C1")
+  tab.click("Erase")
+  tab.click("At most 2")
+  upper = pencil_marks(tab, "C1")
+  expect lower.has(true) and upper.has(true) and lower != upper
 }

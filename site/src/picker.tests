@@ -27,6 +27,14 @@ test "a later visit comes back to the same bed, with its marks" {
   expect tab.is_visible("Bed 7")
 }
 
+test "an undo and a redo are both saved" {
+  tab = open_tab("/")
+  fill(tab, "..1 2.. .3.")
+  for step in ["Undo", "Undo", "Redo"] { tab.click(step) }
+  tab.reload()
+  expect (says(tab, "A2"), says(tab, "B3")) == ("A2, size 2.", "B3, unknown.")
+}
+
 test "the list of beds shows which are graded and which are begun" {
   tab = open_tab("/")
   fill(tab, first_answer)
