@@ -99,14 +99,8 @@ pub fn solve(puzzle: Puzzle) -> Sheet {
 
   var sheet = puzzle.blank_sheet()
   loop {
-    invariant keeps_answers(puzzle, sheet)
-
     before = sheet
-    for spot in sheet.unnumbered() {
-      invariant keeps_answers(puzzle, sheet)
-
-      tighten_fully(puzzle, edit sheet, spot)
-    }
+    for spot in sheet.unnumbered() { tighten_fully(puzzle, edit sheet, spot) }
 
     if sheet == before { return sheet }
   }
@@ -117,8 +111,6 @@ fn tighten_fully(puzzle: Puzzle, edit sheet: Sheet, spot: Spot) {
   claim keeps_answers(puzzle, sheet)
 
   for reason in reasons_for(puzzle, spot) {
-    invariant keeps_answers(puzzle, sheet)
-
     sheet.set(spot, tightened(puzzle, sheet, spot, reason))
   }
 }
