@@ -39,7 +39,7 @@ main { display: grid; grid-template-columns: var(--board) 1fr; gap: 1.5rem; alig
 .levels a[aria-current] { background: var(--chosen); color: white; }
 
 dialog { background: var(--paper); }
-.beds { display: grid; grid-template-columns: repeat(10, 1fr); gap: 0.2rem; font-size: 0.85rem; }
+.beds { display: grid; grid-template-columns: repeat(10, minmax(0, 1fr)); gap: 0.2rem; font-size: 0.85rem; }
 .beds a { display: grid; place-items: center; aspect-ratio: 1; border-radius: 50%; background: var(--straw); color: inherit; text-decoration: none; }
 .beds a.begun { background: #ffd970; color: #3a2412; }
 .beds a.graded { background: #24508c; color: white; }
@@ -97,6 +97,8 @@ button { touch-action: manipulation; }
   .levels { order: 1; width: 100%; font-size: 0.8rem; }
   .levels a { padding-inline: 0.2rem; }
   main { grid-template-columns: minmax(0, 1fr); gap: 0.5rem; }
+  dialog { padding: 1rem 0.75rem; }
+  .beds { gap: 0.12rem; font-size: 0.8rem; }
   .panel { gap: 0.5rem; }
   .card { gap: 0.35rem; padding: 0.6rem 0.75rem; }
   .keys.sizes button { height: 2.6rem; }
