@@ -16,6 +16,8 @@ It's written in Stet, whose pages are experimental. It has only been tried in Ch
 
 - Pick a hole, and give it a size or note that it's at least or at most some size. Limits that meet
   number the hole. Pressing a mark again rubs it out.
+- A number is the same as two limits that meet, however it was marked, so the keypad lights all
+  three. Pressing the number rubs out both limits, and pressing one limit leaves the other.
 - On a keyboard, the arrows move and a digit numbers the hole. L or M before a digit notes at least
   or at most. H is a hint, R runs the belt, and Ctrl+Z undoes.
 - A hint points out a wrong mark if there is one. Otherwise it explains a next step.

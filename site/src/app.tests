@@ -23,13 +23,25 @@ test "the keypad numbers the selected hole, notes its limits, and rubs them out"
   expect says(tab, "C1") == "C1, at least 2."
   tab.click("At most 2")
   expect says(tab, "C1") == "C1, size 2."
-  expect tab.texts(css(".keys [aria-pressed=true]")) == ["2"]
+  expect tab.texts(css(".keys [aria-pressed=true]")) == ["2", "≥2", "≤2"]
   tab.click("Size 2")
   expect says(tab, "C1") == "C1, unknown."
   tab.click("At most 2")
   expect tab.texts(css(".keys [aria-pressed=true]")) == ["≤2"]
   tab.click("Erase")
   expect says(tab, "C1") == "C1, unknown."
+}
+
+test "pressing a limit again rubs it out, even though it has numbered the hole" {
+  tab = open_tab("/?bed=earlies-3")
+  tab.click("At least 4")
+  expect says(tab, "A1").starts_with("A1, size 4.")
+  expect tab.texts(css(".keys [aria-pressed=true]")) == ["4", "≥4"]
+  tab.click("At least 4")
+  expect says(tab, "A1").starts_with("A1, unknown.")
+  for key in ["At least 2", "At most 2", "At most 2"] { tab.click(key) }
+  expect says(tab, "A1").starts_with("A1, at least 2.")
+  expect tab.texts(css(".keys [aria-pressed=true]")) == ["≥2"]
 }
 
 test "the keypad lists the potatoes that ride toward the selected hole" {

@@ -108,30 +108,64 @@ pub fn Sheet.clashes(self) -> List<Spot> { spots(@side).filter(spot => @is_repea
 
 pub type Mark = exactly(Gauge) | at_least(Gauge) | at_most(Gauge) | erase
 
-// Whether this mark is what a hole shows now. A numbered hole shows its number and no limits.
+// Every hole is at least 1 and at most the widest, so those two limits note nothing.
+spec fn is_a_note(mark: Mark, widest: Gauge) -> Bool {
+  mark != :erase and mark != :at_least(1) and mark != :at_most(widest)
+}
+
+// Whether a hole has this mark now. A numbered hole has its number, and the limits that meet at it.
 pub fn Sheet.shows(self, spot: Spot, mark: Mark) -> Bool {
+  claim if is_a_note(mark, @widest) {
+    result == match mark {
+      :exactly(size) => @at(spot).low == size == @at(spot).high
+      :at_least(size) => @at(spot).has(size) and not @at(spot).has(size - 1)
+      :at_most(size) => @at(spot).has(size) and not @at(spot).has(size + 1)
+      :erase => false
+    }
+  }
+
   limits = @at(spot)
   match mark {
     :exactly(size) => limits.number() == size
-    :at_least(size) => limits.number() is none and size > 1 and limits.low == size
-    :at_most(size) => limits.number() is none and size < @widest and limits.high == size
+    :at_least(size) => size > 1 and limits.low == size
+    :at_most(size) => size < @widest and limits.high == size
     :erase => limits == Limits.open(@widest)
   }
 }
 
-// Makes a mark, or rubs it out if it's there already. A new mark replaces any that contradicts it.
+// Makes a mark, or rubs it out if it's there already. A new mark replaces a number, and any limit
+// that contradicts it.
 pub fn Sheet.toggle(edit self, spot: Spot, mark: Mark) {
   require not (mark is :exactly(size) | :at_least(size) | :at_most(size) and size > @widest)
+  spec was = old @at(spot)
+  spec is_rubbed_out = old @shows(spot, mark)
+  claim @side == old @side and @widest == old @widest
   claim every other: Spot { other == spot or @at(other) == old @at(other) }
+  claim (@at(spot).low, @at(spot).high) == match mark {
+    :exactly(size) if not is_rubbed_out => (size, size)
+    :exactly(_) | :erase => (1, @widest)
+    :at_least(_) if is_rubbed_out => (1, was.high)
+    :at_most(_) if is_rubbed_out => (was.low, @widest)
+    :at_least(size) =>
+      (size, if was.low == was.high or was.high < size { @widest } else { was.high })
+    :at_most(size) => (if was.low == was.high or size < was.low { 1 } else { was.low }, size)
+  }
+
+  // No mark is ever stuck on a hole: each press of its key makes it or rubs it out, by turns.
+  claim if @widest > 1 and is_a_note(mark, @widest) { @shows(spot, mark) == not is_rubbed_out }
+
+  // Rubbing a mark out never rules out a size that the player had left open.
+  claim if is_rubbed_out { @at(spot).low <= was.low and was.high <= @at(spot).high }
 
   open = Limits.open(@widest)
-  kept = if @at(spot).number() is none { @at(spot) } else { open }
+  marked = @at(spot)
+  kept = if marked.number() is none { marked } else { open }
   is_shown = @shows(spot, mark)
   limits = match mark {
     :exactly(size) => if is_shown { open } else { Limits.exactly(size) }
-    :at_least(_) if is_shown => Limits { low: 1, high: kept.high }
+    :at_least(_) if is_shown => Limits { low: 1, high: marked.high }
     :at_least(low) => Limits { low, high: if low <= kept.high { kept.high } else { @widest } }
-    :at_most(_) if is_shown => Limits { low: kept.low, high: @widest }
+    :at_most(_) if is_shown => Limits { low: marked.low, high: @widest }
     :at_most(high) => Limits { low: if kept.low <= high { kept.low } else { 1 }, high }
     :erase => open
   }

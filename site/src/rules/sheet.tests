@@ -18,6 +18,19 @@ test "making a mark twice rubs out just that mark" {
   expect after([:at_least(2), :at_most(4), :at_most(4)]) == (2, 5)
 }
 
+test "a limit that has numbered its hole can be rubbed out, and leaves the other limit" {
+  expect after([:at_least(5), :at_least(5)]) == (1, 5)
+  expect after([:at_most(1), :at_most(1)]) == (1, 5)
+  expect after([:at_least(2), :at_most(2), :at_most(2)]) == (2, 5)
+  expect after([:at_least(2), :at_most(2), :at_least(2)]) == (1, 2)
+}
+
+// A hole keeps only its limits, and not the order or the keys that made them.
+test "a number is a lower and an upper limit, however it was marked" {
+  expect after([:exactly(3), :at_most(3)]) == (3, 5)
+  expect after([:at_least(3), :at_most(3), :exactly(3)]) == (1, 5)
+}
+
 test "a new mark replaces one that contradicts it" {
   expect after([:at_most(2), :at_least(4)]) == (4, 5)
   expect after([:at_least(4), :at_most(2)]) == (1, 2)
