@@ -23,8 +23,10 @@ pub fn next_hint(setting: Setting, sheet: Sheet) -> Hint? {
   require sheet.side == setting.puzzle.side
   claim (result is some(:mistake(_))) == not sheet.allows(setting.answer)
   claim if result is some(:mistake(spot)) { not sheet.at(spot).has(setting.answer.hole(spot)) }
+  claim if result is some(hint) { hint.spot().is_within(sheet.side) }
   claim if result is some(:step(step)) {
-    step.limits.has(setting.answer.hole(step.spot)) and step.limits != sheet.at(step.spot)
+    step.limits.has(setting.answer.hole(step.spot))
+      and step.limits.is_tighter_than(sheet.at(step.spot))
   }
 
   wrong = spots(sheet.side).first_where(spot => not sheet.at(spot).has(setting.answer.hole(spot)))
@@ -35,9 +37,11 @@ pub fn next_hint(setting: Setting, sheet: Sheet) -> Hint? {
 fn open_steps(puzzle: Puzzle, sheet: Sheet) -> List<Step> {
   proved require sheet.side == puzzle.side
   claim every step in result {
-    step.spot.is_within(puzzle.side) and step.limits != sheet.at(step.spot) and every bed: Bed {
-      if puzzle.is_answer(bed) and sheet.allows(bed) { step.limits.has(bed.hole(step.spot)) }
-    }
+    step.spot.is_within(puzzle.side)
+      and step.limits.is_tighter_than(sheet.at(step.spot))
+      and every bed: Bed {
+        if puzzle.is_answer(bed) and sheet.allows(bed) { step.limits.has(bed.hole(step.spot)) }
+      }
   }
 
   var steps = List<Step>()

@@ -43,3 +43,20 @@ test "hints carry on from any holes that the player has got right" (known: List<
   follow_hints(setting, edit sheet)
   expect sheet.finished_bed() == setting.answer
 }
+
+// How far a limit is from its hole's true size.
+type Slack = Int where 0 <= it <= 3
+
+test "hints finish a bed from any true limits" (id: BedId, notes: List<(Spot, Slack, Slack)>) {
+  setting = setter.set(id)
+  var sheet = setting.puzzle.blank_sheet()
+  for (it, below, above) in notes {
+    if not it.is_within(sheet.side) { continue }
+    size = setting.answer.hole(it)
+    sheet.set(it, Limits { low: max(size - below, 1), high: min(size + above, sheet.widest) })
+  }
+
+  follow_hints(setting, edit sheet)
+  expect sheet.finished_bed() == setting.answer
+  expect next_hint(setting, sheet) is none
+}

@@ -17,6 +17,11 @@ pub fn Limits.has(self, size: Int) -> Bool { @low <= size <= @high }
 
 pub fn Limits.sizes(self) -> List<Gauge> { List.filled_by(@high - @low + 1, i => Gauge(@low + i)) }
 
+// Whether these limits rule out all that the others do, and more.
+pub spec fn Limits.is_tighter_than(self, other: Limits) -> Bool {
+  other.low <= @low and @high <= other.high and @high - @low < other.high - other.low
+}
+
 pub type Sheet { pub readonly side: Side, pub readonly widest: Gauge, limits: Grid<Limits> }
   claim every spot: Spot { @limits.at(spot).high <= @widest }
 
