@@ -1,9 +1,9 @@
 // The sentences that the page says about holes, bins and hints.
+import ./rules/argument { Argument, argue }
 import ./rules/bed { Bed, Bin, Gauge }
 import ./rules/grid { Spot, lanes }
-import ./rules/hint { Hint, Step }
+import ./rules/hint { Hint }
 import ./rules/puzzle { Label, Measure, Puzzle }
-import ./rules/reach
 import ./rules/sheet { Limits, Sheet }
 
 // A hint that would have to list more amounts than this just says that the label's isn't one.
@@ -85,39 +85,31 @@ pub fn hint(puzzle: Puzzle, sheet: Sheet, it: Hint) -> Text {
   match it {
     :mistake(spot) =>
       "Have another look at {spot.name()}. It isn't {limits(sheet.at(spot), sheet.widest)}."
-    :step(step) => "{reasoning(puzzle, sheet, step)} So {step.spot.name()} is {limits(step.limits, sheet.widest)}."
+    :step(step) => "{reasoning(step.spot, argue(puzzle, sheet, step))} So {step.spot.name()} is {limits(step.limits, sheet.widest)}."
   }
 }
 
-fn reasoning(puzzle: Puzzle, sheet: Sheet, step: Step) -> Text {
-  repeats = step.dropped(sheet).filter(size => sheet.is_taken(step.spot, size))
-  others = step.dropped(sheet).filter(size => not repeats.has(size))
-  no_repeats = "{step.spot.name()} can't be {sizes(repeats, "or")} without repeating a size in its row or column."
-  if others.is_empty() { return no_repeats }
-  match step.reason {
-    :repeats => no_repeats
+fn reasoning(spot: Spot, it: Argument) -> Text {
+  match it {
+    :repeats(repeats) => no_repeats(spot, repeats)
     :only_place(lane, size) =>
       "{capitalized(lane.name())} needs a {size}, and no other hole there can be one."
-    :label(given) => {
-      from_label = "{label(given)} If {step.spot.name()} were {sizes(others, "or")}, {outcome(puzzle, sheet, step, given, others)}."
-      if repeats.is_empty() { from_label } else { "{from_label} {no_repeats}" }
+    :label(given, supposed, amounts, repeats) => {
+      from_label = "{label(given)} If {spot.name()} were {sizes(supposed, "or")}, {outcome(given.measure, amounts)}."
+      if repeats.is_empty() { from_label } else { "{from_label} {no_repeats(spot, repeats)}" }
     }
   }
 }
 
-// What the bin would hold if the step's hole had one of these sizes.
-fn outcome(puzzle: Puzzle, sheet: Sheet, step: Step, given: Label, supposed: [Gauge]) -> Text {
-  var amounts = List<Text>()
-  for other in 0..=puzzle.crop.riding_to(given.bin).sum(potato => Int(potato)) {
-    reading = Label { ..given, amount: other }
-    if supposed.any(size => reach.may_read(puzzle, sheet.supposing(step.spot, size), reading)) {
-      amounts.push("{other}")
-    }
-  }
+fn no_repeats(spot: Spot, repeats: [Gauge]) -> Text {
+  "{spot.name()} can't be {sizes(repeats, "or")} without repeating a size in its row or column."
+}
 
+fn outcome(measure: Measure, amounts: [Int]) -> Text {
   if amounts.is_empty() or amounts.size > most_amounts_listed { return "it couldn't have" }
-  match given.measure {
-    :count => "it would catch {series(amounts, "or")}"
-    :total => "the total would be {series(amounts, "or")}"
+  listed = series(amounts.map(number => "{number}"), "or")
+  match measure {
+    :count => "it would catch {listed}"
+    :total => "the total would be {listed}"
   }
 }

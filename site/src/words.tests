@@ -1,4 +1,5 @@
 import ./rules/deduce { Reason }
+import ./rules/hint { Step }
 import ./rules/level { BedId }
 import ./rules/samples { count_label, sheet_of, spot, total_label }
 import ./rules/setter

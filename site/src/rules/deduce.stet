@@ -9,7 +9,7 @@ import ./sheet { Limits, Sheet }
 // Why a hole can't be some size. Each reason also passes over the sizes that would repeat.
 pub type Reason = repeats | only_place(lane: Lane, size: Gauge) | label(Label)
 
-spec fn is_given(puzzle: Puzzle, reason: Reason) -> Bool {
+pub spec fn is_given(puzzle: Puzzle, reason: Reason) -> Bool {
   match reason {
     :repeats => true
     :only_place(lane, size) =>
@@ -41,7 +41,7 @@ pub fn reasons_for(puzzle: Puzzle, spot: Spot) -> List<Reason> {
 }
 
 // With as many holes as sizes and no repeats, a lane has a hole of every size.
-proof fn lane_has_every_size(puzzle: Puzzle, bed: Bed, lane: Lane, size: Gauge) {
+pub proof fn lane_has_every_size(puzzle: Puzzle, bed: Bed, lane: Lane, size: Gauge) {
   require puzzle.is_answer(bed), is_given(puzzle, :only_place(lane, size))
   claim any step in 0..bed.side { bed.hole(lane.spot(step)) == size }
 
@@ -73,10 +73,33 @@ fn rules_out(puzzle: Puzzle, sheet: Sheet, spot: Spot, size: Gauge, reason: Reas
   }
 }
 
+// Whether the reason rules out each size that these limits trim off, and leaves no more to trim.
+pub spec fn is_trimmed(
+  puzzle: Puzzle,
+  sheet: Sheet,
+  spot: Spot,
+  reason: Reason,
+  limits: Limits,
+) -> Bool {
+  require sheet.side == puzzle.side, spot.is_within(puzzle.side), is_given(puzzle, reason)
+
+  sheet.at(spot).low <= limits.low
+    and limits.high <= sheet.at(spot).high
+    and (every size: Gauge {
+      if sheet.at(spot).has(size) and not limits.has(size) {
+        rules_out(puzzle, sheet, spot, size, reason)
+      }
+    })
+    and (limits.low == limits.high
+      or not (rules_out(puzzle, sheet, spot, limits.low, reason)
+        or rules_out(puzzle, sheet, spot, limits.high, reason)))
+}
+
 // A hole's limits, once every size that the reason rules out is trimmed from each end.
 pub fn tightened(puzzle: Puzzle, sheet: Sheet, spot: Spot, reason: Reason) -> Limits {
   proved require sheet.side == puzzle.side, spot.is_within(puzzle.side), is_given(puzzle, reason)
   claim sheet.at(spot).low <= result.low and result.high <= sheet.at(spot).high
+  claim is_trimmed(puzzle, sheet, spot, reason, result)
   claim every bed: Bed {
     if puzzle.is_answer(bed) and sheet.allows(bed) { result.has(bed.hole(spot)) }
   }

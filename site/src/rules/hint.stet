@@ -9,6 +9,14 @@ import ./sheet { Limits, Sheet }
 // A hole's new limits, and why.
 pub data Step { spot: Spot, limits: Limits, reason: Reason }
 
+// Whether a step is the one that the solver takes for its hole and its reason.
+pub spec fn Step.is_deduced(self, puzzle: Puzzle, sheet: Sheet) -> Bool {
+  sheet.side == puzzle.side
+    and @spot.is_within(puzzle.side)
+    and deduce.is_given(puzzle, @reason)
+    and deduce.is_trimmed(puzzle, sheet, @spot, @reason, @limits)
+}
+
 pub type Hint = mistake(Spot) | step(Step)
 
 pub fn Hint.spot(self) -> Spot {
@@ -27,6 +35,7 @@ pub fn next_hint(setting: Setting, sheet: Sheet) -> Hint? {
   claim if result is some(:step(step)) {
     step.limits.has(setting.answer.hole(step.spot))
       and step.limits.is_tighter_than(sheet.at(step.spot))
+      and step.is_deduced(setting.puzzle, sheet)
   }
 
   wrong = spots(sheet.side).first_where(spot => not sheet.at(spot).has(setting.answer.hole(spot)))
@@ -37,7 +46,7 @@ pub fn next_hint(setting: Setting, sheet: Sheet) -> Hint? {
 fn open_steps(puzzle: Puzzle, sheet: Sheet) -> List<Step> {
   proved require sheet.side == puzzle.side
   claim every step in result {
-    step.spot.is_within(puzzle.side)
+    step.is_deduced(puzzle, sheet)
       and step.limits.is_tighter_than(sheet.at(step.spot))
       and every bed: Bed {
         if puzzle.is_answer(bed) and sheet.allows(bed) { step.limits.has(bed.hole(step.spot)) }
@@ -57,6 +66,10 @@ fn open_steps(puzzle: Puzzle, sheet: Sheet) -> List<Step> {
 
 // The sizes that a step takes away from its hole.
 pub fn Step.dropped(self, sheet: Sheet) -> List<Gauge> {
+  claim every size: Gauge {
+    result.has(size) == (sheet.at(@spot).has(size) and not @limits.has(size))
+  }
+
   sheet.at(@spot).sizes().filter(size => not @limits.has(size))
 }
 
