@@ -1,4 +1,3 @@
-import ../rules/crop { Crop }
 import ../rules/grid { spots }
 import ../rules/samples { sample_bed, sample_puzzle, spot }
 

@@ -55,6 +55,10 @@ pub fn spots(side: Side) -> List<Spot> {
 
 // The rows of a bed, and then its columns.
 pub fn lanes(side: Side) -> List<Lane> {
+  claim every lane: Lane {
+    result.count_of(lane) == if lane.index() < side { 1 } else { 0 }
+  }
+
   var found = List<Lane>()
   for row in 0..side { found.push(:row(row)) }
   for column in 0..side { found.push(:column(column)) }
