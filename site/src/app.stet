@@ -9,10 +9,15 @@ import ./help { HelpButton, Rules }
 import ./keypad { Keypad }
 import ./keys
 import ./picker { BedChooser, Levels }
+import ./progress
 import ./rules/level { first_bed }
 import ./status { Status }
 
 const config = site.Config { base: "./" }
+
+// A grade is only ever asked for the bed that's open, and with the player's own marks on it.
+claim before game.save_grade(setting, sheet) { setting.id == game.id and sheet == game.sheet }
+claim never uses progress.Progress.grade except [game.save_grade]
 
 view Page() {
   <div class="page" on.keydown={keys.press(event)}>

@@ -11,7 +11,7 @@ import ./progress { Progress }
 import ./rules/grid { Spot }
 import ./rules/hint { Hint, next_hint }
 import ./rules/level { BedId }
-import ./rules/setter
+import ./rules/setter { Setting }
 import ./rules/sheet { Limits, Mark, Sheet }
 
 pub type Stage = numbering | repeating | ready | running | misgraded | graded
@@ -32,6 +32,13 @@ pub var run_seconds = 0.0
 
 pub live stage = current_stage()
 pub live is_blank = @sheet == @setting.puzzle.blank_sheet()
+
+// What's on show is always about the bed and the marks that the player has now.
+tested claim if @run is some(run) {
+  @sheet.finished_bed() == run.bed and run.crop == @setting.puzzle.crop
+}
+
+tested claim @hint is none or @hint == next_hint(@setting, @sheet)
 
 fn current_stage() -> Stage {
   if @run is some(run) {
@@ -78,10 +85,11 @@ fn load_sheet() {
 task record_grade {
   run while @stage == :graded
 
-  graded = @id
-  @saved.change(it => it.grade(graded))
+  save_grade(@setting, @sheet)
   chimes.fanfare()
 }
+
+fn save_grade(graded: Setting, marks: Sheet) { @saved.change(it => it.grade(graded, marks)) }
 
 pub fn select(spot: Spot) { @selected = spot }
 

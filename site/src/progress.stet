@@ -1,7 +1,9 @@
 // What's kept between visits. Each bed goes by its key, such as "earlies-3".
 import json { Json }
-import ./rules/grid { spots }
+import ./rules/bed { Bed }
+import ./rules/grid { Spot, spots }
 import ./rules/level { BedId, Level, beds_per_level, first_bed }
+import ./rules/setter { Setting }
 import ./rules/sheet { Limits, Sheet }
 
 // `marks` has two digits for each hole, its lower and upper limits. `recent` has the last bed that
@@ -11,10 +13,15 @@ pub type Progress {
   graded: Set<Text> = Set(),
   recent: List<Text> = [],
 }
+  claim every method except [grade] { @graded == old @graded }
 
 pub Progress is Json
 
-pub fn Progress.new() -> Progress { Progress {} }
+pub fn Progress.new() -> Progress {
+  claim every id: BedId { not result.is_graded(id) }
+
+  Progress {}
+}
 
 pub fn Progress.keep(edit self, id: BedId, sheet: Sheet) {
   if sheet == blank_sheet(id) {
@@ -49,7 +56,29 @@ pub fn Progress.is_begun(self, id: BedId) -> Bool { @marks.has(id.key()) }
 
 pub fn Progress.is_graded(self, id: BedId) -> Bool { @graded.has(id.key()) }
 
-pub fn Progress.grade(edit self, id: BedId) { @graded.add(id.key()) }
+// This is the only way that a bed becomes graded, so it looks at the player's holes for itself.
+pub fn Progress.grade(edit self, setting: Setting, sheet: Sheet) {
+  claim @is_graded(setting.id) == (old @is_graded(setting.id) or spells_out(sheet, setting.answer))
+  claim every other: BedId {
+    other == setting.id or @is_graded(other) == old @is_graded(other)
+  } by {
+    level.key_reads_back(other)
+    level.key_reads_back(setting.id)
+  }
+
+  claim identical(self, Progress { ..old self, graded: @graded })
+
+  is_answer = sheet.side == setting.answer.side
+    and spots(sheet.side).all(spot => sheet.at(spot).number() == setting.answer.hole(spot))
+  if is_answer { @graded.add(setting.id.key()) }
+}
+
+// Whether each hole is numbered, and with the size that it has in this bed.
+spec fn spells_out(sheet: Sheet, bed: Bed) -> Bool {
+  sheet.side == bed.side and every spot: Spot {
+    if spot.is_within(bed.side) { sheet.at(spot).low == bed.hole(spot) == sheet.at(spot).high }
+  }
+}
 
 pub fn Progress.graded_count(self, level: Level) -> Int { level.beds().count(id => @is_graded(id)) }
 

@@ -1,6 +1,23 @@
-import ./rules/grid { Spot }
+import ./rules/samples { sheet_of }
+import ./rules/setter
 
 fn earlies(number: Int) -> BedId { BedId { level: :earlies, number } }
+
+fn solve_and_grade(edit progress: Progress, id: BedId) {
+  setting = setter.set(id)
+  var sheet = blank_sheet(id)
+  for spot in spots(sheet.side) { sheet.set(spot, Limits.exactly(setting.answer.hole(spot))) }
+  progress.grade(setting, sheet)
+}
+
+// The first bed's answer is 321 132 213.
+test "a bed is graded for its answer, and not for a wrong, unfinished or smaller sheet" {
+  var progress = Progress()
+  progress.grade(setter.set(first_bed), sheet_of(each("321 213 132", "321 132 21.", "32 13"), 3))
+  expect not progress.is_graded(first_bed)
+  progress.grade(setter.set(first_bed), sheet_of("321 132 213", 3))
+  expect progress.is_graded(first_bed) and progress.graded_count(:seedlings) == 1
+}
 
 test "a sheet reads back as it was kept" (id: BedId, notes: List<(Spot, Limits)>) {
   var sheet = blank_sheet(id), progress = Progress()
@@ -22,12 +39,12 @@ test "marks that make no sense give a blank sheet" {
 
 test "the next bed skips those that are graded, and goes round" {
   var progress = Progress()
-  for number in [1, 5, 6, 100] { progress.grade(earlies(number)) }
+  for number in [1, 5, 6, 100] { solve_and_grade(edit progress, earlies(number)) }
   expect progress.next_ungraded(earlies(4)) == earlies(7)
   expect progress.next_ungraded(earlies(99)) == earlies(2)
   expect (progress.graded_count(:earlies), progress.graded_count(:prize)) == (4, 0)
 
-  for id in Level.earlies.beds() { progress.grade(id) }
+  for id in Level.earlies.beds() { solve_and_grade(edit progress, id) }
   expect progress.next_ungraded(earlies(4)) is none
 }
 

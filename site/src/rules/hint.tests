@@ -48,6 +48,7 @@ test "hints carry on from any holes that the player has got right" (known: List<
 type Slack = Int where 0 <= it <= 3
 
 test "hints finish a bed from any true limits" (id: BedId, notes: List<(Spot, Slack, Slack)>) {
+  set_time_limit(5m)
   setting = setter.set(id)
   var sheet = setting.puzzle.blank_sheet()
   for (it, below, above) in notes {

@@ -32,6 +32,9 @@ pub fn BedId.parse(key: Str) -> BedId? {
   BedId { level: try Level.from_name(name), number: try BedNumber.of(try digits.to_int()) }
 }
 
+// So no two beds share a key, and what's saved for one is never taken for another's.
+pub proof fn key_reads_back(id: BedId) { claim BedId.parse(id.key()) == id }
+
 test "a key reads back as its id" (id: BedId) { expect BedId.parse(id.key()) == id }
 
 test "a key that names no bed is refused" {

@@ -14,17 +14,19 @@ const max_reloads = 60
 // How often a lane gets a potato that's too big for any hole.
 const whopper_chance = 0.15
 
-pub type Setting { pub readonly puzzle: Puzzle, pub readonly answer: Bed }
+pub type Setting { pub readonly id: BedId, pub readonly puzzle: Puzzle, pub readonly answer: Bed }
   claim @puzzle.has_only_answer(@answer)
 
 pub fn set(id: BedId) -> Setting {
+  claim result.id == id
+
   var rng = random.stream(id.number, Int(id.level))
   loop {
     bed = draw_bed(edit rng, id.level) else continue
     if not can_be_deduced(id.level, bed) { continue }
     labelled = choose_potatoes(edit rng, id.level, bed) else continue
     puzzle = with_fewer_labels(edit rng, labelled, id.level.labels)
-    if deduce.only_answer(puzzle) is some(answer) { return Setting { puzzle, answer } }
+    if deduce.only_answer(puzzle) is some(answer) { return Setting { id, puzzle, answer } }
   }
 }
 

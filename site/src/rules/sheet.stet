@@ -1,6 +1,6 @@
 // What's known so far about each hole. The player and the solver keep the same kind of notes.
 import ./bed { Bed, Gauge }
-import ./grid { Grid, Side, Spot, spots }
+import ./grid { Grid, Side, Spot, max_side, spots }
 
 // A hole is at least `low` and at most `high`. When the two meet, the hole is numbered.
 pub data Limits { low: Gauge, high: Gauge } where low <= high
@@ -23,7 +23,9 @@ pub spec fn Limits.is_tighter_than(self, other: Limits) -> Bool {
 }
 
 pub type Sheet { pub readonly side: Side, pub readonly widest: Gauge, limits: Grid<Limits> }
-  claim every spot: Spot { @limits.at(spot).high <= @widest }
+  claim every row in 0..max_side {
+    every column in 0..max_side { @limits.rows[row][column].high <= @widest }
+  }
 
 pub fn Sheet.blank(side: Side, widest: Gauge) -> Sheet {
   Sheet { side, widest, limits: Grid.filled(Limits.open(widest)) }
