@@ -9,9 +9,12 @@ import ./help { HelpButton, Rules }
 import ./keypad { Keypad }
 import ./keys
 import ./picker { BedChooser, Levels }
+import ./picture/brush { CanvasLettering, Lettering }
 import ./progress
 import ./rules/level { first_bed }
 import ./status { Status }
+
+with Lettering = CanvasLettering {}
 
 const config = site.Config { base: "./" }
 

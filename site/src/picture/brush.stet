@@ -61,16 +61,42 @@ pub fn set_font(pen: Pen, size: F64) {
 }
 
 // Writes text that's centered on a point. A halo keeps it readable over a busy background.
-pub fn write(pen: Pen, text: Str, at: Point, size: F64, color: Str, halo: Str? = none) {
+pub fn write(
+  pen: Pen,
+  text: Str,
+  at: Point,
+  size: F64,
+  color: Str,
+  halo: Str? = none,
+  tilt: F64 = 0.0,
+) {
   set_font(pen, size)
-  baseline = at.y + size * 0.36
+  pen.fill_style = color
   if halo is some(edge) {
     pen.stroke_style = edge
     pen.line_width = size / 5.0
     pen.line_join = :round
-    pen.stroke_text(text, at.x, baseline)
   }
 
-  pen.fill_style = color
-  pen.fill_text(text, at.x, baseline)
+  Lettering.put(pen, text, at, size, tilt, halo is not none)
+}
+
+// A canvas can't be asked what's written on it. So all text goes through this port, where a test
+// can read it.
+pub port Lettering {
+  put(pen: Pen, text: Str, at: Point, size: F64, tilt: F64, has_halo: Bool)
+}
+
+pub data CanvasLettering {}
+
+pub CanvasLettering is Lettering {
+  fn put(self, pen: Pen, text: Str, at: Point, size: F64, tilt: F64, has_halo: Bool) {
+    baseline = size * 0.36
+    pen.save()
+    pen.translate(at.x, at.y)
+    pen.rotate(tilt)
+    if has_halo { pen.stroke_text(text, 0.0, baseline) }
+    pen.fill_text(text, 0.0, baseline)
+    pen.restore()
+  }
 }

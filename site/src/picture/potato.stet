@@ -16,8 +16,9 @@ pub fn paint(pen: Pen, potato: Potato, watched: Point?) {
   pen.rotate(potato.tilt)
   if potato.is_in_hole { pen.global_alpha = 0.8 }
   paint_body(pen, potato)
-  if not potato.is_in_hole { paint_face(pen, potato, watched) }
+  if not potato.is_in_hole { paint_eyes(pen, potato.radius, gaze(potato, watched)) }
   pen.restore()
+  if not potato.is_in_hole { paint_figure(pen, potato) }
 }
 
 pub fn paint_ghost(pen: Pen, potato: Potato) {
@@ -27,10 +28,10 @@ pub fn paint_ghost(pen: Pen, potato: Potato) {
   brush.write(pen, "{potato.size}", potato.at, 20.0, "#d9b98a")
 }
 
-fn paint_face(pen: Pen, potato: Potato, watched: Point?) {
-  paint_eyes(pen, potato.radius, gaze(potato, watched))
+fn paint_figure(pen: Pen, potato: Potato) {
+  belly = potato.at.around(potato.radius * 0.24, 0.25 + potato.tilt / tau)
   figure = min(11.0 + potato.radius * 0.58, potato.radius * 1.3)
-  brush.write(pen, "{potato.size}", Point { x: 0.0, y: potato.radius * 0.24 }, figure, ink)
+  brush.write(pen, "{potato.size}", belly, figure, ink, tilt: potato.tilt)
 }
 
 fn paint_body(pen: Pen, potato: Potato) {

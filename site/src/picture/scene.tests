@@ -1,5 +1,7 @@
 import ../rules/bed { Bed }
+import ../rules/level { Level }
 import ../rules/samples { bed_of, sample_bed, sample_puzzle, sheet_of, spot }
+import ../rules/setter
 
 test "each hole is captioned with its number or its limits" {
   var sheet = sheet_of("2.. ... ...", 4)
@@ -23,6 +25,36 @@ test "each lane's potatoes wait beside that lane" {
   expect potatoes.filter(it => it.at.y < 170.0 and 192.0 < it.at.x < 292.0).map(it => it.size)
     == [1, 3, 3]
   expect potatoes.size == 15
+}
+
+// The row and the column that a point is level with. A hopper is at -1, and a crate at `side`.
+fn place_of(layout: Layout, at: Point) -> (Int, Int) {
+  (row, column) = ((at.y - layout.belt_start()) / 100.0, (at.x - layout.belt_start()) / 100.0)
+  (row.floor().to_int_clamped(-1, layout.side), column.floor().to_int_clamped(-1, layout.side))
+}
+
+test "every bed's scene has each of its clues, in the right hopper or at the right bin" {
+  set_time_limit(5m)
+  for id in each(Level.all).beds() {
+    puzzle = setter.set(id).puzzle
+    scene = compose(puzzle, puzzle.blank_sheet(), Focus {})
+    expect scene.potatoes.map(it => (place_of(scene.layout, it.at), it.size))
+      == lanes(puzzle.side).flat_map(lane => {
+        hopper: (Int, Int) = if lane is :row(_) { (lane.index(), -1) } else { (-1, lane.index()) }
+        puzzle.crop.load(lane).map(size => (hopper, size))
+      })
+
+    expect scene.tags.map(it => (place_of(scene.layout, it.at), copy it.text))
+      == puzzle.labels.map(label => {
+        place: (Int, Int) = match label.bin {
+          :under(hole) => (hole.row, hole.column)
+          :beyond(:row(row)) => (row, puzzle.side)
+          :beyond(:column(column)) => (puzzle.side, column)
+        }
+
+        (place, "{if label.measure == :count { "×" } else { "Σ" }}{label.amount}")
+      })
+  }
 }
 
 fn running(bed: Bed, seconds: F64) -> Scene {

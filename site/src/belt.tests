@@ -1,0 +1,159 @@
+// Reads back the figures that are painted on the canvas, which are the player's clues.
+import json
+import test_tabs { BrowserTab, open_blank_tab, open_tab, wait }
+import ./picture/brush { Lettering, Pen }
+import ./picture/layout { Area, Layout, Point }
+import ./player { first_answer, paint_at, seedlings }
+import ./progress { Progress }
+import ./rules/bed { Bin }
+import ./rules/grid { lanes, spots }
+import ./rules/level { BedId, Level, first_bed }
+import ./rules/puzzle { Puzzle }
+import ./rules/samples { sheet_of, spot }
+import ./rules/setter
+import ./rules/sheet { Sheet }
+
+with test_tabs
+
+// It paints nothing. The tests read the calls that were made to it.
+type DryLettering {}
+
+DryLettering is Lettering {
+  fn put(self, _pen: Pen, _text: Str, _at: Point, _size: F64, _tilt: F64, _has_halo: Bool) {}
+}
+
+data Figure { text: Text, at: Point }
+
+// Every frame begins by writing in the same place, so the latest one starts at the last such call.
+fn latest_frame() -> List<Figure> {
+  all = Lettering.put.calls.map(call => Figure { text: call.args.text, at: call.args.at })
+  start = all.find_last_where(figure => figure.at == all[0].at) else panic("nothing was written")
+  all[start..]
+}
+
+// What's written in each part of the picture, in the order that it was painted.
+data Reading { names: Text, hoppers: List<Text>, tiles: List<Text>, crates: List<Text> }
+
+fn reading(layout: Layout) -> Reading {
+  frame = latest_frame()
+  along = lanes(layout.side)
+  (hopper_end, belt_start) = (layout.hopper_end(), layout.belt_start())
+  Reading {
+    names: along.map(lane => text_in(frame, layout.stretch(lane, hopper_end, belt_start))).join(""),
+    hoppers: along.map(lane => text_in(frame, layout.stretch(lane, 0.0, hopper_end))),
+    tiles: spots(layout.side).map(it => text_in(frame, layout.tile(it))),
+    crates: along.map(lane => text_in(frame, layout.crate(lane))),
+  }
+}
+
+fn text_in(frame: [Figure], area: Area) -> Text {
+  frame
+    .filter(
+      it => area.x < it.at.x < area.x + area.width and area.y < it.at.y < area.y + area.height
+    )
+    .map(it => copy it.text)
+    .join(" ")
+}
+
+// Each figure is slow to reach the test, so this saves the marks and spares a frame for each key.
+fn first_bed_with(sheet: Sheet) -> BrowserTab {
+  var progress = Progress()
+  progress.keep(first_bed, sheet)
+  tab = open_blank_tab()
+  tab.store(:local, "harvester-belt", json.encode(progress))
+  tab.set_frame_rate(4)
+  tab.visit("/")
+  tab
+}
+
+const first_loads: List<Text> = ["1 2", "2 3", "1 2", "1 3", "1 3", "2 3"]
+
+test "the first bed's potatoes, tags and marks are painted with their own figures"
+    with Lettering = DryLettering {} {
+  set_time_limit(2m)
+  var sheet = sheet_of("... ... .1.", 3)
+  sheet.toggle(spot("C1"), :at_most(2))
+  sheet.toggle(spot("B2"), :at_least(2))
+  first_bed_with(sheet).click("Size 3")
+  expect reading(seedlings) == Reading {
+    names: "123ABC",
+    hoppers: first_loads,
+    tiles: ["3 Σ7", "? Σ1", "≤2", "?", "≥2 Σ8", "? Σ2", "? Σ3", "1", "? ×1"],
+    crates: ["", "", "", "", "", ""],
+  }
+}
+
+fn tag_on(puzzle: Puzzle, bin: Bin) -> Text {
+  label = puzzle.label_on(bin) else return ""
+  "{if label.measure == :count { "×" } else { "Σ" }}{label.amount}"
+}
+
+test "each level's canvas has all of its bed's clues, each in its place, and no others"
+    with Lettering = DryLettering {} {
+  set_time_limit(2m)
+  id = BedId { level: each(Level.all), number: 100 }
+  puzzle = setter.set(id).puzzle
+  tab = open_tab("/?bed={id.key()}")
+  expect tab.is_visible("Bed {id.number}")
+  side = puzzle.side
+  expect reading(Layout.of(puzzle)) == Reading {
+    names: "123456"[..side] + "ABCDEF"[..side],
+    hoppers: lanes(side).map(lane => puzzle.crop.load(lane).map(size => "{size}").join(" ")),
+    tiles: spots(side).map(it => Text("? {tag_on(puzzle, :under(it))}".trim())),
+    crates: lanes(side).map(lane => tag_on(puzzle, :beyond(lane))),
+  }
+
+  expect latest_frame().size
+    == 2 * side + 2 * side * id.level.load + side * side + puzzle.labels.size
+  expect id.level != :wonky or puzzle.labels.any(label => label.bin is :beyond(_))
+}
+
+test "after a run, the hoppers still show their loads, and each tag what its bin caught"
+    with Lettering = DryLettering {} {
+  set_time_limit(2m)
+  tab = first_bed_with(sheet_of("321 213 132", 3))
+  tab.click("Run the belt")
+  tab.click("Skip to the end")
+  expect reading(seedlings) == Reading {
+    names: "123ABC",
+    hoppers: first_loads,
+    tiles: ["3 Σ7 ✓", "2 Σ1 ✓", "1", "2", "1 Σ0/8", "3 Σ8/2", "1 Σ1/3", "3", "2 ×0/1"],
+    crates: ["", "", "", "", "", ""],
+  }
+}
+
+// By then the 2s of rows 1 and 3 are in their bins, and the rows' four other potatoes are on the
+// belt.
+test "a potato keeps its figure as it rides" with Lettering = DryLettering {} {
+  set_time_limit(2m)
+  tab = first_bed_with(sheet_of(first_answer, 3))
+  tab.click("Run the belt")
+  wait(1500ms)
+  expect reading(seedlings).tiles
+    == ["3 Σ2/7 1", "2 Σ0/1", "1", "1 2", "3 Σ0/8 3", "2 Σ0/2", "2 Σ2/3 1", "1", "3 ×0/1"]
+}
+
+// The darkest and the lightest of a few points in a slant through a figure, by their green.
+fn shades_across(tab: BrowserTab, layout: Layout, at: Point) -> (Int, Int) {
+  greens = List.filled_by(13, i => paint_at(tab, at.plus(F64(i - 6), F64(i - 6)), layout: layout).1)
+  (greens.min() else 0, greens.max() else 0)
+}
+
+test "on the fullest bed, every clue's figure really shows against its potato or tag" {
+  set_time_limit(2m)
+  puzzle = setter.set(BedId { level: :prize, number: 1 }).puzzle
+  tab = open_tab("/?bed=prize-1")
+  tab.resize(1600, 1100)
+  layout = Layout.of(puzzle)
+  var places = puzzle.labels.map(label => layout.tag(label.bin).plus(6.0, 0.0))
+  for lane in lanes(puzzle.side) {
+    for position in 0..puzzle.crop.load(lane).size {
+      places.push(layout.queue_place(lane, position).plus(0.0, 4.0))
+    }
+  }
+
+  for place in places {
+    (darkest, lightest) = shades_across(tab, layout, place)
+    expect darkest < 100 and lightest > 160
+  }
+}
