@@ -1,6 +1,8 @@
+import codec
+import sha256
 import ./grid { Spot }
 import ./level { BedNumber, beds_per_level }
-import ./samples { bed_of, crop_of }
+import ./samples { bed_of, crop_of, sample_bed, sample_puzzle }
 
 // The setter's proof doesn't say that its search ends, so this runs every search that a player can.
 test "every bed on offer gets set, as its level describes" {
@@ -22,20 +24,44 @@ test "an id keeps its puzzle" {
   expect first.puzzle.crop == crop_of("12 23 12", "13 13 23")
 }
 
-fn fingerprint(id: BedId) -> Int {
-  setting = set(id)
-  holes = spots(id.level.side).sum(it => (it.row * 7 + it.column + 1) * setting.answer.hole(it))
-  labels = setting.puzzle.labels.sum(it => it.amount)
-  potatoes = lanes(id.level.side).sum(lane => Measure.total.of_all(setting.puzzle.crop.load(lane)))
-  id.number * (holes + labels + potatoes)
+// All of a bed, written out in full, so that two beds that differ never read the same.
+fn written_out(puzzle: Puzzle, answer: Bed) -> Text {
+  holes = spots(puzzle.side).map(it => "{answer.hole(it)}").join("")
+  loads = lanes(puzzle.side).map(lane => puzzle.crop.load(lane).map(size => "{size}").join(""))
+  labels = puzzle.labels.map(label => {
+    place = match label.bin {
+      :under(it) => it.name()
+      :beyond(lane) => lane.name()
+    }
+
+    "{place} {label.measure.name} {label.amount}"
+  })
+
+  "up to {puzzle.widest}; holes {holes}; loads {loads.join(" ")}; {labels.sorted().join(", ")}"
 }
 
-// These sums were recorded, not worked out. They change if the setter or the solver's strength
-// does.
+test "a bed is written out with each lane's load, and each label's bin and measure" {
+  expect written_out(sample_puzzle(), sample_bed())
+    == "up to 4; holes 213341432; loads 1234 24 45 133 24 34; "
+      + "A1 count 3, A2 total 8, B2 total 10, row 1 total 4"
+}
+
+fn digest(level: Level) -> Text {
+  beds = level.beds().map(id => {
+    setting = set(id)
+    written_out(setting.puzzle, setting.answer)
+  })
+
+  codec.hex(sha256.sha256(beds.join("\n")))[..16]
+}
+
+// These were recorded, not worked out. They change if the setter or the solver's strength does.
 test "no bed has changed" {
   set_time_limit(5m)
-  expect Level.all.map(level => level.beds().sum(fingerprint))
-    == [1025641, 3102106, 7132793, 8244871, 14581097]
+  expect Level.all.map(digest) == [
+    "73380106cc4cb3c1", "83aa3d04acc01b02", "7740b248acb77f23", "240e5c77bd6fffb1",
+    "5b0dab31394272e9",
+  ]
 }
 
 // This tries every bed that has no repeats, and shares none of the solver's reasoning.
