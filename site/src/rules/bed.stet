@@ -56,6 +56,21 @@ pub spec fn Bed.is_free_of_repeats(self) -> Bool {
   }
 }
 
+// The same rule as a potato meets it, which doesn't rest on `sees`: no lane has a size twice.
+pub proof fn repeats_are_along_lanes(bed: Bed) {
+  claim bed.is_free_of_repeats() == every lane: Lane {
+    every later in 0..bed.side {
+      every earlier in 0..later {
+        lane.index() >= bed.side or bed.hole(lane.spot(earlier)) != bed.hole(lane.spot(later))
+      }
+    }
+  }
+
+  prove every spot: Spot {
+    Lane.row(spot.row).spot(spot.column) == spot and Lane.column(spot.column).spot(spot.row) == spot
+  }
+}
+
 pub fn Bed.has_repeats(self) -> Bool {
   claim result == not @is_free_of_repeats()
 

@@ -111,7 +111,16 @@ pub fn Sheet.is_repeated(self, spot: Spot) -> Bool {
 }
 
 // The numbered holes that break the rule against repeats.
-pub fn Sheet.clashes(self) -> List<Spot> { spots(@side).filter(spot => @is_repeated(spot)) }
+pub fn Sheet.clashes(self) -> List<Spot> {
+  claim every spot: Spot {
+    result.has(spot)
+      == (spot.is_within(@side) and @at(spot).number() is not none and any other: Spot {
+        other.is_within(@side) and spot.sees(other) and @at(other) == @at(spot)
+      })
+  }
+
+  spots(@side).filter(spot => @is_repeated(spot))
+}
 
 pub type Mark = exactly(Gauge) | at_least(Gauge) | at_most(Gauge) | erase
 
