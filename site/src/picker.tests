@@ -1,4 +1,4 @@
-import test_tabs { css, open_tab, wait }
+import test_tabs { css, open_blank_tab, open_tab, wait }
 import ./player { fill, first_answer, hole, says, status }
 import ./rules/grid { spots }
 import ./rules/level { BedId, Level }
@@ -25,6 +25,21 @@ test "a later visit comes back to the same bed, with its marks" {
   tab.click("Wonky")
   tab.click("Earlies")
   expect tab.is_visible("Bed 7")
+}
+
+// A round trip would still pass if the digits changed their meaning, and this wouldn't.
+test "what the first release saved still opens" {
+  tab = open_blank_tab()
+  tab.store(
+    :local,
+    "harvester-belt",
+    `{"marks":{"seedlings-2":"133323121313131313"},"graded":["seedlings-7"],"recent":["seedlings-2"]}`,
+  )
+  tab.visit("/")
+  expect ["A1", "B1", "C1", "A2"].map(name => Text(says(tab, name).cut('.').0))
+    == ["A1, unknown", "B1, size 3", "C1, at least 2", "A2, at most 2"]
+  tab.click("Bed 2")
+  expect tab.is_visible("1 of 100 graded") and tab.is_visible("Number 7, graded")
 }
 
 test "an undo and a redo are both saved" {
@@ -82,6 +97,21 @@ test "two tabs share one bed's marks, and leave each other's beds alone" {
   expect first.is_disabled("Undo") and third.is_enabled("Undo")
   third.reload()
   expect says(third, "A1").starts_with("A1, size 4.")
+}
+
+test "a run is stopped, and grades nothing, when another tab changes its holes" {
+  running = open_tab("/")
+  running.set_frame_rate(5)
+  other = open_tab("/")
+  fill(running, first_answer)
+  running.click("Run the belt")
+  wait(1s)
+  expect status(running).starts_with("Here they come")
+  other.click("Erase")
+  wait(12s)
+  expect status(running).starts_with("1 hole to number")
+  running.click("Bed 1")
+  expect running.is_visible("0 of 100 graded")
 }
 
 test "a bed can still be played when nothing can be saved" {

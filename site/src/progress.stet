@@ -24,6 +24,14 @@ pub fn Progress.new() -> Progress {
 }
 
 pub fn Progress.keep(edit self, id: BedId, sheet: Sheet) {
+  // Marking one bed never loses another's marks.
+  claim every other: BedId {
+    other == id or @marks.get(other.key()) == old @marks.get(other.key())
+  } by {
+    level.key_reads_back(other)
+    level.key_reads_back(id)
+  }
+
   if sheet == blank_sheet(id) {
     _ = @marks.swap_remove(id.key())
   } else {
