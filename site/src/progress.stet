@@ -27,9 +27,6 @@ pub fn Progress.keep(edit self, id: BedId, sheet: Sheet) {
   // Marking one bed never loses another's marks.
   claim every other: BedId {
     other == id or @marks.get(other.key()) == old @marks.get(other.key())
-  } by {
-    level.key_reads_back(other)
-    level.key_reads_back(id)
   }
 
   if sheet == blank_sheet(id) {
@@ -69,9 +66,6 @@ pub fn Progress.grade(edit self, setting: Setting, sheet: Sheet) {
   claim @is_graded(setting.id) == (old @is_graded(setting.id) or spells_out(sheet, setting.answer))
   claim every other: BedId {
     other == setting.id or @is_graded(other) == old @is_graded(other)
-  } by {
-    level.key_reads_back(other)
-    level.key_reads_back(setting.id)
   }
 
   claim identical(self, Progress { ..old self, graded: @graded })

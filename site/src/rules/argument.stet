@@ -24,11 +24,6 @@ pub proof fn hints_argue_soundly(setting: Setting, sheet: Sheet) {
       is_sound(setting.puzzle, sheet, step, argument)
     }
   }
-
-  prove setting.puzzle.is_answer(setting.answer)
-  prove if next_hint(setting, sheet) returns some(:step(step)) {
-    step.is_deduced(setting.puzzle, sheet) and sheet.allows(setting.answer)
-  }
 }
 
 spec fn is_sound(puzzle: Puzzle, sheet: Sheet, step: Step, argument: Argument) -> Bool {
@@ -135,10 +130,6 @@ proof fn only_place_is_sound(
   claim step.limits == Limits.exactly(size)
   claim is_only_place(puzzle, sheet, step.spot, lane, size)
 
-  prove every at in 0..sheet.side {
-    lane.spot(at) == step.spot or not sheet.may_be(lane.spot(at), size)
-  }
-
   prove every bed: Bed {
     if puzzle.is_answer(bed) {
       any at in 0..bed.side { bed.hole(lane.spot(at)) == size }
@@ -147,8 +138,8 @@ proof fn only_place_is_sound(
     deduce.lane_has_every_size(puzzle, bed, lane, size)
   }
 
+  // The answer has this size in the lane and has nowhere else to put it, so it's never trimmed off.
   prove answer.hole(step.spot) == size
-  prove step.limits.has(size)
 }
 
 // What a label's bin might catch if a hole had one of the supposed sizes.
@@ -200,6 +191,7 @@ proof fn catches_at_most_what_rides(crop: Crop, bed: Bed, bin: Bin, measure: Mea
   claim 0 <= measure.of_all(crop.caught(bed, bin)) <= measure.of_all(crop.riding_to(bin))
 
   match bin {
+    // A hole's bin has two lanes' deliveries, and a crate has one.
     :under(spot) => {
       delivers_at_most_its_load(crop.load(:row(spot.row)), bed, :row(spot.row), bin)
       delivers_at_most_its_load(crop.load(:column(spot.column)), bed, :column(spot.column), bin)
