@@ -37,27 +37,57 @@ It's written in Stet, whose pages are experimental. It has only been tried in Ch
 
 ## The rules that it keeps
 
-These are proved, for every input:
+### Proved, for every input
 
-- A potato drops through the first hole in its lane that fits, and rolls off only if none does.
-- Every potato ends up in exactly one bin, and a bin holds just the potatoes that fall into it.
-- A bed is accepted exactly when its sizes are in range, no size repeats in a row or column, and
-  every label is true of it.
-- No step of the solver can rule out an answer. So any puzzle that the setter gives out has no
-  second answer, hidden holes included. That its one answer keeps the rules is checked on every call.
-- A hint finds a mistake exactly when some mark is untrue of the answer, and the hole that it names
-  has such a mark. Any other hint changes a hole's limits to ones that are true of the answer.
-- Each ride in a run's timetable ends at the bin that the rules give.
+A proof says nothing of a call that panics or never ends.
 
-These are only tested:
+- **Potatoes.** Each drops through the first hole in its lane that fits, and rolls off only if none
+  does. It ends up in exactly one bin, and a bin holds just the potatoes that fall into it.
+- **Answers.** A bed is accepted exactly when its sizes are in range, no size repeats in a row or
+  column, and every label is true of it.
+- **Puzzles.** No step of the solver can rule out an answer. So any puzzle that the setter gives out
+  has no second answer, hidden holes included. That its one answer keeps the rules is checked on
+  every call.
+- **Marks.** Pressing a mark makes it, or rubs it out if the hole has it, and changes no other hole.
+  Rubbing out one limit leaves the other. A new mark replaces a number, or a limit that contradicts
+  it. The holes that count as repeats are just those that share a number in a row or column. Which
+  key presses which mark is only tested.
+- **Hints.** A hint finds a mistake exactly when some mark is untrue of the answer, and the hole
+  that it names has such a mark. Any other hint tightens one hole's limits, loosens neither, and
+  keeps them true of the answer. That there's always a next step is only tested.
+- **A hint's reasons** are true, and rule out just the sizes that its step takes away. A size that
+  would repeat is in the hole's row or column already. A lane that needs a size does need it, and
+  has no other place for it. A label that's quoted is one of the puzzle's, and the amounts that its
+  bin would catch otherwise include every one that it could, and never the label's own. They may
+  include some that it couldn't. Putting those facts into words is only tested.
+- **Runs.** A run's timetable has exactly one ride for each potato in the crop, and no others. Each
+  ends at the bin that the rules give. The times in it are only tested.
+- **Grades.** Asking for a grade marks a bed as graded just when every hole is numbered as in its
+  answer, and changes no other bed's grade. The page only asks for the open bed, with the player's
+  own marks, and nothing else that it does to the progress changes a grade. That it does ask, at
+  the end of a right run, is only tested. The proof stops at the browser's storage, which is taken
+  at its word when it's read back.
+- **Saving** one bed's marks leaves every other bed's alone, and no two beds share an address.
 
-- The setter's search ends, and hints alone finish the bed. Both are tried on all 500 beds.
+The claim that the page asks with the player's own marks rests on Stet's experimental model of pages.
+
+### Only tested
+
+- The setter's search ends, and hints alone finish the bed. Both are tried on all 500 beds, and
+  hints from generated marks too.
 - A bed's address keeps its puzzle. A change to the setter or the solver can alter the beds under
-  people's saved marks and links, and a test of their checksums is there to notice that.
-- A run has one ride for each potato, and the potatoes and tallies follow the timetable.
-- The wording of hints, the keypad, the keys, undo, saving, two tabs at once, and the phone layout.
-- The picture. What it should show is read back as plain values, and the canvas is sampled for hole
-  sizes, highlights and the colors of tags. The figures that are painted on it were checked by eye.
+  people's saved marks and links, so a test pins a hash of every bed's holes, loads and labels.
+- Each sentence of each hint, from blank to finished on all 500 beds, is read back from its words
+  and checked by trying the holes' sizes, without the solver.
+- The potatoes and tallies follow the timetable, and a finished run's bins hold what the rules say.
+- The run and the hint on show belong to the open bed and its present marks. That's checked after
+  every event of every page test.
+- Marks read back as they were saved, and an earlier release's still open.
+- The keypad, the keys, undo, two tabs at once, and the phone layout.
+- The picture. Every bed's scene has each clue in its place. The figures that the page writes on
+  the canvas are read back, with where they go, for a bed of each level, and during and after a run.
+  Pixels are sampled for hole sizes, highlights, the colors of tags, and ink where each clue should
+  be, but no test recognizes a figure by its shape.
 
 No test listens to the sound.
 
@@ -65,8 +95,8 @@ No test listens to the sound.
 
 | In site/src | |
 |-|-|
-| rules/ | The puzzle, the solver, the setter and hints, with their claims. There are no vars or views |
-| picture/ | The layout, a run's timetable and each frame's scene, and the code that paints them |
+| rules/ | The puzzle, the solver, the setter, hints and their arguments, with their claims. There are no vars or views |
+| picture/ | The layout, a run's timetable and each frame's scene, and the code that paints them. All text goes through the port in brush.stet, where tests read it |
 | game.stet, progress.stet | The state of play, and what's saved |
 | words.stet | The sentences for hints and screen readers |
 | The rest | The views, the keys and the sound |
