@@ -63,10 +63,10 @@ A proof says nothing of a call that panics or never ends.
 - **Runs.** A run's timetable has exactly one ride for each potato in the crop, and no others. Each
   ends at the bin that the rules give. The times in it are only tested.
 - **Grades.** Asking for a grade marks a bed as graded just when every hole is numbered as in its
-  answer, and changes no other bed's grade. The page only asks for the open bed, with the player's
-  own marks, and nothing else that it does to the progress changes a grade. That it does ask, at
-  the end of a right run, is only tested. The proof stops at the browser's storage, which is taken
-  at its word when it's read back.
+  answer, and changes no other bed's grade. Nor does marking or visiting a bed. The page asks only
+  through `save_grade`, and gives that only the open bed and the player's own marks. That it hands
+  them on, at the end of a right run, is only tested. The proof stops at the browser's storage,
+  which is taken at its word when it's read back.
 - **Saving** one bed's marks leaves every other bed's alone, and no two beds share an address.
 
 The claim that the page asks with the player's own marks rests on Stet's experimental model of pages.
