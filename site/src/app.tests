@@ -44,6 +44,20 @@ test "pressing a limit again rubs it out, even though it has numbered the hole" 
   expect tab.texts(css(".keys [aria-pressed=true]")) == ["≥2"]
 }
 
+test "a limit that's pressed on a number takes its place, and never leaves the opposite limit" {
+  tab = open_tab("/?bed=earlies-3")
+  for key in ["Size 3", "At least 3"] { tab.click(key) }
+  expect says(tab, "A1").starts_with("A1, at least 3.")
+}
+
+test "moving one of two limits that meet keeps the other, even after a reload" {
+  tab = open_tab("/?bed=earlies-3")
+  for key in ["At least 2", "At most 2"] { tab.click(key) }
+  tab.reload()
+  tab.click("At most 3")
+  expect says(tab, "A1").starts_with("A1, from 2 to 3.")
+}
+
 test "the keypad lists the potatoes that ride toward the selected hole" {
   tab = open_tab("/")
   tab.click(hole("C1"))
