@@ -173,6 +173,25 @@ pub fn Sheet.toggle(edit self, spot: Spot, mark: Mark) {
   // Rubbing a mark out never rules out a size that the player had left open.
   claim if is_rubbed_out { @at(spot).low <= was.low and was.high <= @at(spot).high }
 
+  // A hole never gains a limit that the player didn't press.
+  claim every size: Gauge {
+    every limit in [Mark.at_least(size), Mark.at_most(size)] {
+      if limit != mark and @shows(spot, limit) { old @shows(spot, limit) }
+    }
+  }
+
+  // Pressing one limit never loses the opposite one, unless the two contradict each other.
+  claim every low: Gauge {
+    every high in low..=@widest {
+      (if mark == :at_most(high) and old @shows(spot, :at_least(low)) {
+        @shows(spot, :at_least(low))
+      })
+        and if mark == :at_least(low) and old @shows(spot, :at_most(high)) {
+          @shows(spot, :at_most(high))
+        }
+    }
+  }
+
   open = Limits.open(@widest)
   marked = @at(spot)
   kept = if marked.number() is none { marked } else { open }
