@@ -16,8 +16,8 @@ It's written in Stet, whose pages are experimental. It has only been tried in Ch
 
 - Pick a hole, and give it a size or note that it's at least or at most some size. Limits that meet
   number the hole. Pressing a mark again rubs it out.
-- A number is the same as two limits that meet, however it was marked, so the keypad lights all
-  three. Pressing the number rubs out both limits, and pressing one limit leaves the other.
+- Limits that meet are still two notes. Changing or rubbing out one leaves the other, and pressing
+  their number rubs out both. A number that was given outright has no limits, so one replaces it.
 - On a keyboard, the arrows move and a digit numbers the hole. L or M before a digit notes at least
   or at most. H is a hint, R runs the belt, and Ctrl+Z undoes.
 - A hint points out a wrong mark if there is one. Otherwise it explains a next step.
@@ -49,9 +49,10 @@ A proof says nothing of a call that panics or never ends.
   has no second answer, hidden holes included. That its one answer keeps the rules is checked on
   every call.
 - **Marks.** Pressing a mark makes it, or rubs it out if the hole has it, and changes no other hole.
-  Rubbing out one limit leaves the other. A new mark replaces a number, or a limit that contradicts
-  it. The holes that count as repeats are just those that share a number in a row or column. Which
-  key presses which mark is only tested.
+  A hole never gains a limit that wasn't pressed, and pressing one limit keeps the opposite one
+  unless they contradict each other. L 1, or M and the widest size, notes nothing, so it only takes
+  away what it replaces. The holes that count as repeats are just those that share a number in a
+  row or column. Which key presses which mark is only tested.
 - **Hints.** A hint finds a mistake exactly when some mark is untrue of the answer, and the hole
   that it names has such a mark. Any other hint tightens one hole's limits, loosens neither, and
   keeps them true of the answer. That there's always a next step is only tested.

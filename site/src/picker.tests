@@ -38,6 +38,8 @@ test "what the first release saved still opens" {
   tab.visit("/")
   expect ["A1", "B1", "C1", "A2"].map(name => Text(says(tab, name).cut('.').0))
     == ["A1, unknown", "B1, size 3", "C1, at least 2", "A2, at most 2"]
+  tab.click(hole("B1"))
+  expect tab.texts(css(".keys [aria-pressed=true]")) == ["3"]
   tab.click("Bed 2")
   expect tab.is_visible("1 of 100 graded") and tab.is_visible("Number 7, graded")
 }

@@ -6,10 +6,12 @@ import ./rules/level { BedId, Level, beds_per_level, first_bed }
 import ./rules/setter { Setting }
 import ./rules/sheet { Limits, Sheet }
 
-// `marks` has two digits for each hole, its lower and upper limits. `recent` has the last bed that
-// was opened at each level, with the latest at the end.
+// `marks` has two digits for each hole, its lower and upper limits. `met` names the holes that are
+// numbered by their limits, and not outright. `recent` has the last bed that was opened at each
+// level, with the latest at the end.
 pub type Progress {
   marks: Map<Text, Text> = Map(),
+  met: Map<Text, List<Text>> = Map(),
   graded: Set<Text> = Set(),
   recent: List<Text> = [],
 }
@@ -26,7 +28,9 @@ pub fn Progress.new() -> Progress {
 pub fn Progress.keep(edit self, id: BedId, sheet: Sheet) {
   // Marking one bed never loses another's marks.
   claim every other: BedId {
-    other == id or @marks.get(other.key()) == old @marks.get(other.key())
+    other == id
+      or (@marks.get(other.key()) == old @marks.get(other.key())
+        and @met.get(other.key()) == old @met.get(other.key()))
   }
 
   if sheet == blank_sheet(id) {
@@ -35,23 +39,27 @@ pub fn Progress.keep(edit self, id: BedId, sheet: Sheet) {
     @marks[id.key()] =
       spots(sheet.side).map(spot => "{sheet.at(spot).low}{sheet.at(spot).high}").join("")
   }
+
+  met = sheet.met_spots().map(spot => spot.name())
+  if met.is_empty() { _ = @met.swap_remove(id.key()) } else { @met[id.key()] = met }
 }
 
 // Marks that make no sense for the bed, as if someone had edited them, give a blank sheet.
 pub fn Progress.sheet(self, id: BedId) -> Sheet {
   digits = @marks.get(id.key()) else return blank_sheet(id)
-  read_sheet(id, digits) else blank_sheet(id)
+  read_sheet(id, digits, @met.get(id.key()) else []) else blank_sheet(id)
 }
 
 fn blank_sheet(id: BedId) -> Sheet { Sheet.blank(id.level.side, id.level.widest) }
 
-fn read_sheet(id: BedId, digits: [u8]) -> Sheet? {
+fn read_sheet(id: BedId, digits: [u8], met: [Text]) -> Sheet? {
   var sheet = blank_sheet(id)
   if digits.size != 2 * sheet.side * sheet.side { return none }
   for i, spot in spots(sheet.side) {
     (low, high) = (try digits[2 * i].to_digit(10), try digits[2 * i + 1].to_digit(10))
     if not (1 <= low <= high <= sheet.widest) { return none }
-    sheet.set(spot, Limits { low, high })
+    limits = Limits { low, high }
+    if met.has(spot.name()) { sheet.note(spot, limits) } else { sheet.set(spot, limits) }
   }
 
   sheet

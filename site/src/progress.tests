@@ -19,10 +19,11 @@ test "a bed is graded for its answer, and not for a wrong, unfinished or smaller
   expect progress.is_graded(first_bed) and progress.graded_count(:seedlings) == 1
 }
 
-test "a sheet reads back as it was kept" (id: BedId, notes: List<(Spot, Limits)>) {
+test "a sheet reads back as it was kept" (id: BedId, notes: List<(Spot, Limits, Bool)>) {
   var sheet = blank_sheet(id), progress = Progress()
-  for (spot, limits) in notes {
-    if spot.is_within(sheet.side) and limits.high <= sheet.widest { sheet.set(spot, limits) }
+  for (spot, limits, is_noted) in notes {
+    if not spot.is_within(sheet.side) or limits.high > sheet.widest { continue }
+    if is_noted { sheet.note(spot, limits) } else { sheet.set(spot, limits) }
   }
 
   progress.keep(id, sheet)

@@ -122,7 +122,7 @@ pub fn solve(puzzle: Puzzle) -> Sheet {
 
   var sheet = puzzle.blank_sheet()
   loop {
-    before = sheet
+    before = copy sheet
     for spot in sheet.unnumbered() { tighten_fully(puzzle, edit sheet, spot) }
 
     if sheet == before { return sheet }

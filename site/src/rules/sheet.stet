@@ -22,7 +22,13 @@ pub spec fn Limits.is_tighter_than(self, other: Limits) -> Bool {
   other.low <= @low and @high <= other.high and @high - @low < other.high - other.low
 }
 
-pub type Sheet { pub readonly side: Side, pub readonly widest: Gauge, limits: Grid<Limits> }
+// `met` has the holes that are numbered only because the limits that were noted on them meet.
+pub type Sheet {
+  pub readonly side: Side,
+  pub readonly widest: Gauge,
+  limits: Grid<Limits>,
+  met: Set<Spot> = Set(),
+}
   claim every row in 0..max_side {
     every column in 0..max_side { @limits.rows[row][column].high <= @widest }
   }
@@ -33,10 +39,27 @@ pub fn Sheet.blank(side: Side, widest: Gauge) -> Sheet {
 
 pub fn Sheet.at(self, spot: Spot) -> Limits { @limits.at(spot) }
 
+// Whether a hole was given its number as a number, and not by limits.
+pub fn Sheet.is_outright(self, spot: Spot) -> Bool {
+  @at(spot).number() is not none and not @met.has(spot)
+}
+
+pub fn Sheet.met_spots(self) -> List<Spot> { spots(@side).filter(spot => @met.has(spot)) }
+
+// If the limits meet, the hole is numbered outright.
 pub fn Sheet.set(edit self, spot: Spot, limits: Limits) {
   require limits.high <= @widest
 
   @limits.set(spot, limits)
+  _ = @met.swap_remove(spot)
+}
+
+// The same, except that limits that meet are still two notes, which can each be changed.
+pub fn Sheet.note(edit self, spot: Spot, limits: Limits) {
+  require limits.high <= @widest
+
+  @set(spot, limits)
+  if limits.number() is not none { @met.add(spot) }
 }
 
 // A copy of the sheet on which one hole is given a number, to see what would follow.
@@ -129,42 +152,51 @@ spec fn is_a_note(mark: Mark, widest: Gauge) -> Bool {
   mark != :erase and mark != :at_least(1) and mark != :at_most(widest)
 }
 
-// Whether a hole has this mark now. A numbered hole has its number, and the limits that meet at it.
+// Whether a hole has this mark now. Limits that meet show their number too, but a number that was
+// given outright has no limits.
 pub fn Sheet.shows(self, spot: Spot, mark: Mark) -> Bool {
   claim if is_a_note(mark, @widest) {
     result == match mark {
       :exactly(size) => @at(spot).low == size == @at(spot).high
+      :at_least(_) | :at_most(_) if @is_outright(spot) => false
       :at_least(size) => @at(spot).has(size) and not @at(spot).has(size - 1)
       :at_most(size) => @at(spot).has(size) and not @at(spot).has(size + 1)
       :erase => false
     }
   }
 
-  limits = @at(spot)
   match mark {
-    :exactly(size) => limits.number() == size
-    :at_least(size) => size > 1 and limits.low == size
-    :at_most(size) => size < @widest and limits.high == size
-    :erase => limits == Limits.open(@widest)
+    :exactly(size) => @at(spot).number() == size
+    :at_least(size) => size > 1 and @noted(spot).low == size
+    :at_most(size) => size < @widest and @noted(spot).high == size
+    :erase => @at(spot) == Limits.open(@widest)
   }
 }
 
-// Makes a mark, or rubs it out if it's there already. A new mark replaces a number, and any limit
-// that contradicts it.
+fn Sheet.noted(self, spot: Spot) -> Limits {
+  if @is_outright(spot) { Limits.open(@widest) } else { @at(spot) }
+}
+
+// Makes a mark, or rubs it out if it's there already. A new mark replaces a number that was given
+// outright, and any limit that contradicts it.
 pub fn Sheet.toggle(edit self, spot: Spot, mark: Mark) {
   require not (mark is :exactly(size) | :at_least(size) | :at_most(size) and size > @widest)
   spec was = old @at(spot)
+  spec was_outright = old @is_outright(spot)
   spec is_rubbed_out = old @shows(spot, mark)
   claim @side == old @side and @widest == old @widest
-  claim every other: Spot { other == spot or @at(other) == old @at(other) }
+  claim every other: Spot {
+    other == spot
+      or (@at(other) == old @at(other) and @is_outright(other) == old @is_outright(other))
+  }
+
   claim (@at(spot).low, @at(spot).high) == match mark {
     :exactly(size) if not is_rubbed_out => (size, size)
     :exactly(_) | :erase => (1, @widest)
     :at_least(_) if is_rubbed_out => (1, was.high)
     :at_most(_) if is_rubbed_out => (was.low, @widest)
-    :at_least(size) =>
-      (size, if was.low == was.high or was.high < size { @widest } else { was.high })
-    :at_most(size) => (if was.low == was.high or size < was.low { 1 } else { was.low }, size)
+    :at_least(size) => (size, if was_outright or was.high < size { @widest } else { was.high })
+    :at_most(size) => (if was_outright or size < was.low { 1 } else { was.low }, size)
   }
 
   // No mark is ever stuck on a hole: each press of its key makes it or rubs it out, by turns.
@@ -193,17 +225,16 @@ pub fn Sheet.toggle(edit self, spot: Spot, mark: Mark) {
   }
 
   open = Limits.open(@widest)
-  marked = @at(spot)
-  kept = if marked.number() is none { marked } else { open }
+  kept = @noted(spot)
   is_shown = @shows(spot, mark)
   limits = match mark {
     :exactly(size) => if is_shown { open } else { Limits.exactly(size) }
-    :at_least(_) if is_shown => Limits { low: 1, high: marked.high }
+    :at_least(_) if is_shown => Limits { low: 1, high: kept.high }
     :at_least(low) => Limits { low, high: if low <= kept.high { kept.high } else { @widest } }
-    :at_most(_) if is_shown => Limits { low: marked.low, high: @widest }
+    :at_most(_) if is_shown => Limits { low: kept.low, high: @widest }
     :at_most(high) => Limits { low: if kept.low <= high { kept.low } else { 1 }, high }
     :erase => open
   }
 
-  @set(spot, limits)
+  if mark is :at_least(_) | :at_most(_) { @note(spot, limits) } else { @set(spot, limits) }
 }

@@ -25,9 +25,9 @@ test "a limit that has numbered its hole can be rubbed out, and leaves the other
   expect after([:at_least(2), :at_most(2), :at_least(2)]) == (1, 2)
 }
 
-// A hole keeps only its limits, and not the order or the keys that made them.
-test "a number is a lower and an upper limit, however it was marked" {
-  expect after([:exactly(3), :at_most(3)]) == (3, 5)
+test "a limit replaces a number that was given outright, and pressing a number rubs out its limits" {
+  expect after([:exactly(3), :at_most(3)]) == (1, 3)
+  expect after([:exactly(3), :at_least(3)]) == (3, 5)
   expect after([:at_least(3), :at_most(3), :exactly(3)]) == (1, 5)
 }
 
