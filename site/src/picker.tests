@@ -101,6 +101,27 @@ test "two tabs share one bed's marks, and leave each other's beds alone" {
   expect says(third, "A1").starts_with("A1, size 4.")
 }
 
+test "a tab that hasn't heard of another's marks doesn't save over them" {
+  tab = open_tab("/")
+  tab.store(
+    :local,
+    "harvester-belt",
+    `{"marks":{"seedlings-1":"132211131313131313"}}`,
+    is_heard: false,
+  )
+  tab.click("Size 3")
+  tab.reload()
+  expect ["A1", "B1", "C1"].map(name => Text(says(tab, name).cut('.').0))
+    == ["A1, size 3", "B1, size 2", "C1, size 1"]
+}
+
+test "a mark stays on show when its save finds that another tab has been to another bed" {
+  tab = open_tab("/")
+  tab.store(:local, "harvester-belt", `{"recent":["earlies-1"]}`, is_heard: false)
+  tab.click("Size 3")
+  expect says(tab, "A1").starts_with("A1, size 3.") and tab.is_enabled("Undo")
+}
+
 test "a run is stopped, and grades nothing, when another tab changes its holes" {
   running = open_tab("/")
   running.set_frame_rate(5)
