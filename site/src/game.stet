@@ -33,6 +33,9 @@ pub var run_seconds = 0.0
 pub live stage = current_stage()
 pub live is_blank = @sheet == @setting.puzzle.blank_sheet()
 
+// The marks on show are the ones that are saved.
+tested claim @sheet == @progress.sheet(@id)
+
 // What's on show is always about the bed and the marks that the player has now.
 tested claim if @run is some(run) {
   @sheet.finished_bed() == run.bed and run.crop == @setting.puzzle.crop

@@ -1,4 +1,4 @@
-import test_tabs { css, open_blank_tab, open_tab, wait }
+import test_tabs { BrowserTab, css, open_blank_tab, open_tab, wait }
 import ./player { fill, first_answer, hole, says, status }
 import ./rules/grid { spots }
 import ./rules/level { BedId, Level }
@@ -101,6 +101,10 @@ test "two tabs share one bed's marks, and leave each other's beds alone" {
   expect says(third, "A1").starts_with("A1, size 4.")
 }
 
+fn top_row(tab: BrowserTab) -> List<Text> {
+  ["A1", "B1", "C1"].map(name => Text(says(tab, name).cut('.').0))
+}
+
 test "a tab that hasn't heard of another's marks doesn't save over them" {
   tab = open_tab("/")
   tab.store(
@@ -111,8 +115,29 @@ test "a tab that hasn't heard of another's marks doesn't save over them" {
   )
   tab.click("Size 3")
   tab.reload()
-  expect ["A1", "B1", "C1"].map(name => Text(says(tab, name).cut('.').0))
-    == ["A1, size 3", "B1, size 2", "C1, size 1"]
+  expect top_row(tab) == ["A1, size 3", "B1, size 2", "C1, size 1"]
+}
+
+// Each of these changes A1 or B1, the only holes that this tab knows to be marked.
+test "whatever the player does next, a mark that this tab hasn't heard of is kept" {
+  set_time_limit(2m)
+  (button, a1, b1) = each(
+    ("At most 2", "size 1", "at most 2"),
+    ("Erase", "size 1", "unknown"),
+    ("Undo", "size 1", "unknown"),
+    ("Redo", "size 1", "size 3"),
+    ("Rub it out", "unknown", "size 2"),
+    ("Start over", "unknown", "unknown"),
+  )
+  tab = open_tab("/")
+  for key in ["1", "right", "2", "3", "ctrl+z"] { tab.press(key) }
+  if button == "Rub it out" { tab.click("Hint") }
+  with_c1 = `{"marks":{"seedlings-1":"112212131313131313"}}`
+  tab.store(:local, "harvester-belt", with_c1, is_heard: false)
+  tab.click(button)
+  expect top_row(tab) == ["A1, {a1}", "B1, {b1}", "C1, at most 2"] and tab.is_disabled("Undo")
+  tab.reload()
+  expect top_row(tab) == ["A1, {a1}", "B1, {b1}", "C1, at most 2"]
 }
 
 test "a mark stays on show when its save finds that another tab has been to another bed" {
