@@ -105,7 +105,7 @@ pub fn move_selection(down: Int, right: Int) {
 }
 
 pub fn mark(it: Mark) {
-  var marked = @sheet
+  var marked = copy @sheet
   marked.toggle(@selected, it)
   change_sheet(marked)
 }
@@ -113,23 +113,26 @@ pub fn mark(it: Mark) {
 pub fn start_over() { change_sheet(@setting.puzzle.blank_sheet()) }
 
 pub fn undo() {
-  if @history.undo(edit @sheet) { after_change() }
+  var earlier = copy @sheet
+  if @history.undo(edit earlier) { save_marks(earlier) }
 }
 
 pub fn redo() {
-  if @history.redo(edit @sheet) { after_change() }
+  var later = copy @sheet
+  if @history.redo(edit later) { save_marks(later) }
 }
 
-fn change_sheet(take changed: Sheet) {
+fn change_sheet(changed: Sheet) {
   if changed == @sheet { return }
   @history.record(@sheet)
-  @sheet = changed
-  after_change()
+  save_marks(changed)
 }
 
-fn after_change() {
-  (changed_id, changed_sheet) = (@id, @sheet)
-  @saved.change(it => it.keep(changed_id, changed_sheet))
+// The save may be the first that this tab hears of another's marks, so the sheet is read back.
+fn save_marks(changed: Sheet) {
+  (open_id, shown) = (@id, @sheet)
+  @saved.change(it => it.keep(open_id, shown, changed))
+  @sheet = @progress.sheet(@id)
   clear_run_and_hint()
 }
 
@@ -151,7 +154,7 @@ pub fn hint_or_follow() {
 }
 
 fn follow(shown: Hint) {
-  var marked = @sheet
+  var marked = copy @sheet
   marked.set(
     shown.spot(),
     if shown is :step(step) { step.limits } else { Limits.open(@sheet.widest) },

@@ -25,7 +25,8 @@ pub fn Progress.new() -> Progress {
   Progress {}
 }
 
-pub fn Progress.keep(edit self, id: BedId, sheet: Sheet) {
+// Only the holes that the player changed are written, since another tab may have marked others.
+pub fn Progress.keep(edit self, id: BedId, before: Sheet, after: Sheet) {
   // Marking one bed never loses another's marks.
   claim every other: BedId {
     other == id
@@ -33,6 +34,8 @@ pub fn Progress.keep(edit self, id: BedId, sheet: Sheet) {
         and @met.get(other.key()) == old @met.get(other.key()))
   }
 
+  var sheet = @sheet(id)
+  sheet.take_changes(before, after)
   if sheet == blank_sheet(id) {
     _ = @marks.swap_remove(id.key())
   } else {

@@ -26,7 +26,7 @@ test "a sheet reads back as it was kept" (id: BedId, notes: List<(Spot, Limits, 
     if is_noted { sheet.note(spot, limits) } else { sheet.set(spot, limits) }
   }
 
-  progress.keep(id, sheet)
+  progress.keep(id, blank_sheet(id), sheet)
   expect json.decode<Progress>(json.encode(progress)).sheet(id) == sheet
   expect progress.is_begun(id) == (sheet != blank_sheet(id))
 }

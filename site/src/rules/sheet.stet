@@ -62,6 +62,31 @@ pub fn Sheet.note(edit self, spot: Spot, limits: Limits) {
   if limits.number() is not none { @met.add(spot) }
 }
 
+pub fn Sheet.has_same_marks(self, other: Sheet, spot: Spot) -> Bool {
+  @at(spot) == other.at(spot) and @is_outright(spot) == other.is_outright(spot)
+}
+
+// Takes on the marks of each hole that differs between two sheets, and leaves the rest alone.
+pub fn Sheet.take_changes(edit self, before: Sheet, after: Sheet) {
+  require after.widest == @widest
+  claim every spot: Spot {
+    is_changed = spot.is_within(@side) and not after.has_same_marks(before, spot)
+    @has_same_marks(if is_changed { after } else { old self }, spot)
+  }
+
+  all = spots(@side)
+  for done, spot in all {
+    invariant @side == old @side and @widest == old @widest
+    invariant every other: Spot {
+      is_changed = all[..done].has(other) and not after.has_same_marks(before, other)
+      @has_same_marks(if is_changed { after } else { old self }, other)
+    }
+
+    if after.has_same_marks(before, spot) { continue }
+    if after.is_outright(spot) { @set(spot, after.at(spot)) } else { @note(spot, after.at(spot)) }
+  }
+}
+
 // A copy of the sheet on which one hole is given a number, to see what would follow.
 pub fn Sheet.supposing(self, spot: Spot, size: Gauge) -> Sheet {
   var trial = self
