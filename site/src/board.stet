@@ -1,4 +1,5 @@
 // The picture of the bed, under a button for each hole so that keys and screen readers work on it.
+import page
 import ./belt { Belt }
 import ./game
 import ./picture/layout { Layout }
@@ -10,6 +11,13 @@ import ./words
 pub view Board() {
   live layout = Layout.of(game.setting.puzzle)
   live picture = current_scene()
+
+  // Keys mark the selected hole, so the focus is never left on another.
+  task follow_selection {
+    restart on game.selected
+
+    if page.exists(".hole:focus") { focus_selected_hole() }
+  }
 
   <div id="board" class="board">
     <Belt scene={@picture} description={words.crop(game.setting.puzzle)}/>
@@ -50,6 +58,7 @@ view HoleButton(layout: Layout, spot: Spot) {
     style.width="{@tile.width * @percent}%"
     style.height="{@tile.height * @percent}%"
     on.click={game.select(spot)}
+    on.focus={game.select(spot)}
   ></button>
 }
 
