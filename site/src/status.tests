@@ -137,3 +137,9 @@ test "a double click starts the run, and doesn't skip it" {
   tab.double_click("Run the belt")
   expect status(tab).starts_with("Here they come")
 }
+
+test "a double click shows a hint, and doesn't act on it" {
+  tab = filled("... 2.. ...")
+  tab.double_click("Hint")
+  expect status(tab) == "Have another look at A2. It isn't size 2."
+}
