@@ -143,3 +143,21 @@ test "a double click shows a hint, and doesn't act on it" {
   tab.double_click("Hint")
   expect status(tab) == "Have another look at A2. It isn't size 2."
 }
+
+// A press changes these buttons, so a second one would do something that wasn't asked for.
+test "whatever the first button says, a double click does just what one click does" {
+  set_time_limit(2m)
+  (rows, keys) =
+    each(("3.. ... ...", ""), ("3.. ... ...", "h"), (first_answer, ""), (first_answer, "r"))
+  button = css(".actions > :first-child")
+  outcomes = ["once", "twice"].map(clicks => {
+    tab = open_tab("/", browser: clicks)
+    tab.set_frame_rate(1)
+    fill(tab, rows)
+    for key in keys.words() { tab.press(key) }
+    if clicks == "once" { tab.click(button) } else { tab.double_click(button) }
+    status(tab)
+  })
+
+  expect outcomes[1] == outcomes[0]
+}
