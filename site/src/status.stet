@@ -24,9 +24,10 @@ pub view Status() {
   </section>
 }
 
-// These two change their words and stay the same buttons, so that they keep the focus.
+// These two change their words and stay the same buttons, so that they keep the focus. They ignore
+// the second click of a double click, which would follow the hint or skip the run unseen.
 view HintButton() {
-  <button on.click={game.hint_or_follow()}>
+  <button on.click={if event.click_count < 2 { game.hint_or_follow() }}>
     match game.hint {
       none => {
         <Icon name={icons.lightbulb}/>
@@ -44,7 +45,6 @@ view HintButton() {
   </button>
 }
 
-// The second click of a double click is ignored, or it would skip the run that the first began.
 view RunButton() {
   <button
     class.primary={game.stage is :ready | :running}
