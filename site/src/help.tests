@@ -33,3 +33,9 @@ test "the largest bed and its keypad fit a small phone" {
   expect last_key.y + last_key.height <= 740.0
     and tab.bounding_boxes(css(".hole")).all(box => box.width >= 36.0)
 }
+
+test "the levels fit a phone that's 320 pixels wide" {
+  tab = open_tab("/?bed=prize-1")
+  tab.resize(320, 640)
+  expect not tab.overflows_horizontally(css("html"))
+}
