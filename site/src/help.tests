@@ -39,3 +39,17 @@ test "the levels fit a phone that's 320 pixels wide" {
   tab.resize(320, 640)
   expect not tab.overflows_horizontally(css("html"))
 }
+
+// The layout changes at 880 pixels.
+test "at any width, nothing runs out of the window, the levels or a dialog" {
+  set_time_limit(2m)
+  tab = open_tab("/?bed=prize-100")
+  tab.set_frame_rate(1)
+  opener = each("Sound", "Bed 100", "How to play")
+  tab.click(opener)
+  for width in [280, 320, 360, 412, 600, 880, 881, 1280] {
+    tab.resize(width, 640)
+    expect not tab.overflows_horizontally(css("html"))
+    expect not tab.overflows_horizontally(css(if opener == "Sound" { ".levels" } else { "dialog" }))
+  }
+}
