@@ -75,26 +75,26 @@ button { touch-action: manipulation; }
 .standing [role="status"] { display: grid; gap: 0.2rem; align-content: start; min-height: 5.25rem; }
 .standing p { color: var(--muted-foreground); }
 .standing .hint { padding-inline-start: 0.7rem; border-inline-start: 4px solid light-dark(#7a35c9, #c79bff); color: inherit; }
-.actions { display: flex; gap: 0.5rem; }
+.actions { display: flex; flex-wrap: wrap; gap: 0.5rem; }
 .actions > * { flex: 1; height: 2.75rem; font-size: 1rem; }
 .actions > :not(.primary) { background: var(--straw); border: 1px solid var(--edge); }
 .stage-repeating h2, .stage-misgraded h2 { color: var(--primary-text); }
 .stage-graded h2 { color: var(--leaf); }
 
-.tools { display: flex; justify-content: space-between; }
+.tools { display: flex; flex-wrap: wrap; justify-content: space-between; }
 .rules { gap: 0.6rem; }
 .intro { padding: 0.25rem; font-size: 0.85rem; }
 
 .guide { width: min(48rem, 100vw - 1rem); max-width: none; }
 .guide header { display: flex; align-items: center; justify-content: space-between; }
-.lesson { display: grid; grid-template-columns: repeat(auto-fit, minmax(16rem, 1fr)); gap: 1.25rem; align-items: start; }
+.lesson { display: grid; grid-template-columns: repeat(auto-fit, minmax(min(16rem, 100%), 1fr)); gap: 1.25rem; align-items: start; }
 .lesson .stack { --gap: 0.6rem; }
 
 @media (max-width: 55rem) {
   .page { width: auto; max-width: 36rem; padding: 0.5rem; }
   .masthead { flex-wrap: wrap; gap: 0.25rem 0; margin-block-end: 0.25rem; }
   h1 { font-size: 1rem; }
-  .levels { order: 1; width: 100%; font-size: 0.8rem; }
+  .levels { order: 1; width: 100%; font-size: min(0.8rem, 3.5vw); }
   .levels a { padding-inline: 0.2rem; }
   main { grid-template-columns: minmax(0, 1fr); gap: 0.5rem; }
   dialog { padding: 1rem 0.75rem; }
