@@ -1,4 +1,4 @@
-import test_tabs { BrowserTab, css, open_blank_tab, open_tab }
+import test_tabs { BrowserTab, css, open_blank_tab, open_tab, wait }
 import ./player { fill, hole, paint_at, says, seedlings }
 import ./rules/grid { spots }
 import ./rules/samples { spot }
@@ -129,6 +129,16 @@ test "the whole bed is painted when the canvas happens to have its default width
   tab.visit("/")
   expect tab.bounding_box(css("canvas")).width == 300.0
   expect paint_at(tab, seedlings.tag(:under(spot("A3"))).plus(-6.0, -10.5)) == (0x24, 0x50, 0x8c)
+}
+
+test "the picture stays sharp when its window moves between screens, and keeps its size" {
+  tab = open_tab("/")
+  width = tab.bounding_box(css("canvas")).width
+  for ratio in [2.0, 1.5, 1.0] {
+    tab.resize(1280, 800, pixel_ratio: ratio)
+    wait(100ms)
+    expect tab.attribute(css("canvas"), "width") == (width * ratio).to_fixed(0)
+  }
 }
 
 test "the holes ahead of the selected one are lit, in its row and its column" {
