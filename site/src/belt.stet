@@ -1,4 +1,4 @@
-// The canvas, which is painted again whenever its scene or its size changes.
+// The canvas, which is painted again whenever its scene, its size or its screen changes.
 import browser
 import ./picture/painter
 import ./picture/scene { Scene }
@@ -6,9 +6,18 @@ import ./picture/scene { Scene }
 pub view Belt(scene: Scene, description: Str) {
   var canvas: HTMLCanvasElement? = none
   var width = 0
+  var pixel_ratio = 0.0
+
+  // A browser only tells of a change from one given resolution, so this asks afresh each time.
+  task follow_screen {
+    loop {
+      @pixel_ratio = window.device_pixel_ratio
+      _ = await window.match_media("(resolution: {@pixel_ratio}dppx)").next_change()
+    }
+  }
 
   task repaint {
-    restart on scene, @canvas, @width
+    restart on scene, @canvas, @width, @pixel_ratio
 
     if @canvas is some(element) { painter.paint(element, scene) }
   }
