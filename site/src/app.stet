@@ -3,7 +3,7 @@ import site
 import widgets/toasts
 import widgets/tooltips
 import ./board { Board }
-import ./chimes { SoundButton }
+import ./chimes { SoundButton, Speaker, WebSpeaker }
 import ./game
 import ./help { HelpButton, Rules }
 import ./keypad { Keypad }
@@ -15,6 +15,7 @@ import ./rules/level { first_bed }
 import ./status { Status }
 
 with Lettering = CanvasLettering {}
+with Speaker = WebSpeaker {}
 
 const config = site.Config { base: "./" }
 

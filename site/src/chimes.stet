@@ -26,18 +26,30 @@ pub fn fanfare() {
 // A note that dies away, while its pitch is multiplied by `slide`.
 fn ring(pitch: F64, delay: F64 = 0.0, length: F64 = 0.2, slide: F64 = 1.0) {
   if @muted.value { return }
-  context = @audio else return
-  start = context.current_time + delay
-  tone = OscillatorNode(context, frequency: pitch, type: :triangle)
-  tone.frequency.set_value_at_time(pitch, start)
-  tone.frequency.exponential_ramp_to_value_at_time(pitch * slide, start + length)
-  volume = GainNode(context)
-  volume.gain.set_value_at_time(0.12, start)
-  volume.gain.exponential_ramp_to_value_at_time(0.001, start + length)
-  tone.connect(volume)
-  volume.connect(context.destination)
-  tone.start(start)
-  tone.stop(start + length)
+  if @audio is some(context) { Speaker.play(context, pitch, delay, length, slide) }
+}
+
+// Every note goes through this port, where a test can hear it.
+pub port Speaker {
+  play(context: AudioContext, pitch: F64, delay: F64, length: F64, slide: F64)
+}
+
+pub data WebSpeaker {}
+
+pub WebSpeaker is Speaker {
+  fn play(self, context: AudioContext, pitch: F64, delay: F64, length: F64, slide: F64) {
+    start = context.current_time + delay
+    tone = OscillatorNode(context, frequency: pitch, type: :triangle)
+    tone.frequency.set_value_at_time(pitch, start)
+    tone.frequency.exponential_ramp_to_value_at_time(pitch * slide, start + length)
+    volume = GainNode(context)
+    volume.gain.set_value_at_time(0.12, start)
+    volume.gain.exponential_ramp_to_value_at_time(0.001, start + length)
+    tone.connect(volume)
+    volume.connect(context.destination)
+    tone.start(start)
+    tone.stop(start + length)
+  }
 }
 
 pub view SoundButton() {

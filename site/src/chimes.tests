@@ -1,0 +1,47 @@
+import test_tabs { BrowserTab, open_tab, wait }
+import ./player { fill, first_answer }
+
+// It plays nothing. The tests read the calls that were made to it.
+type SilentSpeaker {}
+
+SilentSpeaker is Speaker {
+  fn play(self, _context: AudioContext, _pitch: F64, _delay: F64, _length: F64, _slide: F64) {}
+}
+
+with test_tabs, Speaker = SilentSpeaker {}
+
+fn running(rows: Str) -> BrowserTab {
+  tab = open_tab("/")
+  tab.set_frame_rate(5)
+  fill(tab, rows)
+  tab.click("Run the belt")
+  tab
+}
+
+fn heard() -> List<Int> {
+  Speaker.play.calls.map(call => call.args.pitch.round().to_int_clamped(0, 20000))
+}
+
+// The first bed has four potatoes of each size.
+const plops = [440, 440, 440, 440, 523, 523, 523, 523, 587, 587, 587, 587]
+const fanfare_notes = [523, 659, 784, 1047]
+
+test "each potato plops once, at its size's pitch, and only a right answer gets the fanfare" {
+  rows = each(first_answer, "321 213 132")
+  _ = running(rows)
+  wait(12s)
+  expect heard()[..12].sorted() == plops
+  expect heard()[12..] == if rows == first_answer { fanfare_notes[..] } else { [] }
+}
+
+test "skipping a run skips its plops" {
+  running(first_answer).click("Skip to the end")
+  wait(12s)
+  expect heard() == fanfare_notes
+}
+
+test "nothing plays once the sound is switched off" {
+  running(first_answer).click("Sound")
+  wait(12s)
+  expect heard() == []
+}
