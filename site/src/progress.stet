@@ -16,6 +16,7 @@ pub type Progress {
   recent: List<Text> = [],
 }
   claim every method except [grade] { @graded == old @graded }
+  claim every method except [keep] { @marks == old @marks and @met == old @met }
 
 pub Progress is Json
 
