@@ -62,28 +62,28 @@ pub fn Sheet.note(edit self, spot: Spot, limits: Limits) {
   if limits.number() is not none { @met.add(spot) }
 }
 
-pub fn Sheet.has_same_marks(self, other: Sheet, spot: Spot) -> Bool {
-  @at(spot) == other.at(spot) and @is_outright(spot) == other.is_outright(spot)
-}
+// All that a sheet holds about one hole.
+spec fn Sheet.marks_on(self, spot: Spot) -> (Limits, Bool) { (@at(spot), @is_outright(spot)) }
 
 // Takes on the marks of each hole that differs between two sheets, and leaves the rest alone.
 pub fn Sheet.take_changes(edit self, before: Sheet, after: Sheet) {
   require after.widest == @widest
   claim every spot: Spot {
-    is_changed = spot.is_within(@side) and not after.has_same_marks(before, spot)
-    @has_same_marks(if is_changed { after } else { old self }, spot)
+    is_changed = spot.is_within(@side) and after.marks_on(spot) != before.marks_on(spot)
+    @marks_on(spot) == if is_changed { after.marks_on(spot) } else { old @marks_on(spot) }
   }
 
   all = spots(@side)
   for done, spot in all {
     invariant @side == old @side and @widest == old @widest
     invariant every other: Spot {
-      is_changed = all[..done].has(other) and not after.has_same_marks(before, other)
-      @has_same_marks(if is_changed { after } else { old self }, other)
+      is_changed = all[..done].has(other) and after.marks_on(other) != before.marks_on(other)
+      @marks_on(other) == if is_changed { after.marks_on(other) } else { old @marks_on(other) }
     }
 
-    if after.has_same_marks(before, spot) { continue }
-    if after.is_outright(spot) { @set(spot, after.at(spot)) } else { @note(spot, after.at(spot)) }
+    (limits, is_outright) = (after.at(spot), after.is_outright(spot))
+    if limits == before.at(spot) and is_outright == before.is_outright(spot) { continue }
+    if is_outright { @set(spot, limits) } else { @note(spot, limits) }
   }
 }
 
