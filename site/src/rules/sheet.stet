@@ -75,7 +75,6 @@ pub fn Sheet.take_changes(edit self, before: Sheet, after: Sheet) {
 
   all = spots(@side)
   for done, spot in all {
-    invariant @side == old @side and @widest == old @widest
     invariant every other: Spot {
       is_changed = all[..done].has(other) and after.marks_on(other) != before.marks_on(other)
       @marks_on(other) == if is_changed { after.marks_on(other) } else { old @marks_on(other) }
