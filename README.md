@@ -12,15 +12,30 @@ It's written in Stet, whose pages are experimental. It has only been tried in Ch
     stet test           # runs the tests, of which the page's need Chromium
     stet release        # writes the site to site/dist
 
+## Questions for the owner
+
+- **Should marks outlast a crash?** They're in the browser's local storage, which can lose its last
+  minute if the browser is killed. A sturdier area exists, but saves would have to be moved to it.
+  A save that can't be read is set aside without a word, and the player starts afresh.
+- **Should Start over ask first?** It can be undone, but only until the bed is left or reloaded.
+- **Should a right answer count if the player leaves during its run?** It doesn't. The marks are
+  kept, and the belt has to be run again.
+- **Should L and M wait for their digit?** After a second and a half they lapse, and the digit
+  numbers the hole. Waiting for good would need something on the screen to show it.
+- **Should a hint list only amounts that could really happen?** About one list in 18 has a spare,
+  as in "it would catch 0 or 2" where only 0 is possible. The hint is true all the same. Exact lists
+  would need a second search beside the solver's.
+
 ## Playing
 
 - Pick a hole, and give it a size or note that it's at least or at most some size. Limits that meet
   number the hole. Pressing a mark again rubs it out.
 - Limits that meet are still two notes. Changing or rubbing out one leaves the other, and pressing
   their number rubs out both. A number that was given outright has no limits, so one replaces it.
-- On a keyboard, the arrows move and a digit numbers the hole. L or M before a digit notes at least
-  or at most. H is a hint, R runs the belt, and Ctrl+Z undoes.
-- A hint points out a wrong mark if there is one. Otherwise it explains a next step.
+- On a keyboard, the arrows move and a digit numbers the hole. L or M just before a digit notes at
+  least or at most. H is a hint, R runs the belt, and Ctrl+Z undoes.
+- A hint points out a wrong mark if there is one. Otherwise it explains a next step. Once the belt
+  is ready to run, there's no hint until a run has come out wrong.
 - The belt runs once every hole is numbered with no repeats. It runs over *your* holes, so a wrong
   answer shows which bins came out wrong.
 - There are five levels of 100 beds, from 3×3 to 6×6. A bed's address, such as `?bed=wonky-12`,
@@ -55,7 +70,8 @@ A proof says nothing of a call that panics or never ends.
   row or column. Which key presses which mark is only tested.
 - **Hints.** A hint finds a mistake exactly when some mark is untrue of the answer, and the hole
   that it names has such a mark. Any other hint tightens one hole's limits, loosens neither, and
-  keeps them true of the answer. That there's always a next step is only tested.
+  keeps them true of the answer. That there's always a next step is only tested, and so is marking
+  it on the sheet.
 - **A hint's reasons** are true, and rule out just the sizes that its step takes away. A size that
   would repeat is in the hole's row or column already. A lane that needs a size does need it, and
   has no other place for it. A label that's quoted is one of the puzzle's, and the amounts that its
@@ -68,7 +84,10 @@ A proof says nothing of a call that panics or never ends.
   through `save_grade`, and gives that only the open bed and the player's own marks. That it hands
   them on, at the end of a right run, is only tested. The proof stops at the browser's storage,
   which is taken at its word when it's read back.
-- **Saving** one bed's marks leaves every other bed's alone, and no two beds share an address.
+- **Saving** one bed's marks leaves every other bed's alone, visiting or grading a bed changes no
+  marks, and no two beds share an address. A press is merged into the newest saved sheet, which
+  takes just the holes that it changed, so another tab's marks on the rest are kept. Writing that
+  sheet out and reading it back is only tested, and the page shows what it reads back.
 
 The claim that the page asks with the player's own marks rests on Stet's experimental model of pages.
 
@@ -81,16 +100,17 @@ The claim that the page asks with the player's own marks rests on Stet's experim
 - Each sentence of each hint, from blank to finished on all 500 beds, is read back from its words
   and checked by trying the holes' sizes, without the solver.
 - The potatoes and tallies follow the timetable, and a finished run's bins hold what the rules say.
-- The run and the hint on show belong to the open bed and its present marks. That's checked after
-  every event of every page test.
+- The marks on show are the saved ones, and the run and the hint on show belong to the open bed and
+  those marks. That's checked after every event of every page test.
 - Marks read back as they were saved, and an earlier release's still open.
-- The keypad, the keys, undo, two tabs at once, and the phone layout.
+- The keypad, the keys, the focus, double clicks, undo, and the layout from 280 pixels up.
+- Two tabs at once, including one that hasn't heard of the other's save. If both save within a few
+  milliseconds, the browser may still lose one change.
 - The picture. Every bed's scene has each clue in its place. The figures that the page writes on
   the canvas are read back, with where they go, for a bed of each level, and during and after a run.
   Pixels are sampled for hole sizes, highlights, the colors of tags, and ink where each clue should
   be, but no test recognizes a figure by its shape.
-
-No test listens to the sound.
+- The sound. Tests hear the pitch of each note that's played, but not what reaches the speaker.
 
 ## The code
 

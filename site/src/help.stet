@@ -67,7 +67,7 @@ view Guide(on.close) {
     <div class="wide-only stack">
       <p>
         "Arrow keys move, and a digit numbers a hole. To note a limit, press " <KeyCaps keys="l"/>
-        " for at least or " <KeyCaps keys="m"/> " for at most, and then the digit."
+        " for at least or " <KeyCaps keys="m"/> " for at most, and the digit straight after."
       </p>
       <shortcuts.Sheet commands={keys.tool_commands}/>
     </div>
