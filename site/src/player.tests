@@ -8,6 +8,18 @@ pub fn hole(name: Str) -> Text { css(".hole[aria-label^='{name},']") }
 // What a screen reader says of a hole.
 pub fn says(tab: BrowserTab, name: Str) -> Text { tab.name_of(hole(name)) }
 
+// Just the marks of that, such as "from 2 to 3".
+pub fn marks_on(tab: BrowserTab, name: Str) -> Text {
+  Text(says(tab, name).cut('.').0.split_text(", ").list()[1])
+}
+
+// Takes steps such as "At most 3, l, 2". One with a capital is clicked, and any other is a key.
+pub fn play(tab: BrowserTab, steps: Str) {
+  for step in steps.split_text(", ") {
+    if step[0] is 'A'..='Z' { tab.click(step) } else { tab.press(step) }
+  }
+}
+
 // Types rows of sizes, such as "12 2.", where a dot leaves a hole alone.
 pub fn fill(tab: BrowserTab, text: Str) {
   rows = text.words().list()
