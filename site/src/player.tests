@@ -13,10 +13,14 @@ pub fn marks_on(tab: BrowserTab, name: Str) -> Text {
   Text(says(tab, name).cut('.').0.split_text(", ").list()[1])
 }
 
-// Takes steps such as "At most 3, l, 2". One with a capital is clicked, and any other is a key.
+// Takes steps such as "B1, At most 3, l, 2". One with a capital is clicked, and any other is a key.
 pub fn play(tab: BrowserTab, steps: Str) {
   for step in steps.split_text(", ") {
-    if step[0] is 'A'..='Z' { tab.click(step) } else { tab.press(step) }
+    match step.bytes {
+      ['A'..='F', '1'..='6'] => tab.click(hole(step))
+      ['A'..='Z', ..] => tab.click(step)
+      else => tab.press(step)
+    }
   }
 }
 
