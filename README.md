@@ -20,8 +20,6 @@ It's written in Stet, whose pages are experimental. It has only been tried in Ch
 - **Should Start over ask first?** It can be undone, but only until the bed is left or reloaded.
 - **Should a right answer count if the player leaves during its run?** It doesn't. The marks are
   kept, and the belt has to be run again.
-- **Should L and M wait for their digit?** After a second and a half they lapse, and the digit
-  numbers the hole. Waiting for good would need something on the screen to show it.
 - **Should a hint list only amounts that could really happen?** About one list in 18 has a spare,
   as in "it would catch 0 or 2" where only 0 is possible. The hint is true all the same. Exact lists
   would need a second search beside the solver's.
@@ -32,8 +30,13 @@ It's written in Stet, whose pages are experimental. It has only been tried in Ch
   number the hole. Pressing a mark again rubs it out.
 - Limits that meet are still two notes. Changing or rubbing out one leaves the other, and pressing
   their number rubs out both. A number that was given outright has no limits, so one replaces it.
-- On a keyboard, the arrows move and a digit numbers the hole. L or M just before a digit notes at
-  least or at most. H is a hint, R runs the belt, and Ctrl+Z undoes.
+- On a keyboard, the arrows move and a digit numbers the hole. L or M before a digit notes at least
+  or at most. H is a hint, R runs the belt, and Ctrl+Z undoes.
+- L and M wait for their digit however long it takes, and the keypad shows and says which is
+  waiting. The other letter switches the limit. The wait ends with nothing noted on Escape, an
+  arrow, picking any hole, any other change of marks, a hint, a run, a dialog or another bed. A key
+  that does nothing leaves it waiting, such as a digit that's no size on the bed, or Backspace on a
+  blank hole. It isn't saved, and isn't a step of Undo.
 - A hint points out a wrong mark if there is one. Otherwise it explains a next step. Once the belt
   is ready to run, there's no hint until a run has come out wrong.
 - The belt runs once every hole is numbered with no repeats. It runs over *your* holes, so a wrong
@@ -103,6 +106,7 @@ The claim that the page asks with the player's own marks rests on Stet's experim
 - The marks on show are the saved ones, and the run and the hint on show belong to the open bed and
   those marks. That's checked after every event of every page test.
 - Marks read back as they were saved, and an earlier release's still open.
+- What a digit does after L or M, with drawn keys and pauses, and with each thing that ends the wait.
 - The keypad, the keys, the focus, double clicks, undo, and the layout from 280 pixels up.
 - Two tabs at once, including one that hasn't heard of the other's save. If both save within a few
   milliseconds, the browser may still lose one change.

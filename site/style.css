@@ -55,6 +55,8 @@ button { touch-action: manipulation; }
 .card { display: grid; gap: 0.5rem; padding: 1rem; background: var(--paper); border: 1px solid var(--edge); }
 .card :is(h2, p, header) { margin: 0; }
 .card header { display: flex; align-items: center; justify-content: space-between; }
+.keypad header { flex-wrap: nowrap; gap: 0; white-space: nowrap; }
+.keypad h2 { flex: none; }
 .card h2 { font-size: 1.2rem; }
 .loads { display: flex; flex-wrap: wrap; gap: 0.25rem 1rem; }
 .loads > span { display: flex; align-items: center; gap: 0.15rem; font-size: 0.85rem; color: var(--muted-foreground); }
@@ -71,6 +73,9 @@ button { touch-action: manipulation; }
 .keys button:hover { border-color: var(--leaf); }
 .keys.sizes button { height: 3rem; font-size: 1.35rem; }
 .keys button[aria-pressed="true"] { background: var(--chosen); border-color: var(--chosen); color: white; }
+.keys.waiting { border-radius: 0.4rem; background: #ffd970; box-shadow: 0 0 0 3px #ffd970; }
+.keys.waiting span { color: #3a2412; font-weight: 700; }
+.prompt { flex: 1; color: var(--primary-text); font-size: 0.8rem; font-weight: 700; line-height: 1; text-align: center; white-space: normal; }
 
 .standing [role="status"] { display: grid; gap: 0.2rem; align-content: start; min-height: 5.25rem; }
 .standing p { color: var(--muted-foreground); }

@@ -47,6 +47,7 @@ view HoleButton(layout: Layout, spot: Spot) {
   live tile = layout.tile(spot)
   live percent = 100.0 / layout.extent()
 
+  // The focus also comes back to the selected hole with its window, which mustn't end a wait.
   <button
     id="hole-{spot.row}-{spot.column}"
     class="plain hole"
@@ -58,7 +59,7 @@ view HoleButton(layout: Layout, spot: Spot) {
     style.width="{@tile.width * @percent}%"
     style.height="{@tile.height * @percent}%"
     on.click={game.select(spot)}
-    on.focus={game.select(spot)}
+    on.focus={if spot != game.selected { game.select(spot) }}
   ></button>
 }
 

@@ -8,6 +8,7 @@ import ./frames
 import ./picture/prize
 import ./picture/run { Run }
 import ./progress { Progress }
+import ./rules/bed { Gauge }
 import ./rules/grid { Spot }
 import ./rules/hint { Hint, next_hint }
 import ./rules/level { BedId }
@@ -15,6 +16,7 @@ import ./rules/setter { Setting }
 import ./rules/sheet { Limits, Mark, Sheet }
 
 pub type Stage = numbering | repeating | ready | running | misgraded | graded
+pub type Bound = at_least | at_most
 
 live saved = storage.slot("harvester-belt", Progress(), on.outside_change: take_outside_marks())
 pub live progress = @saved.value
@@ -25,6 +27,9 @@ pub var sheet = @progress.sheet(@id)
 pub var selected = Spot { row: 0, column: 0 }
 pub var history = History<Sheet>.new()
 pub var hint: Hint? = none
+
+// The limit that L or M has begun on the selected hole, until its digit comes.
+pub var waiting: Bound? = none
 
 // A run stays on show after it ends, until the sheet changes.
 pub var run: Run? = none
@@ -82,7 +87,7 @@ fn take_outside_marks() {
 fn load_sheet() {
   @sheet = @progress.sheet(@id)
   @history.clear()
-  clear_run_and_hint()
+  clear_run_hint_and_wait()
 }
 
 task record_grade {
@@ -94,7 +99,10 @@ task record_grade {
 
 fn save_grade(graded: Setting, marks: Sheet) { @saved.change(it => it.grade(graded, marks)) }
 
-pub fn select(spot: Spot) { @selected = spot }
+pub fn select(spot: Spot) {
+  @selected = spot
+  stop_waiting()
+}
 
 pub fn move_selection(down: Int, right: Int) {
   last = @sheet.side - 1
@@ -108,6 +116,19 @@ pub fn mark(it: Mark) {
   var marked = copy @sheet
   marked.toggle(@selected, it)
   change_sheet(marked)
+}
+
+pub fn wait_for_digit(bound: Bound) { @waiting = bound }
+
+pub fn stop_waiting() { @waiting = none }
+
+// The wait ends even if the mark changes nothing, as L 1 may not.
+pub fn type_digit(size: Gauge) {
+  mark(match @waiting.take() {
+    none => :exactly(size)
+    some(:at_least) => :at_least(size)
+    some(:at_most) => :at_most(size)
+  })
 }
 
 pub fn start_over() { change_sheet(@setting.puzzle.blank_sheet()) }
@@ -133,13 +154,14 @@ fn save_marks(changed: Sheet) {
   (open_id, shown) = (@id, @sheet)
   @saved.change(it => it.keep(open_id, shown, changed))
   @sheet = @progress.sheet(@id)
-  clear_run_and_hint()
+  clear_run_hint_and_wait()
 }
 
-fn clear_run_and_hint() {
+fn clear_run_hint_and_wait() {
   play.stop()
   @run = none
   @hint = none
+  stop_waiting()
 }
 
 pub live has_hint = @stage is :numbering | :repeating | :misgraded
@@ -165,8 +187,10 @@ fn follow(shown: Hint) {
 
 pub fn run_or_skip() {
   if @run is some(run) and @stage == :running {
+    stop_waiting()
     @run_seconds = run.duration()
   } else if @stage != :repeating and @sheet.finished_bed() is some(bed) {
+    stop_waiting()
     chimes.wake()
     play(Run(@setting.puzzle, bed))
 

@@ -5,6 +5,7 @@ import widgets/shortcuts { KeyCaps }
 import ./belt { Belt }
 import ./example
 import ./frames
+import ./game
 import ./keys
 
 pub view Rules() {
@@ -30,7 +31,10 @@ pub view HelpButton() {
     class="ghost icon"
     aria-label="How to play"
     data-tip="How to play"
-    on.click={@is_open = true}
+    on.click={
+      game.stop_waiting()
+      @is_open = true
+    }
   >
     <Icon name={icons.circle_help}/>
   </button>
@@ -67,7 +71,10 @@ view Guide(on.close) {
     <div class="wide-only stack">
       <p>
         "Arrow keys move, and a digit numbers a hole. To note a limit, press " <KeyCaps keys="l"/>
-        " for at least or " <KeyCaps keys="m"/> " for at most, and the digit straight after."
+        " for at least or " <KeyCaps keys="m"/> " for at most, and then the digit. "
+        "The keypad waits for it, unless you press "
+        <KeyCaps keys="escape"/>
+        " or turn to something else."
       </p>
       <shortcuts.Sheet commands={keys.tool_commands}/>
     </div>

@@ -13,6 +13,7 @@ pub view Keypad() {
   <section class="card keypad" aria-label="The selected hole">
     <header>
       <h2>"Hole {game.selected.name()}"</h2>
+      <Waiting/>
       <button
         class="ghost small"
         disabled={game.sheet.shows(game.selected, :erase)}
@@ -35,14 +36,14 @@ pub view Keypad() {
     </div>
 
     // Every hole is at least 1 and at most the widest, so those two get a gap and not a key.
-    <div class="keys">
+    <div class="keys" class.waiting={game.waiting == :at_least}>
       <span>"At least"</span>
       <span></span>
       for size in @sizes[1..] {
         <Key mark={:at_least(size)} name="At least {size}" face="≥{size}"/>
       }
     </div>
-    <div class="keys">
+    <div class="keys" class.waiting={game.waiting == :at_most}>
       <span>"At most"</span>
       for size in @sizes[..@sizes.size - 1] {
         <Key mark={:at_most(size)} name="At most {size}" face="≤{size}"/>
@@ -50,6 +51,18 @@ pub view Keypad() {
       <span></span>
     </div>
   </section>
+}
+
+// This is drawn even when it's empty, since a screen reader only tells of changes to what was
+// there.
+view Waiting() {
+  <p class="prompt" role="status">
+    match game.waiting {
+      none => {}
+      some(:at_least) => "At least… type a size"
+      some(:at_most) => "At most… type a size"
+    }
+  </p>
 }
 
 view Key(mark: Mark, name: Str, face: Str) {

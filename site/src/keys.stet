@@ -1,14 +1,24 @@
 // The keyboard's shortcuts.
 import widgets/shortcuts { Command }
 import ./board
-import ./game
-import ./rules/sheet { Limits, Mark }
+import ./game { Bound }
+import ./rules/bed { Gauge }
+import ./rules/sheet { Limits }
 
-pub type Action = mark(Mark) | move(down: Int, right: Int) | undo | redo | run | hint
+pub type Action =
+  | digit(Gauge)
+  | limit(Bound)
+  | cancel
+  | erase
+  | move(down: Int, right: Int)
+  | undo
+  | redo
+  | run
+  | hint
 
 // These are the ones that the guide lists.
 pub const tool_commands: List<Command<Action>> = [
-  Command { id: :mark(:erase), label: "Erase", keys: "backspace" },
+  Command { id: :erase, label: "Erase", keys: "backspace" },
   Command { id: :hint, label: "Get a hint, or follow it", keys: "h" },
   Command { id: :run, label: "Run the belt", keys: "r" },
   Command { id: :undo, label: "Undo", keys: "mod+z" },
@@ -16,7 +26,9 @@ pub const tool_commands: List<Command<Action>> = [
 ]
 
 const other_commands: List<Command<Action>> = [
-  Command { id: :mark(:erase), label: "Erase", keys: "delete" },
+  Command { id: :limit(:at_least), label: "At least", keys: "l" },
+  Command { id: :limit(:at_most), label: "At most", keys: "m" },
+  Command { id: :erase, label: "Erase", keys: "delete" },
   Command { id: :move(-1, 0), label: "Go up", keys: "up" },
   Command { id: :move(1, 0), label: "Go down", keys: "down" },
   Command { id: :move(0, -1), label: "Go left", keys: "left" },
@@ -28,18 +40,23 @@ var listener = shortcuts.Listener()
 live commands = marking_commands() + tool_commands + other_commands
 
 fn marking_commands() -> List<Command<Action>> {
-  Limits.open(game.sheet.widest).sizes().flat_map(size => [
-    Command { id: Action.mark(:exactly(size)), label: "Size {size}", keys: "{size}" },
-    Command { id: Action.mark(:at_least(size)), label: "At least {size}", keys: "l {size}" },
-    Command { id: Action.mark(:at_most(size)), label: "At most {size}", keys: "m {size}" },
-  ])
+  digits = Limits.open(game.sheet.widest)
+    .sizes()
+    .map(size => Command { id: Action.digit(size), label: "Size {size}", keys: "{size}" })
+
+  // Escape is left to the browser unless there's a wait to end.
+  if game.waiting is none { return digits }
+  digits + [Command { id: Action.cancel, label: "Note no limit", keys: "escape" }]
 }
 
 pub fn press(event: KeyEvent) {
   chosen = @listener.press(event, @commands) else return
   match chosen {
     // A key that's held down would make its mark and rub it out by turns.
-    :mark(mark) => if not event.repeat { game.mark(mark) }
+    :digit(size) => if not event.repeat { game.type_digit(size) }
+    :limit(bound) => if not event.repeat { game.wait_for_digit(bound) }
+    :cancel => game.stop_waiting()
+    :erase => if not event.repeat { game.mark(:erase) }
     :move(down, right) => {
       game.move_selection(down, right)
       board.focus_selected_hole()

@@ -1,3 +1,4 @@
+import random
 import test_tabs { BrowserTab, css, open_tab, wait }
 import ./player { fill, first_answer, hole, marks_on, play }
 import ./rules/samples { spot }
@@ -6,12 +7,26 @@ import ./words
 
 with test_tabs
 
+// What the keypad tells a screen reader of the wait, and the rows of keys that it lights.
+fn prompt(tab: BrowserTab) -> List<Text> {
+  tab.texts(css(".keypad [role=status], .keys.waiting > :first-child")).filter(it => it != "")
+}
+
+fn prompt_for(letter: Str) -> List<Text> {
+  match letter {
+    "l" => ["At least… type a size", "At least"]
+    "m" => ["At most… type a size", "At most"]
+    else => []
+  }
+}
+
 test "a pause after L still notes a limit, and only for the next digit" {
   tab = open_tab("/?bed=earlies-3")
   play(tab, "At most 3, l")
   wait(1m)
+  expect prompt(tab) == prompt_for("l")
   tab.press("2")
-  expect marks_on(tab, "A1") == "from 2 to 3"
+  expect marks_on(tab, "A1") == "from 2 to 3" and prompt(tab).is_empty()
   tab.press("2")
   expect marks_on(tab, "A1") == "size 2"
 }
@@ -29,31 +44,20 @@ test "the last letter counts, and Escape, an arrow or a click takes it back" {
   expect (marks_on(tab, "A1"), marks_on(tab, "B1")) == (a1, b1)
 }
 
-// The bed's sizes go up to 4, so 0 and 5 aren't among them.
-type Digit = Int where 0 <= it <= 5
-type Stroke = l | m | escape | digit(Digit)
-type Seconds = Int where 0 <= it <= 3600
-type Typing = List<(Stroke, Seconds)> where it.size <= 24
-
-test "however slowly keys are typed, a size notes the limit of the letter before it" (
-  typing: Typing,
-) {
+// Opening a page is slow, so this draws one long session. The bed has no size 0 or 5.
+test "however slowly keys are typed, a size notes the limit of the letter before it" {
   set_time_limit(2m)
   tab = open_tab("/?bed=earlies-3")
-  var model = Sheet.blank(4, 4), letter = ""
-  for (stroke, pause) in typing {
-    key = match stroke {
-      :l => "l"
-      :m => "m"
-      :escape => "escape"
-      :digit(digit) => "{digit}"
-    }
-
+  keys: List<Text> = ["l", "l", "m", "m", "escape", "0", "1", "2", "3", "4", "5"]
+  pauses = [0s, 1s, 2s, 1m, 1h]
+  var rng = random.new(1), model = Sheet.blank(4, 4), letter = ""
+  for _ in 0..300 {
+    key = keys[rng.below(keys.size)]
     tab.press(key)
-    wait(1s * pause)
-    match stroke {
-      :l | :m | :escape => letter = key
-      :digit(size) if 1 <= size <= 4 => {
+    wait(pauses[rng.below(pauses.size)])
+    match key.to_int() {
+      none => letter = key
+      some(size) if 1 <= size <= 4 => {
         model.toggle(spot("A1"), match letter {
           "l" => :at_least(size)
           "m" => :at_most(size)
@@ -62,10 +66,11 @@ test "however slowly keys are typed, a size notes the limit of the letter before
 
         letter = ""
       }
-      :digit(_) => {}
+      some(_) => {}
     }
 
     expect marks_on(tab, "A1") == words.limits(model.at(spot("A1")), 4)
+    expect prompt(tab) == prompt_for(letter)
   }
 }
 
@@ -127,10 +132,30 @@ test "a letter stops waiting once the player turns to something else" {
 }
 
 test "a letter stops waiting when a run starts or is skipped" {
+  set_time_limit(2m)
   tab = open_tab("/")
   tab.set_frame_rate(1)
   fill(tab, first_answer)
   play(tab, each("m, r", "m, Run the belt", "r, m, Skip to the end"))
   tab.press("2")
   expect marks_on(tab, "C3") == "size 2"
+}
+
+test "a wait is neither saved nor a step to undo" {
+  tab = open_tab("/?bed=earlies-3")
+  saved = tab.stored(:local, "harvester-belt")
+  tab.press("l")
+  expect tab.is_disabled("Undo") and tab.stored(:local, "harvester-belt") == saved
+  play(tab, "2, Undo")
+  expect marks_on(tab, "A1") == "unknown" and tab.is_disabled("Undo") and prompt(tab).is_empty()
+}
+
+test "a wait moves no key, even in a narrow window" {
+  set_time_limit(2m)
+  tab = open_tab("/?bed=prize-1")
+  tab.resize(each(280, 1280), 800)
+  keys = tab.bounding_boxes(css(".keypad button"))
+  tab.press("l")
+  expect tab.bounding_boxes(css(".keypad button")) == keys
+  expect not tab.overflows_horizontally(css("html"))
 }

@@ -22,7 +22,14 @@ pub view Levels() {
 pub view BedChooser() {
   var is_open = false
 
-  <button class="ghost" aria-haspopup="dialog" on.click={@is_open = true}>
+  <button
+    class="ghost"
+    aria-haspopup="dialog"
+    on.click={
+      game.stop_waiting()
+      @is_open = true
+    }
+  >
     <Icon name={if game.progress.is_graded(game.id) { icons.award } else { icons.layout_grid }}/>
     "Bed {game.id.number}"
   </button>
