@@ -1,5 +1,5 @@
 import test_tabs { BrowserTab, css, open_blank_tab, open_tab, wait }
-import ./player { fill, hole, paint_at, says, seedlings }
+import ./player { fill, hole, marks_on, paint_at, play, says, seedlings }
 import ./rules/grid { spots }
 import ./rules/samples { spot }
 
@@ -167,4 +167,10 @@ test "a lower limit and an upper limit are written differently on the belt" {
   tab.click("At most 2")
   upper = pencil_marks(tab, "C1")
   expect lower.has(true) and upper.has(true) and lower != upper
+}
+
+test "trying a number and rubbing it out brings the notes back" {
+  tab = open_tab("/?bed=earlies-3")
+  play(tab, "At least 2, At most 3, Size 3, Size 3")
+  expect marks_on(tab, "A1") == "from 2 to 3"
 }
