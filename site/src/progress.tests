@@ -1,5 +1,6 @@
 import ./rules/samples { sheet_of }
 import ./rules/setter
+import ./rules/sheet { Mark }
 
 fn earlies(number: Int) -> BedId { BedId { level: :earlies, number } }
 
@@ -29,6 +30,36 @@ test "a sheet reads back as it was kept" (id: BedId, notes: List<(Spot, Limits, 
   progress.keep(id, blank_sheet(id), sheet)
   expect json.decode<Progress>(json.encode(progress)).sheet(id) == sheet
   expect progress.is_begun(id) == (sheet != blank_sheet(id))
+}
+
+// Presses a key as the page does, and then reloads.
+fn press(edit progress: Progress, id: BedId, spot: Spot, mark: Mark) {
+  before = progress.sheet(id)
+  var after = copy before
+  after.toggle(spot, mark)
+  progress.keep(id, before, after)
+  progress = json.decode<Progress>(json.encode(progress))
+}
+
+test "trying any number that a hole allows changes nothing, with a reload after every press" (
+  id: BedId,
+  presses: List<(Spot, Mark)>,
+) {
+  var progress = Progress()
+  for (anywhere, mark) in presses {
+    if mark is :exactly(size) | :at_least(size) | :at_most(size) and size > id.level.widest {
+      continue
+    }
+
+    at = Spot { row: anywhere.row % id.level.side, column: anywhere.column % id.level.side }
+    press(edit progress, id, at, mark)
+    before = progress.sheet(id)
+    if before.at(at).number() is not none { continue }
+    for size in before.at(at).sizes() {
+      for _ in 0..2 { press(edit progress, id, at, :exactly(size)) }
+      expect progress.sheet(id) == before
+    }
+  }
 }
 
 test "marks that make no sense give a blank sheet" {

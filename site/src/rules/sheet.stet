@@ -262,3 +262,19 @@ pub fn Sheet.toggle(edit self, spot: Spot, mark: Mark) {
 
   if mark is :at_least(_) | :at_most(_) { @note(spot, limits) } else { @set(spot, limits) }
 }
+
+// Trying a number that a hole's limits allow, and rubbing it out again, costs the player nothing.
+pub proof fn trial_leaves_no_trace(sheet: Sheet, spot: Spot, size: Gauge) {
+  require sheet.at(spot).number() is none, sheet.at(spot).has(size)
+  claim every other: Spot {
+    pressed(pressed(sheet, spot, size), spot, size).marks_on(other) == sheet.marks_on(other)
+  }
+}
+
+fn pressed(sheet: Sheet, spot: Spot, size: Gauge) -> Sheet {
+  require size <= sheet.widest
+
+  var marked = sheet
+  marked.toggle(spot, :exactly(size))
+  marked
+}
