@@ -29,7 +29,12 @@ It's written in Stet, whose pages are experimental. It has only been tried in Ch
 - Pick a hole, and give it a size or note that it's at least or at most some size. Limits that meet
   number the hole. Pressing a mark again rubs it out.
 - Limits that meet are still two notes. Changing or rubbing out one leaves the other, and pressing
-  their number rubs out both. A number that was given outright has no limits, so one replaces it.
+  their number rubs out both.
+- A number that's given outright, by you or by Mark it, keeps beneath it each limit that it doesn't
+  contradict. Kept limits are saved, but aren't shown and count for nothing until the number comes
+  off. Pressing the number again or a hint's Rub it out brings them back. Pressing a limit takes off
+  the number, makes that limit, and keeps the opposite one unless they contradict. Erase and Start
+  over clear them.
 - On a keyboard, the arrows move and a digit numbers the hole. L or M before a digit notes at least
   or at most. H is a hint, R runs the belt, and Ctrl+Z undoes.
 - L and M wait for their digit however long it takes, and the keypad shows and says which is

@@ -169,6 +169,37 @@ test "a lower limit and an upper limit are written differently on the belt" {
   expect lower.has(true) and upper.has(true) and lower != upper
 }
 
+test "a number hides the limits that it keeps, through a reload and an undo" {
+  tab = open_tab("/?bed=earlies-3")
+  play(tab, "At least 2, At most 3, Size 2, Size 3")
+  tab.reload()
+  expect says(tab, "A1") == "A1, size 3. Its bin caught a total size of 9."
+  expect tab.texts(css(".keys [aria-pressed=true]")) == ["3"]
+  for (step, marks) in [("Size 3", "from 2 to 3"), ("Undo", "size 3"), ("Size 3", "from 2 to 3")] {
+    play(tab, step)
+    expect marks_on(tab, "A1") == marks
+  }
+}
+
+test "a number keeps the limits that it allows, until they're erased or contradicted" {
+  set_time_limit(2m)
+  (steps, marks) = each(
+    ("At most 3, Size 4, Size 4", "at least 2"),
+    ("At most 2, Size 3, Size 3", "at least 2"),
+    ("At most 3, Size 4, Size 3, Size 3", "at least 2"),
+    ("At most 3, Size 4, Undo", "from 2 to 3"),
+    ("At most 2, Size 2", "unknown"),
+    ("At most 3, Size 3, Erase, Size 3, Size 3", "unknown"),
+    ("At most 3, Size 3, Start over, Size 3, Size 3", "unknown"),
+    ("At most 3, Size 3, At least 2", "from 2 to 3"),
+    ("At most 3, Size 2, At least 3", "size 3"),
+    ("At most 3, Size 2, At least 3, At least 3", "at most 3"),
+  )
+  tab = open_tab("/?bed=earlies-3")
+  play(tab, "At least 2, {steps}")
+  expect marks_on(tab, "A1") == marks
+}
+
 test "trying a number and rubbing it out brings the notes back" {
   tab = open_tab("/?bed=earlies-3")
   play(tab, "At least 2, At most 3, Size 3, Size 3")

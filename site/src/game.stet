@@ -13,7 +13,7 @@ import ./rules/grid { Spot }
 import ./rules/hint { Hint, next_hint }
 import ./rules/level { BedId }
 import ./rules/setter { Setting }
-import ./rules/sheet { Limits, Mark, Sheet }
+import ./rules/sheet { Mark, Sheet }
 
 pub type Stage = numbering | repeating | ready | running | misgraded | graded
 pub type Bound = at_least | at_most
@@ -177,10 +177,11 @@ pub fn hint_or_follow() {
 
 fn follow(shown: Hint) {
   var marked = copy @sheet
-  marked.set(
-    shown.spot(),
-    if shown is :step(step) { step.limits } else { Limits.open(@sheet.widest) },
-  )
+  match shown {
+    :step(step) => marked.conclude(step.spot, step.limits)
+    :mistake(spot) => marked.rub_out(spot)
+  }
+
   select(shown.spot())
   change_sheet(marked)
 }

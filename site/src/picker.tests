@@ -1,5 +1,5 @@
 import test_tabs { BrowserTab, css, open_blank_tab, open_tab, wait }
-import ./player { fill, first_answer, hole, says, status }
+import ./player { fill, first_answer, hole, marks_on, play, says, status }
 import ./rules/grid { spots }
 import ./rules/level { BedId, Level }
 import ./rules/setter
@@ -40,6 +40,22 @@ test "what the first release saved still opens" {
     == ["A1, unknown", "B1, size 3", "C1, at least 2", "A2, at most 2"]
   tab.click(hole("B1"))
   expect tab.texts(css(".keys [aria-pressed=true]")) == ["3"]
+  tab.click("Bed 2")
+  expect tab.is_visible("1 of 100 graded") and tab.is_visible("Number 7, graded")
+}
+
+test "what the second release saved still opens, with nothing beneath its numbers" {
+  tab = open_blank_tab()
+  tab.store(
+    :local,
+    "harvester-belt",
+    `{"marks":{"seedlings-2":"223323131313131313"},"met":{"seedlings-2":["A1"]},"graded":["seedlings-7"],"recent":["seedlings-2"]}`,
+  )
+  tab.visit("/")
+  expect top_row(tab) == ["A1, size 2", "B1, size 3", "C1, at least 2"]
+  expect tab.texts(css(".keys [aria-pressed=true]")) == ["2", "≥2", "≤2"]
+  play(tab, "At most 2, B1, Size 3")
+  expect top_row(tab) == ["A1, at least 2", "B1, unknown", "C1, at least 2"]
   tab.click("Bed 2")
   expect tab.is_visible("1 of 100 graded") and tab.is_visible("Number 7, graded")
 }
@@ -138,6 +154,20 @@ test "whatever the player does next, a mark that this tab hasn't heard of is kep
   expect top_row(tab) == ["A1, {a1}", "B1, {b1}", "C1, at most 2"] and tab.is_disabled("Undo")
   tab.reload()
   expect top_row(tab) == ["A1, {a1}", "B1, {b1}", "C1, at most 2"]
+}
+
+test "limits that another tab has kept beneath a number outlast this tab's save" {
+  tab = open_tab("/")
+  tab.store(
+    :local,
+    "harvester-belt",
+    `{"marks":{"seedlings-1":"132213131313131313"},"kept":{"seedlings-1":{"B1":"23"}}}`,
+    is_heard: false,
+  )
+  tab.click("Size 3")
+  tab.reload()
+  play(tab, "B1, Size 2")
+  expect (marks_on(tab, "A1"), marks_on(tab, "B1")) == ("size 3", "at least 2")
 }
 
 test "a mark stays on show when its save finds that another tab has been to another bed" {

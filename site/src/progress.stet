@@ -1,22 +1,26 @@
 // What's kept between visits. Each bed goes by its key, such as "earlies-3".
 import json { Json }
-import ./rules/bed { Bed }
+import ./rules/bed { Bed, Gauge }
 import ./rules/grid { Spot, spots }
 import ./rules/level { BedId, Level, beds_per_level, first_bed }
 import ./rules/setter { Setting }
 import ./rules/sheet { Limits, Sheet }
 
 // `marks` has two digits for each hole, its lower and upper limits. `met` names the holes that are
-// numbered by their limits, and not outright. `recent` has the last bed that was opened at each
-// level, with the latest at the end.
+// numbered by their limits, and not outright. `kept` has the two digits of the limits beneath a
+// number, by the hole's name. `recent` has the last bed that was opened at each level, with the
+// latest at the end.
 pub type Progress {
   marks: Map<Text, Text> = Map(),
   met: Map<Text, List<Text>> = Map(),
+  kept: Map<Text, Map<Text, Text>> = Map(),
   graded: Set<Text> = Set(),
   recent: List<Text> = [],
 }
   claim every method except [grade] { @graded == old @graded }
-  claim every method except [keep] { @marks == old @marks and @met == old @met }
+  claim every method except [keep] {
+    @marks == old @marks and @met == old @met and @kept == old @kept
+  }
 
 pub Progress is Json
 
@@ -32,7 +36,8 @@ pub fn Progress.keep(edit self, id: BedId, before: Sheet, after: Sheet) {
   claim every other: BedId {
     other == id
       or (@marks.get(other.key()) == old @marks.get(other.key())
-        and @met.get(other.key()) == old @met.get(other.key()))
+        and @met.get(other.key()) == old @met.get(other.key())
+        and @kept.get(other.key()) == old @kept.get(other.key()))
   }
 
   var sheet = @sheet(id)
@@ -40,33 +45,43 @@ pub fn Progress.keep(edit self, id: BedId, before: Sheet, after: Sheet) {
   if sheet == blank_sheet(id) {
     _ = @marks.swap_remove(id.key())
   } else {
-    @marks[id.key()] =
-      spots(sheet.side).map(spot => "{sheet.at(spot).low}{sheet.at(spot).high}").join("")
+    @marks[id.key()] = spots(sheet.side).map(spot => digits_of(sheet.at(spot))).join("")
   }
 
   met = sheet.met_spots().map(spot => spot.name())
   if met.is_empty() { _ = @met.swap_remove(id.key()) } else { @met[id.key()] = met }
+
+  kept = Map.of(sheet.keeping_spots(), spot => (spot.name(), digits_of(sheet.noted(spot))))
+  if kept.is_empty() { _ = @kept.swap_remove(id.key()) } else { @kept[id.key()] = kept }
 }
+
+fn digits_of(limits: Limits) -> Text { "{limits.low}{limits.high}" }
 
 // Marks that make no sense for the bed, as if someone had edited them, give a blank sheet.
 pub fn Progress.sheet(self, id: BedId) -> Sheet {
   digits = @marks.get(id.key()) else return blank_sheet(id)
-  read_sheet(id, digits, @met.get(id.key()) else []) else blank_sheet(id)
+  read_sheet(id, digits, @met.get(id.key()) else [], @kept.get(id.key()) else Map())
+    else blank_sheet(id)
 }
 
 fn blank_sheet(id: BedId) -> Sheet { Sheet.blank(id.level.side, id.level.widest) }
 
-fn read_sheet(id: BedId, digits: [u8], met: [Text]) -> Sheet? {
+fn read_sheet(id: BedId, digits: [u8], met: [Text], kept: Map<Text, Text>) -> Sheet? {
   var sheet = blank_sheet(id)
   if digits.size != 2 * sheet.side * sheet.side { return none }
   for i, spot in spots(sheet.side) {
-    (low, high) = (try digits[2 * i].to_digit(10), try digits[2 * i + 1].to_digit(10))
-    if not (1 <= low <= high <= sheet.widest) { return none }
-    limits = Limits { low, high }
-    if met.has(spot.name()) { sheet.note(spot, limits) } else { sheet.set(spot, limits) }
+    limits = try read_limits(digits[2 * i..2 * i + 2], sheet.widest)
+    if kept.get(spot.name()) is some(pair) { sheet.note(spot, try read_limits(pair, sheet.widest)) }
+    if met.has(spot.name()) { sheet.note(spot, limits) } else { sheet.conclude(spot, limits) }
   }
 
   sheet
+}
+
+fn read_limits(digits: [u8], widest: Gauge) -> Limits? {
+  [first, second] = digits else return none
+  (low, high) = (try first.to_digit(10), try second.to_digit(10))
+  if 1 <= low <= high <= widest { Limits { low, high } } else { none }
 }
 
 pub fn Progress.is_begun(self, id: BedId) -> Bool { @marks.has(id.key()) }

@@ -20,11 +20,12 @@ test "a bed is graded for its answer, and not for a wrong, unfinished or smaller
   expect progress.is_graded(first_bed) and progress.graded_count(:seedlings) == 1
 }
 
-test "a sheet reads back as it was kept" (id: BedId, notes: List<(Spot, Limits, Bool)>) {
+test "a sheet reads back as it was kept" (id: BedId, notes: List<(Spot, Limits, Bool, Gauge?)>) {
   var sheet = blank_sheet(id), progress = Progress()
-  for (spot, limits, is_noted) in notes {
+  for (spot, limits, is_noted, number) in notes {
     if not spot.is_within(sheet.side) or limits.high > sheet.widest { continue }
     if is_noted { sheet.note(spot, limits) } else { sheet.set(spot, limits) }
+    if number is some(size) and size <= sheet.widest { sheet.give_number(spot, size) }
   }
 
   progress.keep(id, blank_sheet(id), sheet)
@@ -67,6 +68,16 @@ test "marks that make no sense give a blank sheet" {
   var progress = Progress()
   progress.marks[id.key()] = "22" + "13".repeat(7) + each("", "31", "14", "03", "1x", "é", "1313")
   expect progress.sheet(id) == blank_sheet(id)
+}
+
+test "a kept limit that makes no sense is never shown" {
+  id = earlies(3)
+  (a1, kept, shown) =
+    each(("33", "x3", "14"), ("33", "25", "14"), ("33", "12", "14"), ("24", "13", "24"))
+  var progress = Progress()
+  progress.marks[id.key()] = a1 + "14".repeat(15)
+  progress.kept[id.key()] = Map.of(["A1"], name => (Text(name), Text(kept)))
+  expect digits_of(progress.sheet(id).noted(Spot { row: 0, column: 0 })) == shown
 }
 
 test "the next bed skips those that are graded, and goes round" {

@@ -1,5 +1,5 @@
 import test_tabs { BrowserTab, css, open_blank_tab, open_tab, wait }
-import ./player { fill, first_answer, hole, paint_at, says, seedlings, status }
+import ./player { fill, first_answer, hole, marks_on, paint_at, play, says, seedlings, status }
 import ./rules/samples { spot }
 
 with test_tabs
@@ -114,6 +114,27 @@ test "a hint points out a wrong mark, and goes when the sheet changes" {
   tab.click("Hint")
   fill(tab, "3.. ... ...")
   expect status(tab).starts_with("8 holes to number") and tab.is_visible("Hint")
+}
+
+// On earlies-3, A1 is a 3.
+test "a hint rubs out just a wrong number, and marks the right one over the notes" {
+  tab = open_tab("/?bed=earlies-3")
+  play(tab, "At least 2, At most 3, Size 2, Hint")
+  expect status(tab) == "Have another look at A1. It isn't size 2."
+  for (steps, marks) in [
+    ("Rub it out", "from 2 to 3"), ("Hint, Mark it", "size 3"), ("Size 3", "from 2 to 3"),
+  ] {
+    play(tab, steps)
+    expect marks_on(tab, "A1") == marks
+  }
+}
+
+test "a wrong limit beneath a wrong number takes a second hint" {
+  tab = open_tab("/?bed=earlies-3")
+  play(tab, "At most 2, Size 2, Hint, Rub it out")
+  expect marks_on(tab, "A1") == "at most 2"
+  play(tab, "Hint, Rub it out")
+  expect marks_on(tab, "A1") == "unknown"
 }
 
 test "following every hint grades the bed" {

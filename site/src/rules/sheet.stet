@@ -22,15 +22,20 @@ pub spec fn Limits.is_tighter_than(self, other: Limits) -> Bool {
   other.low <= @low and @high <= other.high and @high - @low < other.high - other.low
 }
 
-// `met` has the holes that are numbered only because the limits that were noted on them meet.
+// `limits` has what each hole shows, which is all that hints, repeats, runs and grades go by.
+// `beneath` has the limits that are noted on numbered holes. If they meet, they're what numbers the
+// hole. Otherwise it was numbered outright, and they're kept for when that number comes off.
 pub type Sheet {
   pub readonly side: Side,
   pub readonly widest: Gauge,
   limits: Grid<Limits>,
-  met: Set<Spot> = Set(),
+  beneath: Map<Spot, Limits> = Map(),
 }
   claim every row in 0..max_side {
     every column in 0..max_side { @limits.rows[row][column].high <= @widest }
+  }
+  claim every spot, noted in @beneath {
+    @limits.at(spot).number() is some(size) and noted.has(size) and noted.high <= @widest
   }
 
 pub fn Sheet.blank(side: Side, widest: Gauge) -> Sheet {
@@ -41,17 +46,32 @@ pub fn Sheet.at(self, spot: Spot) -> Limits { @limits.at(spot) }
 
 // Whether a hole was given its number as a number, and not by limits.
 pub fn Sheet.is_outright(self, spot: Spot) -> Bool {
-  @at(spot).number() is not none and not @met.has(spot)
+  @at(spot).number() is not none and @beneath.get(spot) != @at(spot)
 }
 
-pub fn Sheet.met_spots(self) -> List<Spot> { spots(@side).filter(spot => @met.has(spot)) }
+// A hole's limits, whether they're on show or kept beneath a number.
+pub fn Sheet.noted(self, spot: Spot) -> Limits {
+  claim if not @is_outright(spot) { result == @at(spot) }
 
-// If the limits meet, the hole is numbered outright.
+  if not @is_outright(spot) { return @at(spot) }
+  @beneath.get(spot) else Limits.open(@widest)
+}
+
+pub fn Sheet.met_spots(self) -> List<Spot> {
+  spots(@side).filter(spot => @beneath.get(spot) == @at(spot))
+}
+
+// The holes that keep a limit beneath their number.
+pub fn Sheet.keeping_spots(self) -> List<Spot> {
+  spots(@side).filter(spot => @is_outright(spot) and @beneath.has(spot))
+}
+
+// Replaces all of a hole's marks. If the limits meet, the hole is numbered outright.
 pub fn Sheet.set(edit self, spot: Spot, limits: Limits) {
   require limits.high <= @widest
 
   @limits.set(spot, limits)
-  _ = @met.swap_remove(spot)
+  _ = @beneath.swap_remove(spot)
 }
 
 // The same, except that limits that meet are still two notes, which can each be changed.
@@ -59,11 +79,39 @@ pub fn Sheet.note(edit self, spot: Spot, limits: Limits) {
   require limits.high <= @widest
 
   @set(spot, limits)
-  if limits.number() is not none { @met.add(spot) }
+  if limits.number() is not none { @beneath[spot] = limits }
+}
+
+// Numbers a hole outright, and keeps beneath the number each limit that it doesn't contradict.
+pub fn Sheet.give_number(edit self, spot: Spot, size: Gauge) {
+  require size <= @widest
+
+  noted = @noted(spot)
+  kept = Limits {
+    low: if noted.low <= size { noted.low } else { 1 },
+    high: if size <= noted.high { noted.high } else { @widest },
+  }
+
+  @set(spot, Limits.exactly(size))
+  if kept != Limits.open(@widest) { @beneath[spot] = kept }
+}
+
+// Gives a hole the number or the limits that have been worked out for it.
+pub fn Sheet.conclude(edit self, spot: Spot, limits: Limits) {
+  require limits.high <= @widest
+
+  if limits.number() is some(size) { @give_number(spot, size) } else { @set(spot, limits) }
+}
+
+// Takes off what a hole shows, which uncovers any limits that were kept beneath it.
+pub fn Sheet.rub_out(edit self, spot: Spot) {
+  @set(spot, if @is_outright(spot) { @noted(spot) } else { Limits.open(@widest) })
 }
 
 // All that a sheet holds about one hole.
-spec fn Sheet.marks_on(self, spot: Spot) -> (Limits, Bool) { (@at(spot), @is_outright(spot)) }
+spec fn Sheet.marks_on(self, spot: Spot) -> (Limits, Bool, Limits) {
+  (@at(spot), @is_outright(spot), @noted(spot))
+}
 
 // Takes on the marks of each hole that differs between two sheets, and leaves the rest alone.
 pub fn Sheet.take_changes(edit self, before: Sheet, after: Sheet) {
@@ -80,9 +128,14 @@ pub fn Sheet.take_changes(edit self, before: Sheet, after: Sheet) {
       @marks_on(other) == if is_changed { after.marks_on(other) } else { old @marks_on(other) }
     }
 
-    (limits, is_outright) = (after.at(spot), after.is_outright(spot))
-    if limits == before.at(spot) and is_outright == before.is_outright(spot) { continue }
-    if is_outright { @set(spot, limits) } else { @note(spot, limits) }
+    (limits, is_outright, noted) = (after.at(spot), after.is_outright(spot), after.noted(spot))
+    if (limits, is_outright, noted)
+        == (before.at(spot), before.is_outright(spot), before.noted(spot)) {
+      continue
+    }
+
+    @set(spot, limits)
+    if after.beneath.has(spot) { @beneath[spot] = noted }
   }
 }
 
@@ -177,7 +230,7 @@ spec fn is_a_note(mark: Mark, widest: Gauge) -> Bool {
 }
 
 // Whether a hole has this mark now. Limits that meet show their number too, but a number that was
-// given outright has no limits.
+// given outright shows no limits.
 pub fn Sheet.shows(self, spot: Spot, mark: Mark) -> Bool {
   claim if is_a_note(mark, @widest) {
     result == match mark {
@@ -191,14 +244,18 @@ pub fn Sheet.shows(self, spot: Spot, mark: Mark) -> Bool {
 
   match mark {
     :exactly(size) => @at(spot).number() == size
-    :at_least(size) => size > 1 and @noted(spot).low == size
-    :at_most(size) => size < @widest and @noted(spot).high == size
+    :at_least(_) | :at_most(_) if @is_outright(spot) => false
+    :at_least(size) => size > 1 and @at(spot).low == size
+    :at_most(size) => size < @widest and @at(spot).high == size
     :erase => @at(spot) == Limits.open(@widest)
   }
 }
 
-fn Sheet.noted(self, spot: Spot) -> Limits {
-  if @is_outright(spot) { Limits.open(@widest) } else { @at(spot) }
+// Whether a hole has this limit, either on show or kept beneath its number.
+spec fn Sheet.holds(self, spot: Spot, limit: Mark) -> Bool {
+  @shows(spot, limit)
+    or (is_a_note(limit, @widest)
+      and (limit == :at_least(@noted(spot).low) or limit == :at_most(@noted(spot).high)))
 }
 
 // Makes a mark, or rubs it out if it's there already. A new mark replaces a number that was given
@@ -207,20 +264,29 @@ pub fn Sheet.toggle(edit self, spot: Spot, mark: Mark) {
   require not (mark is :exactly(size) | :at_least(size) | :at_most(size) and size > @widest)
   spec was = old @at(spot)
   spec was_outright = old @is_outright(spot)
+  spec had = old @noted(spot)
   spec is_rubbed_out = old @shows(spot, mark)
   claim @side == old @side and @widest == old @widest
-  claim every other: Spot {
-    other == spot
-      or (@at(other) == old @at(other) and @is_outright(other) == old @is_outright(other))
-  }
+  claim every other: Spot { other == spot or @marks_on(other) == old @marks_on(other) }
 
   claim (@at(spot).low, @at(spot).high) == match mark {
     :exactly(size) if not is_rubbed_out => (size, size)
+    :exactly(_) if was_outright => (had.low, had.high)
     :exactly(_) | :erase => (1, @widest)
     :at_least(_) if is_rubbed_out => (1, was.high)
     :at_most(_) if is_rubbed_out => (was.low, @widest)
-    :at_least(size) => (size, if was_outright or was.high < size { @widest } else { was.high })
-    :at_most(size) => (if was_outright or size < was.low { 1 } else { was.low }, size)
+    :at_least(size) => (size, if had.high < size { @widest } else { had.high })
+    :at_most(size) => (if size < had.low { 1 } else { had.low }, size)
+  }
+
+  // A new number keeps just the limits that it doesn't contradict, and nothing else hides any.
+  claim if mark is :exactly(size) and not is_rubbed_out {
+    @is_outright(spot) and every bound: Gauge {
+      @holds(spot, :at_least(bound)) == (old @holds(spot, :at_least(bound)) and bound <= size)
+        and @holds(spot, :at_most(bound)) == (old @holds(spot, :at_most(bound)) and size <= bound)
+    }
+  } else {
+    @noted(spot) == @at(spot)
   }
 
   // No mark is ever stuck on a hole: each press of its key makes it or rubs it out, by turns.
@@ -232,35 +298,35 @@ pub fn Sheet.toggle(edit self, spot: Spot, mark: Mark) {
   // A hole never gains a limit that the player didn't press.
   claim every size: Gauge {
     every limit in [Mark.at_least(size), Mark.at_most(size)] {
-      if limit != mark and @shows(spot, limit) { old @shows(spot, limit) }
+      if limit != mark and @holds(spot, limit) { old @holds(spot, limit) }
     }
   }
 
   // Pressing one limit never loses the opposite one, unless the two contradict each other.
   claim every low: Gauge {
     every high in low..=@widest {
-      (if mark == :at_most(high) and old @shows(spot, :at_least(low)) {
+      (if mark == :at_most(high) and old @holds(spot, :at_least(low)) {
         @shows(spot, :at_least(low))
       })
-        and if mark == :at_least(low) and old @shows(spot, :at_most(high)) {
+        and if mark == :at_least(low) and old @holds(spot, :at_most(high)) {
           @shows(spot, :at_most(high))
         }
     }
   }
 
-  open = Limits.open(@widest)
   kept = @noted(spot)
   is_shown = @shows(spot, mark)
   limits = match mark {
-    :exactly(size) => if is_shown { open } else { Limits.exactly(size) }
+    :exactly(_) if is_shown => return @rub_out(spot)
+    :exactly(size) => return @give_number(spot, size)
     :at_least(_) if is_shown => Limits { low: 1, high: kept.high }
     :at_least(low) => Limits { low, high: if low <= kept.high { kept.high } else { @widest } }
     :at_most(_) if is_shown => Limits { low: kept.low, high: @widest }
     :at_most(high) => Limits { low: if kept.low <= high { kept.low } else { 1 }, high }
-    :erase => open
+    :erase => return @set(spot, Limits.open(@widest))
   }
 
-  if mark is :at_least(_) | :at_most(_) { @note(spot, limits) } else { @set(spot, limits) }
+  @note(spot, limits)
 }
 
 // Trying a number that a hole's limits allow, and rubbing it out again, costs the player nothing.
