@@ -78,6 +78,22 @@ test "a run can be watched again, even while the confetti falls" {
   expect status(tab).starts_with("Here they come")
 }
 
+test "a graded bed says so after a reload, and leads on to the next" {
+  set_time_limit(2m)
+  tab = open_tab("/?bed=wonky-12")
+  tab.set_frame_rate(1)
+  fill(tab, "42563 16342 25614 31456 54231")
+  expect status(tab).starts_with("Every hole is numbered")
+  play(tab, "Run the belt, Skip to the end")
+  tab.reload()
+  expect status(tab).starts_with("Already graded") and tab.is_enabled("Watch again")
+  tab.click("Next bed")
+  expect tab.address() == "/?bed=wonky-13"
+  tab.back()
+  play(tab, "A1, Size 4")
+  expect status(tab).starts_with("1 hole to number")
+}
+
 test "someone who asks for less motion gets the result at once" {
   tab = open_blank_tab()
   tab.set_reduced_motion(true)
