@@ -46,6 +46,9 @@ tested claim if @run is some(run) {
   @sheet.finished_bed() == run.bed and run.crop == @setting.puzzle.crop
 }
 
+// The player is asked to run the belt only if there's something to learn from it.
+tested claim if @stage == :ready and @progress.is_graded(@id) { @sheet.finished_bed() != @setting.answer }
+
 tested claim @hint is none or @hint == next_hint(@setting, @sheet)
 
 fn current_stage() -> Stage {

@@ -94,6 +94,47 @@ test "a graded bed says so after a reload, and leads on to the next" {
   expect status(tab).starts_with("1 hole to number")
 }
 
+// The heading, and then each button that can be pressed.
+fn offer(tab: BrowserTab) -> Text {
+  tab.texts(css(".standing h2, .actions > :not(:disabled)")).join(", ")
+}
+
+test "however its answer comes back on show, a graded bed offers what it did after its run" {
+  set_time_limit(2m)
+  tab = filled(first_answer)
+  play(tab, "r, r")
+  expect offer(tab) == "Graded!, Watch again, Next bed"
+  for steps in [
+    "Earlies, Seedlings",
+    "Erase, Undo",
+    "Erase, Hint, Mark it",
+    "At least 3",
+    "Start over, Undo",
+  ] {
+    play(tab, steps)
+    expect offer(tab) == "Already graded, Watch again, Next bed"
+  }
+
+  tab.click("Watch again")
+  expect offer(tab) == "Here they come, Skip to the end"
+  tab.click("Skip to the end")
+  expect offer(tab) == "Graded!, Watch again, Next bed"
+}
+
+test "a bed that's graded in one tab says so in another" {
+  other = open_tab("/")
+  play(filled(first_answer), "r, r")
+  wait(100ms)
+  expect offer(other) == "Already graded, Watch again, Next bed"
+}
+
+test "a graded bed with other numbers on it asks to be run" {
+  tab = filled(first_answer)
+  play(tab, "r, r")
+  fill(tab, "... 213 132")
+  expect offer(tab) == "Every hole is numbered, Run the belt"
+}
+
 test "someone who asks for less motion gets the result at once" {
   tab = open_blank_tab()
   tab.set_reduced_motion(true)
