@@ -46,6 +46,8 @@ It's written in Stet, whose pages are experimental. It has only been tried in Ch
   is ready to run, there's no hint until a run has come out wrong.
 - The belt runs once every hole is numbered with no repeats. It runs over *your* holes, so a wrong
   answer shows which bins came out wrong.
+- A graded bed that has its answer on it, and no run on show, says "Already graded", and offers
+  Watch again and Next bed.
 - There are five levels of 100 beds, from 3×3 to 6×6. A bed's address, such as `?bed=wonky-12`,
   gives everyone the same puzzle. Marks and graded beds are kept in the browser.
 
@@ -109,7 +111,7 @@ The claim that the page asks with the player's own marks rests on Stet's experim
   and checked by trying the holes' sizes, without the solver.
 - The potatoes and tallies follow the timetable, and a finished run's bins hold what the rules say.
 - The marks on show are the saved ones, and the run and the hint on show belong to the open bed and
-  those marks. That's checked after every event of every page test.
+  those marks. A graded bed with its answer on it never asks to be run. That's checked after every event of every page test.
 - Marks read back as they were saved, and an earlier release's still open.
 - What a digit does after L or M, with drawn keys and pauses, and with each thing that ends the wait.
 - The keypad, the keys, the focus, double clicks, undo, and the layout from 280 pixels up.

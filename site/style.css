@@ -84,7 +84,7 @@ button { touch-action: manipulation; }
 .actions > * { flex: 1; height: 2.75rem; font-size: 1rem; }
 .actions > :not(.primary) { background: var(--straw); border: 1px solid var(--edge); }
 .stage-repeating h2, .stage-misgraded h2 { color: var(--primary-text); }
-.stage-graded h2 { color: var(--leaf); }
+.stage-graded h2, .stage-already_graded h2 { color: var(--leaf); }
 
 .tools { display: flex; flex-wrap: wrap; justify-content: space-between; }
 .rules { gap: 0.6rem; }

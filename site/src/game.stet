@@ -15,7 +15,8 @@ import ./rules/level { BedId }
 import ./rules/setter { Setting }
 import ./rules/sheet { Mark, Sheet }
 
-pub type Stage = numbering | repeating | ready | running | misgraded | graded
+// A bed is `graded` while its right run is on show, and `already_graded` with just its answer.
+pub type Stage = numbering | repeating | ready | running | misgraded | graded | already_graded
 pub type Bound = at_least | at_most
 
 live saved = storage.slot("harvester-belt", Progress(), on.outside_change: take_outside_marks())
@@ -58,7 +59,8 @@ fn current_stage() -> Stage {
   }
 
   if not @sheet.clashes().is_empty() { return :repeating }
-  if @sheet.unnumbered().is_empty() { :ready } else { :numbering }
+  bed = @sheet.finished_bed() else return :numbering
+  if @progress.is_graded(@id) and @setting.puzzle.accepts(bed) { :already_graded } else { :ready }
 }
 
 fn bed_in_address() -> BedId? { BedId.parse(try router.query("bed")) }

@@ -15,7 +15,8 @@ pub view Status() {
     <div class="actions">
       if game.has_hint { <HintButton/> }
       <RunButton/>
-      if game.stage == :graded and game.progress.next_ungraded(game.id) is some(next) {
+      if game.stage is :graded | :already_graded
+          and game.progress.next_ungraded(game.id) is some(next) {
         <a class="button primary" href="?bed={next.key()}">
           "Next bed" <Icon name={icons.arrow_right}/>
         </a>
@@ -54,7 +55,7 @@ view RunButton() {
     <Icon name={if game.stage == :running { icons.fast_forward } else { icons.play }}/>
     match game.stage {
       :running => "Skip to the end"
-      :misgraded | :graded => "Watch again"
+      :misgraded | :graded | :already_graded => "Watch again"
       :numbering | :repeating | :ready => "Run the belt"
     }
   </button>
@@ -92,6 +93,10 @@ view Message() {
       if game.run is some(run) {
         <p>"All {run.rides.size} potatoes are in, and every label is right."</p>
       }
+    }
+    :already_graded => {
+      <h2>"Already graded"</h2>
+      <p>"These holes fill every bin as its label says."</p>
     }
   }
 }
