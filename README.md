@@ -80,8 +80,11 @@ A proof says nothing of a call that panics or never ends.
   row or column. Which key presses which mark is only tested.
 - **Hints.** A hint finds a mistake exactly when some mark is untrue of the answer, and the hole
   that it names has such a mark. Any other hint tightens one hole's limits, loosens neither, and
-  keeps them true of the answer. That there's always a next step is only tested, and so is marking
-  it on the sheet.
+  keeps them true of the answer. That there's always a next step is only tested.
+- **Following a hint** changes no other hole. Mark it gives the hole exactly what the hint
+  concluded, and a number keeps the hole's limits beneath it. Rub it out takes off just a number
+  that was given outright, or else all the hole's limits. That the button hands over the hint on
+  show, and saves the result, is only tested.
 - **A hint's reasons** are true, and rule out just the sizes that its step takes away. A size that
   would repeat is in the hole's row or column already. A lane that needs a size does need it, and
   has no other place for it. A label that's quoted is one of the puzzle's, and the amounts that its

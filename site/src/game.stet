@@ -13,7 +13,7 @@ import ./rules/grid { Spot }
 import ./rules/hint { Hint, next_hint }
 import ./rules/level { BedId }
 import ./rules/setter { Setting }
-import ./rules/sheet { Mark, Sheet }
+import ./rules/sheet { Limits, Mark, Sheet }
 
 // A bed is `graded` while its right run is on show, and `already_graded` with just its answer.
 pub type Stage = numbering | repeating | ready | running | misgraded | graded | already_graded
@@ -48,7 +48,9 @@ tested claim if @run is some(run) {
 }
 
 // The player is asked to run the belt only if there's something to learn from it.
-tested claim if @stage == :ready and @progress.is_graded(@id) { @sheet.finished_bed() != @setting.answer }
+tested claim if @stage == :ready and @progress.is_graded(@id) {
+  @sheet.finished_bed() != @setting.answer
+}
 
 tested claim @hint is none or @hint == next_hint(@setting, @sheet)
 
@@ -173,22 +175,45 @@ pub live has_hint = @stage is :numbering | :repeating | :misgraded
 
 // The first call shows a hint, and the second acts on it.
 pub fn hint_or_follow() {
-  if @hint is some(shown) { return follow(shown) }
+  if @hint is some(shown) {
+    select(shown.spot())
+    return change_sheet(follow(shown, @sheet))
+  }
+
   if not @has_hint { return }
   found = next_hint(@setting, @sheet) else return
   select(found.spot())
   @hint = found
 }
 
-fn follow(shown: Hint) {
-  var marked = copy @sheet
+// The marks once Mark it or Rub it out has acted on a hint.
+fn follow(shown: Hint, marks: Sheet) -> Sheet {
+  claim every other: Spot {
+    other == shown.spot() or result.marks_on(other) == marks.marks_on(other)
+  }
+
+  // Mark it gives the hole just what the hint concluded, and a number keeps the hole's limits.
+  claim if shown is :step(step) { result.at(step.spot) == step.limits }
+  claim if shown is :step(step)
+      and step.limits.is_tighter_than(marks.at(step.spot))
+      and step.limits.number() is not none {
+    result.is_outright(step.spot) and result.noted(step.spot) == marks.at(step.spot)
+  }
+
+  // Rub it out takes off just a number that was given outright, or else the hole's limits.
+  claim if shown is :mistake(spot) {
+    result.noted(spot) == result.at(spot)
+      and result.at(spot)
+        == if marks.is_outright(spot) { marks.noted(spot) } else { Limits.open(marks.widest) }
+  }
+
+  var marked = marks
   match shown {
     :step(step) => marked.conclude(step.spot, step.limits)
     :mistake(spot) => marked.rub_out(spot)
   }
 
-  select(shown.spot())
-  change_sheet(marked)
+  marked
 }
 
 pub fn run_or_skip() {

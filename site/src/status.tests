@@ -1,5 +1,6 @@
 import test_tabs { BrowserTab, css, open_blank_tab, open_tab, wait }
 import ./player { fill, first_answer, hole, marks_on, paint_at, play, says, seedlings, status }
+import ./rules/grid { Side, spots }
 import ./rules/samples { spot }
 
 with test_tabs
@@ -171,6 +172,48 @@ test "a hint points out a wrong mark, and goes when the sheet changes" {
   tab.click("Hint")
   fill(tab, "3.. ... ...")
   expect status(tab).starts_with("8 holes to number") and tab.is_visible("Hint")
+}
+
+// Each hole that isn't unknown, as in "A1 is at least 2".
+fn marked_holes(tab: BrowserTab, side: Side) -> List<Text> {
+  spots(side)
+    .map(it => "{it.name()} is {marks_on(tab, it.name())}")
+    .filter(it => not it.ends_with("unknown"))
+}
+
+test "Mark it notes a hint's limits as limits, and changes no other hole" {
+  set_time_limit(2m)
+  (bed, side, marked) =
+    each(("seedlings-6", 3, "A1 is at least 2"), ("earlies-82", 4, "B1 is from 2 to 3"))
+  tab = open_tab("/?bed={bed}")
+  play(tab, "Hint, Mark it")
+  expect marked_holes(tab, side) == [marked]
+}
+
+test "from blank to finished, following a hint does what its last sentence says and no more" {
+  set_time_limit(2m)
+  (bed, side) = each(("seedlings-6", 3), ("earlies-82", 4))
+  tab = open_tab("/?bed={bed}")
+  var said = List<Text>()
+  while tab.is_visible("Hint") {
+    tab.click("Hint")
+    hint = status(tab)
+    conclusion = hint.cut_text(" So ").1?.strip_suffix(".") else panic("no conclusion in {hint}")
+    said.retain(earlier => earlier[..2] != conclusion[..2])
+    said.push(conclusion)
+    tab.click("Mark it")
+    expect marked_holes(tab, side).sorted() == said.sorted()
+  }
+
+  expect status(tab).starts_with("Every hole is numbered")
+}
+
+test "Rub it out takes off all the limits that the hint quoted, and no other hole's" {
+  set_time_limit(2m)
+  tab = open_tab("/?bed=earlies-3")
+  wrong = each("At least 4", "At least 2, At most 2", "Size 1")
+  play(tab, "{wrong}, B1, At most 3, Hint, Rub it out")
+  expect marked_holes(tab, 4) == ["B1 is at most 3"]
 }
 
 // On earlies-3, A1 is a 3.

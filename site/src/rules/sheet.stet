@@ -108,8 +108,8 @@ pub fn Sheet.rub_out(edit self, spot: Spot) {
   @set(spot, if @is_outright(spot) { @noted(spot) } else { Limits.open(@widest) })
 }
 
-// All that a sheet holds about one hole.
-spec fn Sheet.marks_on(self, spot: Spot) -> (Limits, Bool, Limits) {
+// All that a sheet holds about one hole: what it shows, whether that's outright, and its limits.
+pub spec fn Sheet.marks_on(self, spot: Spot) -> (Limits, Bool, Limits) {
   (@at(spot), @is_outright(spot), @noted(spot))
 }
 
