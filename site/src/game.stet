@@ -188,6 +188,7 @@ pub fn hint_or_follow() {
 
 // The marks once Mark it or Rub it out has acted on a hint.
 fn follow(shown: Hint, marks: Sheet) -> Sheet {
+  require not (shown is :step(step) and step.limits.high > marks.widest)
   claim every other: Spot {
     other == shown.spot() or result.marks_on(other) == marks.marks_on(other)
   }
