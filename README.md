@@ -12,18 +12,6 @@ It's written in Stet, whose pages are experimental. It has only been tried in Ch
     stet test           # runs the tests, of which the page's need Chromium
     stet release        # writes the site to site/dist
 
-## Questions for the owner
-
-- **Should marks outlast a crash?** They're in the browser's local storage, which can lose its last
-  minute if the browser is killed. A sturdier area exists, but saves would have to be moved to it.
-  A save that can't be read is set aside without a word, and the player starts afresh.
-- **Should Start over ask first?** It can be undone, but only until the bed is left or reloaded.
-- **Should a right answer count if the player leaves during its run?** It doesn't. The marks are
-  kept, and the belt has to be run again.
-- **Should a hint list only amounts that could really happen?** About one list in 18 has a spare,
-  as in "it would catch 0 or 2" where only 0 is possible. The hint is true all the same. Exact lists
-  would need a second search beside the solver's.
-
 ## Playing
 
 - Pick a hole, and give it a size or note that it's at least or at most some size. Limits that meet
@@ -51,6 +39,15 @@ It's written in Stet, whose pages are experimental. It has only been tried in Ch
 - There are five levels of 100 beds, from 3×3 to 6×6. A bed's address, such as `?bed=wonky-12`,
   gives everyone the same puzzle. Marks and graded beds are kept in the browser.
 
+## Limits
+
+- Marks are in the browser's local storage, which can lose its last minute if the browser is killed.
+  A save that can't be read is set aside without a word, and the player starts afresh.
+- Start over doesn't ask first. It can be undone, but only until the bed is left or reloaded.
+- A run that's left halfway grades nothing. The marks are kept, and the belt has to be run again.
+- A hint's list may include an amount that couldn't happen, as in "it would catch 0 or 2" where only
+  0 is possible. The hint is true all the same.
+
 ## Where the brief was silent
 
 - A hole has one bin, which catches from both its row and its column. Each lane has its own load.
@@ -74,10 +71,13 @@ A proof says nothing of a call that panics or never ends.
   has no second answer, hidden holes included. That its one answer keeps the rules is checked on
   every call.
 - **Marks.** Pressing a mark makes it, or rubs it out if the hole has it, and changes no other hole.
-  A hole never gains a limit that wasn't pressed, and pressing one limit keeps the opposite one
-  unless they contradict each other. L 1, or M and the widest size, notes nothing, so it only takes
-  away what it replaces. The holes that count as repeats are just those that share a number in a
-  row or column. Which key presses which mark is only tested.
+  A press never gives a hole a limit that wasn't pressed, on show or kept, and pressing one limit
+  keeps the opposite one unless they contradict each other. L 1, or M and the widest size, notes
+  nothing, so it only takes away what it replaces. The holes that count as repeats are just those
+  that share a number in a row or column. Which key presses which mark is only tested.
+- **Trial numbers.** A number keeps just the limits that it doesn't contradict, and Erase leaves
+  none. Giving an unnumbered hole a number that its limits allow, and pressing it again, leaves
+  every hole exactly as it was. That this holds across a reload is only tested.
 - **Hints.** A hint finds a mistake exactly when some mark is untrue of the answer, and the hole
   that it names has such a mark. Any other hint tightens one hole's limits, loosens neither, and
   keeps them true of the answer. That there's always a next step is only tested.
@@ -115,7 +115,8 @@ The claim that the page asks with the player's own marks rests on Stet's experim
 - The potatoes and tallies follow the timetable, and a finished run's bins hold what the rules say.
 - The marks on show are the saved ones, and the run and the hint on show belong to the open bed and
   those marks. A graded bed with its answer on it never asks to be run. That's checked after every event of every page test.
-- Marks read back as they were saved, and an earlier release's still open.
+- Marks read back as they were saved, with their kept limits, and both earlier releases' still open.
+- Kept limits change no hint, and nothing that's drawn or read out.
 - What a digit does after L or M, with drawn keys and pauses, and with each thing that ends the wait.
 - The keypad, the keys, the focus, double clicks, undo, and the layout from 280 pixels up.
 - Two tabs at once, including one that hasn't heard of the other's save. If both save within a few
