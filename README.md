@@ -27,9 +27,9 @@ It's written in Stet, whose pages are experimental. It has only been tried in Ch
   or at most. H is a hint, R runs the belt, and Ctrl+Z undoes.
 - L and M wait for their digit however long it takes, and the keypad shows and says which is
   waiting. The other letter switches the limit. The wait ends with nothing noted on Escape, an
-  arrow, picking any hole, any other change of marks, a hint, a run, a dialog or another bed. A key
-  that does nothing leaves it waiting, such as a digit that's no size on the bed, or Backspace on a
-  blank hole. It isn't saved, and isn't a step of Undo.
+  arrow, picking any hole or crate, any other change of marks, a hint, a run, a try, a dialog or
+  another bed. A key that does nothing leaves it waiting, such as a digit that's no size on the bed,
+  or Backspace on a blank hole. It isn't saved, and isn't a step of Undo.
 - A hint points out a wrong mark if there is one. Otherwise it explains a next step. Once the belt
   is ready to run, there's no hint until a run has come out wrong.
 - The belt runs once every hole is numbered with no repeats. It runs over *your* holes, so a wrong
@@ -38,6 +38,32 @@ It's written in Stet, whose pages are experimental. It has only been tried in Ch
   Watch again and Next bed.
 - There are five levels of 100 beds, from 3×3 to 6×6. A bed's address, such as `?bed=wonky-12`,
   gives everyone the same puzzle. Marks and graded beds are kept in the browser.
+
+## Following the potatoes
+
+All of this goes by the marks on show. A hole may be any size that its own number or limits allow,
+and "surely" means for all those sizes. Repeats, other labels and kept limits play no part. Picking,
+trying a lane and the switch change no mark, are no step of Undo, and grade nothing.
+
+- The keypad calls each potato of the picked hole's row and column the first of these that applies:
+  *gone* if an earlier hole is surely big enough, *too big* if this one is surely too small, *may
+  arrive* if an earlier one might be big enough, *lands* if this one surely is, and else *arrives*.
+- A label is *met* (✓) if its bin surely holds that amount, *broken* (✗) if it surely doesn't, and
+  otherwise open. The keypad gives the least and the most that the picked label's bin could hold,
+  and says so if the label's amount lies between them and still can't happen. A broken label stops
+  no mark, hint or run. While a run is on show, the tags on the bed are the run's.
+- Check labels hides met, broken, least and most, but not a run's tags. It's on at first, is kept
+  in the browser for every bed and tab, and leaves a wait for a digit waiting.
+- A crate with a label is picked by a click, or by arrowing on from its lane's last hole. The
+  opposite arrow goes back, and the others do nothing. It counts as a hole that any potato fits, with
+  one lane. It can't be marked, and L and M don't wait there.
+- Try row (T) and Try column (C) send the picked lane's potatoes along it, in under three seconds, or
+  at once with reduced motion. Each rolls over the holes that are surely too small. It drops through
+  one that's surely big enough, stops on one that could go either way, or rolls into the crate.
+- Where they ended stays on show, and in words, until Escape, a change of marks, a new hint, a run,
+  another try or another bed. One Escape ends both a try and a wait, unless it closes a dialog.
+- A lane can be tried with any marks, but not while a run is on show. Trying ends a wait for a
+  digit, and leaves a hint on show. It makes no sound, and isn't saved.
 
 ## Limits
 
