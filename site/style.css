@@ -58,10 +58,15 @@ button { touch-action: manipulation; }
 .keypad header { flex-wrap: nowrap; gap: 0; white-space: nowrap; }
 .keypad h2 { flex: none; }
 .card h2 { font-size: 1.2rem; }
-.loads { display: flex; flex-wrap: wrap; gap: 0.25rem 1rem; }
-.loads > span { display: flex; align-items: center; gap: 0.15rem; font-size: 0.85rem; color: var(--muted-foreground); }
-.spud { width: 1.4rem; border-radius: 55% 45% 50% 48%; background: #e9c27c; color: #3a2412; font-size: 0.9rem; line-height: 1.3rem; text-align: center; }
-.spud:first-of-type { margin-inline-start: 0.2rem; }
+.loads { display: flex; flex-wrap: wrap; gap: 0.15rem 0; }
+
+/* Each potato has the same room whatever is said of it, so the keys below never move. */
+.loads p { flex: 1 0 auto; display: grid; grid-template-columns: 2.9rem; grid-auto-flow: column; grid-auto-columns: minmax(3.4rem, 1fr); align-items: center; font-size: 0.72rem; line-height: 0.8rem; color: var(--muted-foreground); }
+.fate { display: grid; justify-items: center; white-space: nowrap; }
+.spud { width: 1.4rem; border-radius: 55% 45% 50% 48%; background: #e9c27c; color: #3a2412; font-size: 0.9rem; line-height: 1.15rem; text-align: center; }
+.fate:is(.gone, .too_big) .spud { background: none; color: inherit; text-decoration: line-through; }
+.fate.may_arrive .spud { background: none; color: var(--foreground); outline: 1px dashed; outline-offset: -1px; }
+.fate.lands { color: var(--leaf); font-weight: 700; }
 
 .tag { margin-inline-end: 0.2em; padding: 0.1em 0.45em; border-radius: 0.4em; font-weight: 700; white-space: nowrap; }
 .tag.count { background: #fff6df; color: #3a2412; box-shadow: 0 0 0 1px #b99f6d; }
@@ -107,4 +112,9 @@ button { touch-action: manipulation; }
   .panel { gap: 0.5rem; }
   .card { gap: 0.35rem; padding: 0.6rem 0.75rem; }
   .keys.sizes button { height: 2.6rem; }
+}
+
+@media (max-width: 22rem) {
+  .loads p { grid-auto-columns: minmax(2.9rem, 1fr); }
+  .fate { height: 2.75rem; align-content: start; text-align: center; white-space: normal; }
 }

@@ -1,5 +1,5 @@
 import test_tabs { BrowserTab, css, open_blank_tab, open_tab, wait }
-import ./player { fill, hole, marks_on, paint_at, play, says, seedlings }
+import ./player { fates, fill, hole, marks_on, paint_at, play, says, seedlings }
 import ./rules/grid { spots }
 import ./rules/samples { spot }
 
@@ -61,10 +61,10 @@ test "moving one of two limits that meet keeps the other, even after a reload" {
 test "the keypad lists the potatoes that ride toward the selected hole" {
   tab = open_tab("/")
   tab.click(hole("C1"))
-  expect tab.texts(css(".loads > span")) == ["Row 1 1 2", "Column C 2 3"]
+  expect fates(tab) == ["Row 1: 1 gone. 2 may arrive.", "Column C: 2 arrives. 3 arrives."]
   expect tab.texts(css(".facts")) == ["Its bin has no label."]
   tab.click(hole("A2"))
-  expect tab.texts(css(".loads > span")) == ["Row 2 2 3", "Column A 1 3"]
+  expect fates(tab) == ["Row 2: 2 arrives. 3 arrives.", "Column A: 1 gone. 3 may arrive."]
 }
 
 test "the keyboard moves within the bed, and marks it" {

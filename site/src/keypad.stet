@@ -3,6 +3,7 @@ import icons { Icon }
 import ./game
 import ./picture/scene
 import ./rules/grid { Lane }
+import ./rules/outlook
 import ./rules/puzzle { Label }
 import ./rules/sheet { Limits, Mark }
 import ./words
@@ -23,10 +24,10 @@ pub view Keypad() {
         "Erase"
       </button>
     </header>
-    <p class="loads">
-      <Load lane={:row(game.selected.row)}/>
-      <Load lane={:column(game.selected.column)}/>
-    </p>
+    <div class="loads">
+      <Load lane={:row(game.selected.row)} step={game.selected.column}/>
+      <Load lane={:column(game.selected.column)} step={game.selected.row}/>
+    </div>
     <Facts/>
     <div class="keys sizes">
       <span>"Size"</span>
@@ -75,11 +76,19 @@ view Key(mark: Mark, name: Str, face: Str) {
   </button>
 }
 
-view Load(lane: Lane) {
-  <span>
-    "{words.capitalized(lane.name())} "
-    for i, size in game.setting.puzzle.crop.load(lane) key i { <b class="spud">"{size} "</b> }
-  </span>
+// A lane's potatoes, and how each stands with the hole that comes after `step` others.
+view Load(lane: Lane, step: Int) {
+  <p>
+    <span>"{words.capitalized(lane.name())}" <span class="sr-only">": "</span></span>
+    for i, size in game.setting.puzzle.crop.load(lane) key i {
+      fate = outlook.fate(game.sheet, lane, step, size)
+      <span class="fate {fate.name}">
+        <b class="spud">"{size} "</b>
+        {fate.title}
+        <span class="sr-only">". "</span>
+      </span>
+    }
+  </p>
 }
 
 view Facts() {

@@ -53,3 +53,8 @@ pub fn paint_at(
 pub const first_answer = "321 132 213"
 
 pub fn status(tab: BrowserTab) -> Text { tab.texts(css(".standing [role=status] > *")).join(": ") }
+
+// What the keypad says of each lane's potatoes.
+pub fn fates(tab: BrowserTab) -> List<Text> {
+  tab.texts(css(".loads > p")).map(lane => lane.replace(" :", ":").replace(" .", "."))
+}
