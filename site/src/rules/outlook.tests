@@ -1,6 +1,9 @@
 // The model here tries every way of sizing the holes that matter, and rolls the potatoes over each.
+import random
 import ./bed { Bed }
-import ./grid { Grid, Spot, lanes, spots }
+import ./grid { Grid, lanes, spots }
+import ./level { Level }
+import ./setter
 import ./sheet { Limits }
 
 type SmallGauge = Int where 1 <= it <= 4
@@ -9,9 +12,9 @@ type Notes = [(SmallGauge, SmallGauge); 9]
 // A bed three holes square, with any limits at all, so its numbers often repeat.
 fn noted(notes: Notes) -> Sheet {
   var sheet = Sheet.blank(3, 4)
-  for i, spot in spots(3) {
+  for i, hole in spots(3) {
     (one, other) = notes[i]
-    sheet.note(spot, Limits { low: min(one, other), high: max(one, other) })
+    sheet.note(hole, Limits { low: min(one, other), high: max(one, other) })
   }
 
   sheet
@@ -50,5 +53,57 @@ test "a potato's fate is what every sizing of its lane agrees on" (notes: Notes,
         else => :arrives
       }
     }
+  }
+}
+
+type Load = List<Gauge> where it.size <= 5
+
+test "a label's check is what every sizing of the holes before its bin agrees on" (
+  notes: Notes,
+  loads: [Load; 6],
+  measure: Measure,
+) {
+  set_time_limit(2m)
+  sheet = noted(notes)
+  var crop = Crop {}
+  for i, lane in lanes(3) { crop.set_load(lane, loads[i]) }
+  for bin in spots(3).map(it => Bin.under(it)) + lanes(3).map(it => Bin.beyond(it)) {
+    beds = sizings(sheet, spots(3).filter(hole => bin.depends_on(hole)))
+    held = beds.map(bed => measure.of_all(crop.caught(bed, bin))).sorted()
+    (least, most) = (held[0], held[held.size - 1])
+    for amount in least - 1..=most + 1 {
+      label = Label { bin, measure, amount }
+      standing = match held.count(it => it == amount) {
+        0 => Standing.broken
+        times if times == held.size => :met
+        else => :open
+      }
+
+      expect check(crop, sheet, label) == Check { label, standing, least, most }
+    }
+  }
+}
+
+test "on every bed, true marks break no label, and the answer meets them all" {
+  set_time_limit(5m)
+  var rng = random.new(1)
+  for id in each(Level.all).beds() {
+    setting = setter.set(id)
+    (crop, labels) = (setting.puzzle.crop, setting.puzzle.labels)
+    var sheet = setting.puzzle.blank_sheet()
+    for hole in spots(sheet.side) {
+      size = setting.answer.hole(hole)
+      sheet.note(hole, Limits {
+        low: size - rng.below(size),
+        high: size + rng.below(sheet.widest - size + 1),
+      })
+    }
+
+    for hole in spots(sheet.side) {
+      expect labels.all(label => check(crop, sheet, label).standing != :broken)
+      sheet.give_number(hole, setting.answer.hole(hole))
+    }
+
+    expect labels.all(label => check(crop, sheet, label).standing == :met)
   }
 }

@@ -52,7 +52,7 @@ fn may_be_screen(sheet: Sheet, lane: Lane, holes: Int, size: Gauge) -> Bool {
 }
 
 // The count or total of the potatoes that are bigger than a screen, and fit a hole behind it.
-fn share(load: [Gauge], measure: Measure, screen_size: Int, hole: Int) -> Int {
+pub fn share(load: [Gauge], measure: Measure, screen_size: Int, hole: Int) -> Int {
   load.sum(potato => if screen_size < potato <= hole { measure.of_one(potato) } else { 0 })
 }
 
