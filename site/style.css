@@ -58,15 +58,20 @@ button { touch-action: manipulation; }
 .keypad header { flex-wrap: nowrap; gap: 0; white-space: nowrap; }
 .keypad h2 { flex: none; }
 .card h2 { font-size: 1.2rem; }
-.loads { display: flex; flex-wrap: wrap; gap: 0.15rem 0; }
+#outlook { display: grid; gap: 0.4rem; }
+.loads { display: grid; gap: 0.2rem; }
 
-/* Each potato has the same room whatever is said of it, so the keys below never move. */
-.loads p { flex: 1 0 auto; display: grid; grid-template-columns: 2.9rem; grid-auto-flow: column; grid-auto-columns: minmax(3.4rem, 1fr); align-items: center; font-size: 0.72rem; line-height: 0.8rem; color: var(--muted-foreground); }
+/* The potatoes and the facts have room for the most that can be said, so the keys never move. */
+.loads p { display: grid; grid-template-columns: 3.6rem; grid-auto-flow: column; grid-auto-columns: minmax(0, 1fr); align-items: center; font-size: 0.72rem; line-height: 0.8rem; color: var(--muted-foreground); }
 .fate { display: grid; justify-items: center; white-space: nowrap; }
 .spud { width: 1.4rem; border-radius: 55% 45% 50% 48%; background: #e9c27c; color: #3a2412; font-size: 0.9rem; line-height: 1.15rem; text-align: center; }
-.fate:is(.gone, .too_big) .spud { background: none; color: inherit; text-decoration: line-through; }
+.fate:is(.gone, .too_big) .spud { background: none; color: inherit; }
 .fate.may_arrive .spud { background: none; color: var(--foreground); outline: 1px dashed; outline-offset: -1px; }
 .fate.lands { color: var(--leaf); font-weight: 700; }
+.facts { min-height: 3lh; font-size: 0.85rem; line-height: 1.2; }
+.holding { display: inline-block; }
+.holding.met { color: var(--leaf); }
+.holding.broken { color: var(--primary-text); }
 
 .tag { margin-inline-end: 0.2em; padding: 0.1em 0.45em; border-radius: 0.4em; font-weight: 700; white-space: nowrap; }
 .tag.count { background: #fff6df; color: #3a2412; box-shadow: 0 0 0 1px #b99f6d; }
@@ -92,8 +97,9 @@ button { touch-action: manipulation; }
 .stage-graded h2, .stage-already_graded h2 { color: var(--leaf); }
 
 .tools { display: flex; flex-wrap: wrap; justify-content: space-between; }
+.tools label { flex-basis: 100%; padding: 0.4rem 0.7rem; }
 .rules { gap: 0.6rem; }
-.intro { padding: 0.25rem; font-size: 0.85rem; }
+.intro { margin: 0; padding: 0.25rem; font-size: 0.85rem; }
 
 .guide { width: min(48rem, 100vw - 1rem); max-width: none; }
 .guide header { display: flex; align-items: center; justify-content: space-between; }
@@ -107,6 +113,8 @@ button { touch-action: manipulation; }
   .levels { order: 1; width: 100%; font-size: min(0.8rem, 3.5vw); }
   .levels a { padding-inline: 0.2rem; }
   main { grid-template-columns: minmax(0, 1fr); gap: 0.5rem; }
+  /* The first bed gives up the height that its introduction takes, to keep the keys on screen. */
+  .intro + main .board { justify-self: center; width: min(100%, max(19rem, 100dvh - 28rem)); }
   dialog { padding: 1rem 0.75rem; }
   .beds { gap: 0.12rem; font-size: 0.8rem; }
   .panel { gap: 0.5rem; }
@@ -115,6 +123,7 @@ button { touch-action: manipulation; }
 }
 
 @media (max-width: 22rem) {
-  .loads p { grid-auto-columns: minmax(2.9rem, 1fr); }
+  .loads p { grid-template-columns: 2.9rem; }
+  .facts { min-height: 5lh; }
   .fate { height: 2.75rem; align-content: start; text-align: center; white-space: normal; }
 }

@@ -67,5 +67,14 @@ view Tools() {
       <Icon name={icons.rotate_ccw}/>
       "Start over"
     </button>
+    <label>
+      <input
+        type="checkbox"
+        role="switch"
+        checked={game.is_checking}
+        on.change={game.set_checking(checked)}
+      />
+      "Check labels"
+    </label>
   </div>
 }

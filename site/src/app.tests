@@ -7,9 +7,9 @@ with test_tabs
 
 test "each hole and each lane is read out" {
   tab = open_tab("/")
-  expect says(tab, "A1") == "A1, unknown. Its bin caught a total size of 7."
+  expect says(tab, "A1") == "A1, unknown. Its bin caught a total size of 7. The label is open."
   expect says(tab, "C1") == "C1, unknown."
-  expect says(tab, "C3") == "C3, unknown. Its bin caught 1 potato."
+  expect says(tab, "C3") == "C3, unknown. Its bin caught 1 potato. The label is open."
   expect tab.name_of(css("canvas"))
     == "Row 1 carries 1 and 2. Row 2 carries 2 and 3. Row 3 carries 1 and 2."
       + " Column A carries 1 and 3. Column B carries 1 and 3. Column C carries 2 and 3."
@@ -173,7 +173,7 @@ test "a number hides the limits that it keeps, through a reload and an undo" {
   tab = open_tab("/?bed=earlies-3")
   play(tab, "At least 2, At most 3, Size 2, Size 3")
   tab.reload()
-  expect says(tab, "A1") == "A1, size 3. Its bin caught a total size of 9."
+  expect says(tab, "A1") == "A1, size 3. Its bin caught a total size of 9. The label is met."
   expect tab.texts(css(".keys [aria-pressed=true]")) == ["3"]
   for (step, marks) in [("Size 3", "from 2 to 3"), ("Undo", "size 3"), ("Size 3", "from 2 to 3")] {
     play(tab, step)

@@ -78,7 +78,7 @@ test "the first bed's potatoes, tags and marks are painted with their own figure
   expect reading(seedlings) == Reading {
     names: "123ABC",
     hoppers: first_loads,
-    tiles: ["3 Σ7", "? Σ1", "≤2", "?", "≥2 Σ8", "? Σ2", "? Σ3", "1", "? ×1"],
+    tiles: ["3 Σ7 ✓", "? Σ1", "≤2", "?", "≥2 Σ8", "? Σ2", "? Σ3", "1", "? ×1"],
     crates: ["", "", "", "", "", ""],
   }
 }
@@ -156,4 +156,20 @@ test "on the fullest bed, every clue's figure really shows against its potato or
     (darkest, lightest) = shades_across(tab, layout, place)
     expect darkest < 100 and lightest > 160
   }
+}
+
+test "a tag gets a tick or a cross as well as its color, unless labels aren't being checked"
+    with Lettering = DryLettering {} {
+  set_time_limit(2m)
+  tab = first_bed_with(sheet_of("33. ... ...", 3))
+  edges = ["A1", "B1", "A3"].map(name => seedlings.tag(:under(spot(name))).plus(-6.0, -11.0))
+  green = (0x23, 0x75, 0x3c)
+  red = (0xc8, 0x1e, 0x1e)
+  blue = (0x24, 0x50, 0x8c)
+  wait(100ms)
+  expect reading(seedlings).tiles[..2] == ["3 Σ7 ✓", "3 Σ1 ✗"]
+  expect edges.map(edge => paint_at(tab, edge)) == [green, red, blue]
+  tab.click("Check labels")
+  expect reading(seedlings).tiles[..2] == ["3 Σ7", "3 Σ1"]
+  expect edges.map(edge => paint_at(tab, edge)) == [blue, blue, blue]
 }

@@ -24,6 +24,9 @@ pub view Board() {
     <div role="group" aria-label="Holes">
       for spot in spots(@layout.side) key spot.name() { <HoleButton layout={@layout} spot={spot}/> }
     </div>
+
+    // A mark can break a label that's far away, which a screen reader wouldn't otherwise mention.
+    <p class="sr-only" role="status">{words.standings(game.checks)}</p>
   </div>
 }
 
@@ -31,7 +34,7 @@ fn current_scene() -> Scene {
   // The selection would only distract from the potatoes while they ride.
   selected = if game.stage == :running { none } else { some(game.selected) }
   focus = Focus { selected, cited: cited_bin() }
-  still = scene.compose(game.setting.puzzle, game.sheet, focus)
+  still = scene.compose(game.setting.puzzle, game.sheet, focus, checks: game.checks)
   if game.run is some(run) {
     still.during(game.setting.puzzle, run, game.run_seconds)
   } else {
@@ -51,7 +54,13 @@ view HoleButton(layout: Layout, spot: Spot) {
   <button
     id="hole-{spot.row}-{spot.column}"
     class="plain hole"
-    aria-label={words.hole(game.setting.puzzle, game.sheet, spot)}
+    aria-label={words.hole(
+      game.setting.puzzle,
+      game.sheet,
+      spot,
+      check: game.check_on(:under(spot)),
+    )}
+    aria-describedby={if spot == game.selected { "outlook" }}
     aria-current={if spot == game.selected { "true" }}
     tabindex={if spot == game.selected { 0 } else { -1 }}
     style.left="{@tile.x * @percent}%"

@@ -8,10 +8,11 @@ import ./frames
 import ./picture/prize
 import ./picture/run { Run }
 import ./progress { Progress }
-import ./rules/bed { Gauge }
+import ./rules/bed { Bin, Gauge }
 import ./rules/grid { Spot }
 import ./rules/hint { Hint, next_hint }
 import ./rules/level { BedId }
+import ./rules/outlook { Check }
 import ./rules/setter { Setting }
 import ./rules/sheet { Limits, Mark, Sheet }
 
@@ -21,6 +22,9 @@ pub type Bound = at_least | at_most
 
 live saved = storage.slot("harvester-belt", Progress(), on.outside_change: take_outside_marks())
 pub live progress = @saved.value
+
+live checking = storage.slot("harvester-belt-checking", true, shows_notice: false)
+pub live is_checking = @checking.value
 
 pub var id = bed_in_address() else @progress.last_bed()
 pub live setting = setter.set(@id)
@@ -38,6 +42,9 @@ pub var run_seconds = 0.0
 
 pub live stage = current_stage()
 pub live is_blank = @sheet == @setting.puzzle.blank_sheet()
+
+// All that's shown or said of how the labels stand comes from here, so the switch hides it all.
+pub live checks = current_checks()
 
 // The marks on show are the ones that are saved.
 tested claim @sheet == @progress.sheet(@id)
@@ -64,6 +71,15 @@ fn current_stage() -> Stage {
   bed = @sheet.finished_bed() else return :numbering
   if @progress.is_graded(@id) and @setting.puzzle.accepts(bed) { :already_graded } else { :ready }
 }
+
+fn current_checks() -> List<Check> {
+  if not @is_checking { return [] }
+  @setting.puzzle.labels.map(label => outlook.check(@setting.puzzle.crop, @sheet, label))
+}
+
+pub fn check_on(bin: Bin) -> Check? { @checks.first_where(check => check.label.bin == bin) }
+
+pub fn set_checking(is_on: Bool) { @checking.set(is_on) }
 
 fn bed_in_address() -> BedId? { BedId.parse(try router.query("bed")) }
 

@@ -4,7 +4,7 @@ import ./words
 
 type EarliesGauge = Int where 1 <= it <= 4
 
-test "limits beneath a number change no hint, picture or description" (
+test "limits beneath a number change no hint, picture, description or check" (
   holes: List<(EarliesGauge, EarliesGauge, Bool)>,
 ) {
   earlies = setter.set(BedId { level: :earlies, number: 3 })
@@ -21,4 +21,8 @@ test "limits beneath a number change no hint, picture or description" (
   expect next_hint(earlies, keeping) == next_hint(earlies, bare)
   expect scene.compose(earlies.puzzle, keeping, Focus {})
     == scene.compose(earlies.puzzle, bare, Focus {})
+  for label in earlies.puzzle.labels {
+    expect outlook.check(earlies.puzzle.crop, keeping, label)
+      == outlook.check(earlies.puzzle.crop, bare, label)
+  }
 }

@@ -24,11 +24,13 @@ pub view Keypad() {
         "Erase"
       </button>
     </header>
-    <div class="loads">
-      <Load lane={:row(game.selected.row)} step={game.selected.column}/>
-      <Load lane={:column(game.selected.column)} step={game.selected.row}/>
+    <div id="outlook">
+      <div class="loads">
+        <Load lane={:row(game.selected.row)} step={game.selected.column}/>
+        <Load lane={:column(game.selected.column)} step={game.selected.row}/>
+      </div>
+      <Facts/>
     </div>
-    <Facts/>
     <div class="keys sizes">
       <span>"Size"</span>
       for size in @sizes {
@@ -98,6 +100,9 @@ view Facts() {
     if @puzzle.label_on(:under(game.selected)) is some(label) {
       <Tag label={label}/>
       " Its bin caught {words.amount(label.measure, label.amount)}."
+      if game.check_on(label.bin) is some(check) {
+        " " <span class="holding {check.standing.name}">{words.holding(check)}</span>
+      }
     } else {
       "Its bin has no label."
     }

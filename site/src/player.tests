@@ -58,3 +58,15 @@ pub fn status(tab: BrowserTab) -> Text { tab.texts(css(".standing [role=status] 
 pub fn fates(tab: BrowserTab) -> List<Text> {
   tab.texts(css(".loads > p")).map(lane => lane.replace(" :", ":").replace(" .", "."))
 }
+
+pub fn facts(tab: BrowserTab) -> Text { tab.texts(css(".facts")).join("") }
+
+// The bins whose labels are read out as "met", "broken" or "open", as in "A1 D1".
+pub fn labels(tab: BrowserTab, standing: Str) -> Text {
+  selector = ".board button[aria-label$='The label is {standing}.']"
+  names = List.filled_by(tab.count(css(selector)), i => {
+    tab.name_of(css(".board button:nth-child({i + 1} of {selector})"))
+  })
+
+  names.map(name => Text(name.cut(',').0.cut('.').0)).join(" ")
+}

@@ -12,7 +12,8 @@ fn filled(rows: Str) -> BrowserTab {
   tab
 }
 
-// The color at the top edge of a bin's tag, clear of its text.
+// The color at the top edge of a bin's tag, clear of its text. With Check labels off, only a run
+// changes it.
 fn tag_color(tab: BrowserTab, name: Str) -> (Int, Int, Int) {
   paint_at(tab, seedlings.tag(:under(spot(name))).plus(-6.0, -11.0))
 }
@@ -35,6 +36,7 @@ test "the belt won't run until every hole is numbered without a repeat" {
 
 test "the right answer is graded once the crop has gone through" {
   tab = filled(first_answer)
+  tab.click("Check labels")
   expect tag_color(tab, "A1") == (0x24, 0x50, 0x8c)
   tab.click("Run the belt")
   wait(2s)
@@ -50,6 +52,7 @@ test "the right answer is graded once the crop has gone through" {
 
 test "a wrong answer shows which bins differ, and wins no rosette" {
   tab = filled("321 213 132")
+  tab.click("Check labels")
   tab.click("Run the belt")
   tab.click("Skip to the end")
   wait(3s)
@@ -61,6 +64,7 @@ test "a wrong answer shows which bins differ, and wins no rosette" {
 
 test "changing a hole stops the run, and so does undo" {
   tab = filled(first_answer)
+  tab.click("Check labels")
   tab.click("Run the belt")
   wait(1s)
   tab.click(each("Erase", "Undo"))

@@ -3,6 +3,7 @@ import ./rules/argument { Argument, argue }
 import ./rules/bed { Bed, Bin, Gauge }
 import ./rules/grid { Spot, lanes }
 import ./rules/hint { Hint }
+import ./rules/outlook { Check, Standing }
 import ./rules/puzzle { Label, Measure, Puzzle }
 import ./rules/sheet { Limits, Sheet }
 
@@ -52,11 +53,41 @@ pub fn label(it: Label) -> Text {
 }
 
 // What a screen reader says of a hole.
-pub fn hole(puzzle: Puzzle, sheet: Sheet, spot: Spot) -> Text {
+pub fn hole(puzzle: Puzzle, sheet: Sheet, spot: Spot, check: Check? = none) -> Text {
   repeated = if sheet.is_repeated(spot) { ", repeated" } else { "" }
   marks = "{spot.name()}, {limits(sheet.at(spot), sheet.widest)}{repeated}."
   given = puzzle.label_on(:under(spot)) else return marks
-  "{marks} Its bin caught {amount(given.measure, given.amount)}."
+  "{marks} Its bin caught {amount(given.measure, given.amount)}.{standing(check)}"
+}
+
+fn standing(check: Check?) -> Text {
+  if check is some(it) { " The label is {it.standing.name}." } else { "" }
+}
+
+// How a label stands, and the least and the most that its bin could hold.
+pub fn holding(it: Check) -> Text {
+  range = if it.least == it.most { "just {it.least}" } else { "from {it.least} to {it.most}" }
+  is_skipped = it.standing == :broken and it.least < it.label.amount < it.most
+  gap = if is_skipped { ", but never {it.label.amount}" } else { "" }
+  "{capitalized(it.standing.name)}: it holds {range}{gap}."
+}
+
+// The labels that aren't open, as in "2 labels are broken: A1 and D1. 1 label is met: B3."
+pub fn standings(checks: [Check]) -> Text {
+  var sentences = List<Text>()
+  for wanted in [Standing.broken, :met] {
+    names = checks.filter(it => it.standing == wanted).map(it => match it.label.bin {
+      :under(spot) => spot.name()
+      :beyond(lane) => "the crate of {lane.name()}"
+    })
+
+    if names.is_empty() { continue }
+    sentences.push(
+      "{names.size.with_noun("label is", "labels are")} {wanted.name}: {series(names, "and")}."
+    )
+  }
+
+  sentences.join(" ")
 }
 
 // What a screen reader says of the rest of the picture.

@@ -1,6 +1,7 @@
 // All that one frame shows, as plain values. The painter adds nothing but decoration.
 import ../rules/bed { Bin, Gauge }
 import ../rules/grid { Spot, lanes, spots }
+import ../rules/outlook { Check, Standing }
 import ../rules/puzzle { Label, Measure, Puzzle }
 import ../rules/sheet { Limits, Sheet }
 import ./layout { Layout, Point }
@@ -29,9 +30,14 @@ pub data Scene {
   won_for: F64? = none,
 }
 
-pub fn compose(puzzle: Puzzle, sheet: Sheet, focus: Focus) -> Scene {
+// A label that has no check looks open.
+pub fn compose(puzzle: Puzzle, sheet: Sheet, focus: Focus, checks: [Check] = []) -> Scene {
   layout = Layout.of(puzzle)
-  tags = puzzle.labels.map(label => resting_tag(layout, label))
+  tags = puzzle.labels.map(label => {
+    standing = checks.first_where(check => check.label == label)?.standing else Standing.open
+    resting_tag(layout, label, standing)
+  })
+
   Scene { layout, focus, holes: holes(sheet), tags, potatoes: waiting_potatoes(puzzle, layout) }
 }
 
@@ -77,21 +83,23 @@ pub table symbol(measure: Measure) -> Str {
 
 pub fn label_text(label: Label) -> Text { "{symbol(label.measure)}{label.amount}" }
 
-fn resting_tag(layout: Layout, label: Label) -> Tag {
-  Tag { at: layout.tag(label.bin), measure: label.measure, text: label_text(label) }
+fn resting_tag(layout: Layout, label: Label, standing: Standing) -> Tag {
+  tag = Tag { at: layout.tag(label.bin), measure: label.measure, text: label_text(label) }
+  match standing {
+    :open => tag
+    :met => Tag { ..tag, text: "{tag.text} ✓", verdict: :right }
+    :broken => Tag { ..tag, text: "{tag.text} ✗", verdict: :wrong }
+  }
 }
 
 // A tag counts up as its bin fills. It can't be called right until the last potato is down.
 fn running_tag(layout: Layout, label: Label, run: Run, seconds: F64) -> Tag {
-  tag = resting_tag(layout, label)
   so_far = label.measure.of_all(run.landed(label.bin, seconds))
   is_over = seconds >= run.duration()
-  if is_over and so_far == label.amount {
-    return Tag { ..tag, text: "{tag.text} ✓", verdict: :right }
-  }
+  if is_over and so_far == label.amount { return resting_tag(layout, label, :met) }
 
   Tag {
-    ..tag,
+    ..resting_tag(layout, label, :open),
     text: "{symbol(label.measure)}{so_far}/{label.amount}",
     verdict: if is_over or so_far > label.amount { :wrong } else { :undecided },
   }
