@@ -3,10 +3,10 @@ import json
 import test_tabs { BrowserTab, open_blank_tab, open_tab, wait }
 import ./picture/brush { Lettering, Pen }
 import ./picture/layout { Area, Layout, Point }
-import ./player { first_answer, paint_at, seedlings }
+import ./player { fill, first_answer, paint_at, play, seedlings }
 import ./progress { Progress }
 import ./rules/bed { Bin }
-import ./rules/grid { lanes, spots }
+import ./rules/grid { Lane, lanes, spots }
 import ./rules/level { BedId, Level, first_bed }
 import ./rules/puzzle { Puzzle }
 import ./rules/samples { sheet_of, spot }
@@ -172,4 +172,31 @@ test "a tag gets a tick or a cross as well as its color, unless labels aren't be
   tab.click("Check labels")
   expect reading(seedlings).tiles[..2] == ["3 Σ7", "3 Σ1"]
   expect edges.map(edge => paint_at(tab, edge)) == [blue, blue, blue]
+}
+
+// Whether a point has a wrong tag's color.
+fn is_red(tab: BrowserTab, layout: Layout, at: Point) -> Bool {
+  paint_at(tab, at, layout: layout) == (0xc8, 0x1e, 0x1e)
+}
+
+// The wood of a crate's wall is from 2 to 7 units inside its area, and the chassis covers one wall.
+test "a crate's tag stays inside the crate, even when it's a wrong run's tally" {
+  set_time_limit(2m)
+  layout = Layout.of(setter.set(BedId { level: :wonky, number: 12 }).puzzle)
+  tab = open_tab("/?bed=wonky-12")
+  tab.resize(1600, 1100)
+  tab.set_frame_rate(1)
+  fill(tab, "12345 23456 34512 45123 56234")
+  play(tab, "r, r")
+  for lane in [Lane.row(4), :column(2)] {
+    (tag, crate) = (layout.tag(:beyond(lane)), layout.crate(lane).inset(3.0))
+    expect is_red(tab, layout, tag.plus(-20.0, -10.5))
+    for outside in [
+      Point { x: if lane is :row(_) { layout.crate_start() } else { crate.x }, y: tag.y },
+      Point { x: crate.x + crate.width, y: tag.y },
+      Point { x: tag.x, y: crate.y + crate.height },
+    ] {
+      expect not is_red(tab, layout, outside)
+    }
+  }
 }

@@ -94,7 +94,22 @@ pub fn Layout.mouth(self, bin: Bin) -> Point {
 }
 
 pub fn Layout.tag(self, bin: Bin) -> Point {
-  @mouth(bin).plus(0.0, if bin is :beyond(:column(_)) { 34.0 } else { 43.0 })
+  drop = match bin {
+    :under(_) => 43.0
+    :beyond(:row(_)) => 37.0
+    :beyond(:column(_)) => 29.0
+  }
+
+  @mouth(bin).plus(0.0, drop)
+}
+
+// How wide a tag can be and stay within its own cell, or inside its crate.
+pub fn tag_room(bin: Bin) -> F64 {
+  match bin {
+    :under(_) => cell - 4.0
+    :beyond(:row(_)) => crate_depth - 8.0
+    :beyond(:column(_)) => cell - 14.0
+  }
 }
 
 // A flywheel fills the corner between the hoppers.

@@ -5,7 +5,7 @@ import ../rules/grid { Lane, Spot }
 import ../rules/puzzle { Measure }
 import ../rules/sheet { Limits }
 import ./brush { Pen }
-import ./layout { Area, Layout, cell, margin }
+import ./layout { Area, Layout, margin }
 import ./machine
 import ./potato
 import ./prize
@@ -47,7 +47,7 @@ fn paint_scene(pen: Pen, scene: Scene) {
   }
 
   for hole in scene.holes { paint_caption(pen, layout, hole) }
-  for tag in scene.tags { paint_tag(pen, layout, tag) }
+  for tag in scene.tags { paint_tag(pen, tag) }
   for it in scene.potatoes {
     if not it.is_in_hole { potato.paint(pen, it, watched) }
   }
@@ -131,10 +131,10 @@ table tag_colors(verdict: Verdict, measure: Measure) -> (Str, Str) {
   :undecided | :total => ("#24508c", "#ffffff")
 }
 
-// A long tally is squeezed to stay within its own cell, or the narrower crate at the end of a row.
-fn paint_tag(pen: Pen, layout: Layout, tag: Tag) {
+// A long tally is squeezed to stay within its room.
+fn paint_tag(pen: Pen, tag: Tag) {
   (paper, ink) = tag_colors(tag.verdict, tag.measure)
-  room = min(cell - 4.0, 2.0 * (layout.extent() - tag.at.x)) - tag_padding
+  room = tag.room - tag_padding
   brush.set_font(pen, tag_font)
   text_width = pen.measure_text(tag.text).width
   width = min(text_width, room) + tag_padding

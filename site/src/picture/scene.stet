@@ -4,7 +4,7 @@ import ../rules/grid { Spot, lanes, spots }
 import ../rules/outlook { Check, Standing }
 import ../rules/puzzle { Label, Measure, Puzzle }
 import ../rules/sheet { Limits, Sheet }
-import ./layout { Layout, Point }
+import ./layout { Layout, Point, tag_room }
 import ./motion { Potato }
 import ./run { Run }
 
@@ -12,7 +12,7 @@ pub data Hole { spot: Spot, limits: Limits, caption: Text, is_repeated: Bool }
 
 pub type Verdict = undecided | right | wrong
 
-pub data Tag { at: Point, measure: Measure, text: Text, verdict: Verdict = :undecided }
+pub data Tag { at: Point, room: F64, measure: Measure, text: Text, verdict: Verdict = :undecided }
 
 // What the player's attention is drawn to. `cited` is the bin that a hint reasons from.
 pub data Focus { selected: Spot? = none, cited: Bin? = none }
@@ -84,7 +84,13 @@ pub table symbol(measure: Measure) -> Str {
 pub fn label_text(label: Label) -> Text { "{symbol(label.measure)}{label.amount}" }
 
 fn resting_tag(layout: Layout, label: Label, standing: Standing) -> Tag {
-  tag = Tag { at: layout.tag(label.bin), measure: label.measure, text: label_text(label) }
+  tag = Tag {
+    at: layout.tag(label.bin),
+    room: tag_room(label.bin),
+    measure: label.measure,
+    text: label_text(label),
+  }
+
   match standing {
     :open => tag
     :met => Tag { ..tag, text: "{tag.text} ✓", verdict: :right }

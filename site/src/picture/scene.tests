@@ -15,7 +15,7 @@ test "each hole is captioned with its number or its limits" {
 test "each label hangs at its own bin" {
   scene = compose(sample_puzzle(), sheet_of("... ... ...", 4), Focus {})
   expect scene.tags.map(tag => (tag.text, tag.at.x, tag.at.y))
-    == [("×3", 242.0, 275.0), ("Σ8", 242.0, 375.0), ("Σ10", 342.0, 375.0), ("Σ4", 536.0, 275.0)]
+    == [("×3", 242.0, 275.0), ("Σ8", 242.0, 375.0), ("Σ10", 342.0, 375.0), ("Σ4", 536.0, 269.0)]
 }
 
 test "each lane's potatoes wait beside that lane" {
