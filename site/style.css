@@ -47,8 +47,8 @@ dialog { background: var(--paper); }
 
 .board { position: relative; }
 canvas { display: block; width: 100%; aspect-ratio: 1; }
-.hole { position: absolute; min-height: 0; padding: 0; border-radius: 8%; background: none; cursor: pointer; }
-@media (hover: hover) { .hole:hover { background: rgb(255 255 255 / 0.14); } }
+.hole, .crate { position: absolute; min-height: 0; padding: 0; border-radius: 8%; background: none; cursor: pointer; }
+@media (hover: hover) { :is(.hole, .crate):hover { background: rgb(255 255 255 / 0.14); } }
 button { touch-action: manipulation; }
 
 .panel { display: grid; gap: 0.75rem; }
@@ -59,7 +59,7 @@ button { touch-action: manipulation; }
 .keypad h2 { flex: none; }
 .card h2 { font-size: 1.2rem; }
 #outlook { display: grid; gap: 0.4rem; }
-.loads { display: grid; gap: 0.2rem; }
+.loads { display: grid; grid-template-rows: 1fr 1fr; gap: 0.2rem; }
 
 /* The potatoes and the facts have room for the most that can be said, so the keys never move. */
 .loads p { display: grid; grid-template-columns: 3.6rem; grid-auto-flow: column; grid-auto-columns: minmax(0, 1fr); align-items: center; font-size: 0.72rem; line-height: 0.8rem; color: var(--muted-foreground); }
@@ -80,7 +80,7 @@ button { touch-action: manipulation; }
 .keys { display: grid; grid-template-columns: 3.9rem; grid-auto-flow: column; grid-auto-columns: 1fr; gap: 0.3rem; align-items: center; }
 .keys span { font-size: 0.85rem; color: var(--muted-foreground); }
 .keys button { min-width: 0; padding: 0; font-weight: 700; background: var(--straw); border: 1px solid var(--edge); }
-.keys button:hover { border-color: var(--leaf); }
+.keys button:enabled:hover { border-color: var(--leaf); }
 .keys.sizes button { height: 3rem; font-size: 1.35rem; }
 .keys button[aria-pressed="true"] { background: var(--chosen); border-color: var(--chosen); color: white; }
 .keys.waiting { border-radius: 0.4rem; background: #ffd970; box-shadow: 0 0 0 3px #ffd970; }

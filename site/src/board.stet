@@ -1,11 +1,12 @@
-// The picture of the bed, under a button for each hole so that keys and screen readers work on it.
+// The picture of the bed, under a button for each hole and each labelled crate, so that keys and
+// screen readers work on it.
 import page
 import ./belt { Belt }
 import ./game
 import ./picture/layout { Layout }
 import ./picture/scene { Focus, Scene }
 import ./rules/bed { Bin }
-import ./rules/grid { Spot, spots }
+import ./rules/grid { spots }
 import ./words
 
 pub view Board() {
@@ -16,13 +17,22 @@ pub view Board() {
   task follow_selection {
     restart on game.selected
 
-    if page.exists(".hole:focus") { focus_selected_hole() }
+    if page.exists(".hole:focus, .crate:focus") { focus_selection() }
   }
 
   <div id="board" class="board">
     <Belt scene={@picture} description={words.crop(game.setting.puzzle)}/>
     <div role="group" aria-label="Holes">
-      for spot in spots(@layout.side) key spot.name() { <HoleButton layout={@layout} spot={spot}/> }
+      for spot in spots(@layout.side) key spot.name() {
+        name = words.hole(game.setting.puzzle, game.sheet, spot, check: game.check_on(:under(spot)))
+        <BinButton layout={@layout} bin={:under(spot)} name={name}/>
+      }
+      for label in game.setting.puzzle.labels key bin_key(label.bin) {
+        if label.bin is :beyond(lane) {
+          name = words.crate(lane, label, game.check_on(label.bin))
+          <BinButton layout={@layout} bin={label.bin} name={name}/>
+        }
+      }
     </div>
 
     // A mark can break a label that's far away, which a screen reader wouldn't otherwise mention.
@@ -46,32 +56,36 @@ fn cited_bin() -> Bin? {
   if game.hint is some(:step(step)) and step.reason is :label(label) { label.bin } else { none }
 }
 
-view HoleButton(layout: Layout, spot: Spot) {
-  live tile = layout.tile(spot)
+view BinButton(layout: Layout, bin: Bin, name: Str) {
+  live area = layout.area(bin)
   live percent = 100.0 / layout.extent()
+  live is_selected = bin == game.selected
 
   // The focus also comes back to the selected hole with its window, which mustn't end a wait.
   <button
-    id="hole-{spot.row}-{spot.column}"
-    class="plain hole"
-    aria-label={words.hole(
-      game.setting.puzzle,
-      game.sheet,
-      spot,
-      check: game.check_on(:under(spot)),
-    )}
-    aria-describedby={if spot == game.selected { "outlook" }}
-    aria-current={if spot == game.selected { "true" }}
-    tabindex={if spot == game.selected { 0 } else { -1 }}
-    style.left="{@tile.x * @percent}%"
-    style.top="{@tile.y * @percent}%"
-    style.width="{@tile.width * @percent}%"
-    style.height="{@tile.height * @percent}%"
-    on.click={game.select(spot)}
-    on.focus={if spot != game.selected { game.select(spot) }}
+    id="bin-{bin_key(bin)}"
+    class="plain"
+    class.hole={bin is :under(_)}
+    class.crate={bin is :beyond(_)}
+    aria-label={name}
+    aria-describedby={if @is_selected { "outlook" }}
+    aria-current={if @is_selected { "true" }}
+    tabindex={if @is_selected { 0 } else { -1 }}
+    style.left="{@area.x * @percent}%"
+    style.top="{@area.y * @percent}%"
+    style.width="{@area.width * @percent}%"
+    style.height="{@area.height * @percent}%"
+    on.click={game.select(bin)}
+    on.focus={if not @is_selected { game.select(bin) }}
   ></button>
 }
 
-pub fn focus_selected_hole() {
-  Window.focus("hole-{game.selected.row}-{game.selected.column}")
+fn bin_key(bin: Bin) -> Text {
+  match bin {
+    :under(spot) => spot.name()
+    :beyond(:row(row)) => "row-{row}"
+    :beyond(:column(column)) => "column-{column}"
+  }
 }
+
+pub fn focus_selection() { Window.focus("bin-{bin_key(game.selected)}") }

@@ -20,6 +20,8 @@ import ./rules/sheet { Limits, Mark, Sheet }
 pub type Stage = numbering | repeating | ready | running | misgraded | graded | already_graded
 pub type Bound = at_least | at_most
 
+const first_hole = Bin.under(Spot { row: 0, column: 0 })
+
 live saved = storage.slot("harvester-belt", Progress(), on.outside_change: take_outside_marks())
 pub live progress = @saved.value
 
@@ -29,7 +31,7 @@ pub live is_checking = @checking.value
 pub var id = bed_in_address() else @progress.last_bed()
 pub live setting = setter.set(@id)
 pub var sheet = @progress.sheet(@id)
-pub var selected = Spot { row: 0, column: 0 }
+pub var selected = first_hole
 pub var history = History<Sheet>.new()
 pub var hint: Hint? = none
 
@@ -58,6 +60,9 @@ tested claim if @run is some(run) {
 tested claim if @stage == :ready and @progress.is_graded(@id) {
   @sheet.finished_bed() != @setting.answer
 }
+
+// A crate is only picked if it has a label, and no limit waits there.
+tested claim @setting.puzzle.can_pick(@selected) and (@selected is :under(_) or @waiting is none)
 
 tested claim @hint is none or @hint == next_hint(@setting, @sheet)
 
@@ -98,7 +103,7 @@ fn open(wanted: BedId) {
   @saved.change(it => it.visit(wanted))
   if wanted == @id { return }
   @id = wanted
-  @selected = Spot { row: 0, column: 0 }
+  @selected = first_hole
   load_sheet()
 }
 
@@ -122,26 +127,25 @@ task record_grade {
 
 fn save_grade(graded: Setting, marks: Sheet) { @saved.change(it => it.grade(graded, marks)) }
 
-pub fn select(spot: Spot) {
-  @selected = spot
+pub fn select(bin: Bin) {
+  @selected = bin
   stop_waiting()
 }
 
 pub fn move_selection(down: Int, right: Int) {
-  last = @sheet.side - 1
-  select(Spot {
-    row: (@selected.row + down).clamp(0, last),
-    column: (@selected.column + right).clamp(0, last),
-  })
+  select(@setting.puzzle.beside(@selected, down, right))
 }
 
 pub fn mark(it: Mark) {
+  :under(spot) = @selected else return
   var marked = copy @sheet
-  marked.toggle(@selected, it)
+  marked.toggle(spot, it)
   change_sheet(marked)
 }
 
-pub fn wait_for_digit(bound: Bound) { @waiting = bound }
+pub fn wait_for_digit(bound: Bound) {
+  if @selected is :under(_) { @waiting = bound }
+}
 
 pub fn stop_waiting() { @waiting = none }
 
@@ -192,13 +196,13 @@ pub live has_hint = @stage is :numbering | :repeating | :misgraded
 // The first call shows a hint, and the second acts on it.
 pub fn hint_or_follow() {
   if @hint is some(shown) {
-    select(shown.spot())
+    select(:under(shown.spot()))
     return change_sheet(follow(shown, @sheet))
   }
 
   if not @has_hint { return }
   found = next_hint(@setting, @sheet) else return
-  select(found.spot())
+  select(:under(found.spot()))
   @hint = found
 }
 

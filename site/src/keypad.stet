@@ -1,4 +1,4 @@
-// What's known about the selected hole, and the buttons that mark it.
+// What's known about the selected hole or crate, and the buttons that mark it.
 import icons { Icon }
 import ./game
 import ./picture/scene
@@ -11,13 +11,18 @@ import ./words
 pub view Keypad() {
   live sizes = Limits.open(game.sheet.widest).sizes()
 
-  <section class="card keypad" aria-label="The selected hole">
+  <section class="card keypad" aria-label={if game.selected is :under(_) { "The selected hole" } else { "The selected crate" }}>
     <header>
-      <h2>"Hole {game.selected.name()}"</h2>
+      <h2>
+        match game.selected {
+          :under(spot) => "Hole {spot.name()}"
+          :beyond(lane) => "Crate of {lane.name()}"
+        }
+      </h2>
       <Waiting/>
       <button
         class="ghost small"
-        disabled={game.sheet.shows(game.selected, :erase)}
+        disabled={not (game.selected is :under(spot) and not game.sheet.shows(spot, :erase))}
         on.click={game.mark(:erase)}
       >
         <Icon name={icons.eraser}/>
@@ -26,8 +31,9 @@ pub view Keypad() {
     </header>
     <div id="outlook">
       <div class="loads">
-        <Load lane={:row(game.selected.row)} step={game.selected.column}/>
-        <Load lane={:column(game.selected.column)} step={game.selected.row}/>
+        for i, (lane, step) in game.selected.approaches(game.sheet.side) key i {
+          <Load lane={lane} step={step}/>
+        }
       </div>
       <Facts/>
     </div>
@@ -71,7 +77,8 @@ view Waiting() {
 view Key(mark: Mark, name: Str, face: Str) {
   <button
     aria-label={name}
-    aria-pressed={game.sheet.shows(game.selected, mark)}
+    aria-pressed={game.selected is :under(spot) and game.sheet.shows(spot, mark)}
+    disabled={game.selected is :beyond(_)}
     on.click={game.mark(mark)}
   >
     {face}
@@ -97,9 +104,10 @@ view Facts() {
   live puzzle = game.setting.puzzle
 
   <p class="facts">
-    if @puzzle.label_on(:under(game.selected)) is some(label) {
+    if @puzzle.label_on(game.selected) is some(label) {
       <Tag label={label}/>
-      " Its bin caught {words.amount(label.measure, label.amount)}."
+      if label.bin is :under(_) { " Its bin" } else { " It" }
+      " caught {words.amount(label.measure, label.amount)}."
       if game.check_on(label.bin) is some(check) {
         " " <span class="holding {check.standing.name}">{words.holding(check)}</span>
       }
@@ -107,7 +115,7 @@ view Facts() {
       "Its bin has no label."
     }
     if game.stage is :graded | :misgraded and game.run is some(run) {
-      " This run put in {words.contents(@puzzle.crop.caught(run.bed, :under(game.selected)))}."
+      " This run put in {words.contents(@puzzle.crop.caught(run.bed, game.selected))}."
     }
   </p>
 }

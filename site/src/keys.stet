@@ -59,7 +59,7 @@ pub fn press(event: KeyEvent) {
     :erase => if not event.repeat { game.mark(:erase) }
     :move(down, right) => {
       game.move_selection(down, right)
-      board.focus_selected_hole()
+      board.focus_selection()
     }
     :undo => game.undo()
     :redo => game.redo()

@@ -5,6 +5,9 @@ import ./rules/grid { spots }
 
 pub fn hole(name: Str) -> Text { css(".hole[aria-label^='{name},']") }
 
+// The button over a lane's crate, as in `crate("row 5")`.
+pub fn crate(lane: Str) -> Text { css(".crate[aria-label^='Crate of {lane}.']") }
+
 // What a screen reader says of a hole.
 pub fn says(tab: BrowserTab, name: Str) -> Text { tab.name_of(hole(name)) }
 

@@ -1,7 +1,7 @@
 // The sentences that the page says about holes, bins and hints.
 import ./rules/argument { Argument, argue }
 import ./rules/bed { Bed, Bin, Gauge }
-import ./rules/grid { Spot, lanes }
+import ./rules/grid { Lane, Spot, lanes }
 import ./rules/hint { Hint }
 import ./rules/outlook { Check, Standing }
 import ./rules/puzzle { Label, Measure, Puzzle }
@@ -58,6 +58,11 @@ pub fn hole(puzzle: Puzzle, sheet: Sheet, spot: Spot, check: Check? = none) -> T
   marks = "{spot.name()}, {limits(sheet.at(spot), sheet.widest)}{repeated}."
   given = puzzle.label_on(:under(spot)) else return marks
   "{marks} Its bin caught {amount(given.measure, given.amount)}.{standing(check)}"
+}
+
+// What a screen reader says of a crate that has a label.
+pub fn crate(lane: Lane, given: Label, check: Check?) -> Text {
+  "Crate of {lane.name()}. It caught {amount(given.measure, given.amount)}.{standing(check)}"
 }
 
 fn standing(check: Check?) -> Text {

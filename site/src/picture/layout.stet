@@ -83,6 +83,13 @@ pub fn Layout.tile(self, spot: Spot) -> Area {
   @stretch(:row(spot.row), from, from + cell)
 }
 
+pub fn Layout.area(self, bin: Bin) -> Area {
+  match bin {
+    :under(spot) => @tile(spot)
+    :beyond(lane) => @crate(lane)
+  }
+}
+
 pub fn Layout.hole(self, spot: Spot) -> Point { @tile(spot).middle().plus(0.0, -hole_rise) }
 
 // Where a bin's potatoes end up.

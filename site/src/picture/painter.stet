@@ -1,7 +1,6 @@
 // Painting a scene on a canvas.
 import browser
 import ../rules/bed { Bin }
-import ../rules/grid { Lane, Spot }
 import ../rules/puzzle { Measure }
 import ../rules/sheet { Limits }
 import ./brush { Pen }
@@ -36,9 +35,9 @@ pub fn paint(canvas: HTMLCanvasElement, scene: Scene) {
 
 fn paint_scene(pen: Pen, scene: Scene) {
   layout = scene.layout
-  watched = scene.focus.selected.map(spot => layout.hole(spot))
+  watched = scene.focus.selected.map(bin => layout.mouth(bin))
   machine.paint(pen, layout, scene.running_for)
-  if scene.focus.selected is some(spot) { paint_selection(pen, layout, spot) }
+  if scene.focus.selected is some(bin) { paint_selection(pen, layout, bin) }
   if scene.focus.cited is some(bin) { paint_citation(pen, layout, bin) }
   for ghost in scene.ghosts { potato.paint_ghost(pen, ghost) }
   for hole in scene.holes { paint_hole(pen, layout, hole) }
@@ -55,9 +54,9 @@ fn paint_scene(pen: Pen, scene: Scene) {
   if scene.won_for is some(seconds) { prize.paint(pen, layout, seconds) }
 }
 
-// The two lanes are lit as far as the selected hole, since only those parts decide what it catches.
-fn paint_selection(pen: Pen, layout: Layout, spot: Spot) {
-  for (lane, ahead) in [(Lane.row(spot.row), spot.column), (Lane.column(spot.column), spot.row)] {
+// The lanes are lit as far as the selected bin, since only those parts decide what it catches.
+fn paint_selection(pen: Pen, layout: Layout, bin: Bin) {
+  for (lane, ahead) in bin.approaches(layout.side) {
     brush.slab(
       pen,
       layout.stretch(lane, margin, layout.hopper_end() + 7.0).inset(7.0),
@@ -69,16 +68,12 @@ fn paint_selection(pen: Pen, layout: Layout, spot: Spot) {
     }
   }
 
-  brush.slab(pen, layout.tile(spot).inset(1.2), 6.0, "rgb(255 226 120 / 0.7)")
-  brush.frame(pen, layout.tile(spot).inset(1.5), 7.0, "#ffc933", 4.5)
+  brush.slab(pen, layout.area(bin).inset(1.2), 6.0, "rgb(255 226 120 / 0.7)")
+  brush.frame(pen, layout.area(bin).inset(1.5), 7.0, "#ffc933", 4.5)
 }
 
 fn paint_citation(pen: Pen, layout: Layout, bin: Bin) {
-  area = match bin {
-    :under(spot) => layout.tile(spot)
-    :beyond(lane) => layout.crate(lane)
-  }
-
+  area = layout.area(bin)
   brush.slab(pen, area.inset(5.0), 5.0, "rgb(200 150 255 / 0.35)")
   brush.frame(pen, area.inset(5.0), 5.0, "#7a35c9", 4.0)
 }

@@ -85,6 +85,14 @@ pub fn Bin.is_within(self, side: Side) -> Bool {
   }
 }
 
+// The lanes that lead to a bin, each with how many holes come before it.
+pub fn Bin.approaches(self, side: Side) -> List<(Lane, Int)> {
+  match self {
+    :under(spot) => [(:row(spot.row), spot.column), (:column(spot.column), spot.row)]
+    :beyond(lane) => [(lane, side)]
+  }
+}
+
 // Whether a hole is this bin's own, or one that potatoes pass on their way here.
 pub fn Bin.depends_on(self, hole: Spot) -> Bool {
   match self {

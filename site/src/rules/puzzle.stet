@@ -30,6 +30,30 @@ pub fn Puzzle.blank_sheet(self) -> Sheet { Sheet.blank(@side, @widest) }
 
 pub fn Puzzle.label_on(self, bin: Bin) -> Label? { @labels.first_where(label => label.bin == bin) }
 
+// Every hole can be picked, and so can a crate that has a label.
+pub fn Puzzle.can_pick(self, bin: Bin) -> Bool {
+  bin.is_within(@side) and (bin is :under(_) or @label_on(bin) is not none)
+}
+
+// Where an arrow leads. A crate comes after its lane's last hole, and leads only back to it.
+pub fn Puzzle.beside(self, bin: Bin, down: Int, right: Int) -> Bin {
+  require @can_pick(bin), -1 <= down <= 1, -1 <= right <= 1
+  claim @can_pick(result)
+
+  last = @side - 1
+  next: Bin = match bin {
+    :under(spot) if spot.column + right > last => :beyond(:row(spot.row))
+    :under(spot) if spot.row + down > last => :beyond(:column(spot.column))
+    :under(spot) =>
+      :under(Spot { row: max(spot.row + down, 0), column: max(spot.column + right, 0) })
+    :beyond(:row(row)) if right < 0 => :under(Spot { row, column: last })
+    :beyond(:column(column)) if down < 0 => :under(Spot { row: last, column })
+    :beyond(_) => bin
+  }
+
+  if @can_pick(next) { next } else { bin }
+}
+
 // Whether running the crop over this bed fills a bin as its label says.
 pub fn Puzzle.agrees(self, bed: Bed, label: Label) -> Bool {
   label.measure.of_all(@crop.caught(bed, label.bin)) == label.amount
