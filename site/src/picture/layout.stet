@@ -119,6 +119,17 @@ pub fn tag_room(bin: Bin) -> F64 {
   }
 }
 
+// Where a tried potato is set down, by how many are there before it. There are four places, which
+// are clear of each other, a hole's marks and the tag.
+pub fn Layout.berth(self, bin: Bin, place: Int) -> Point {
+  (x, y) = (F64(place % 2) * 2.0 - 1.0, F64(place / 2))
+  match bin {
+    :under(_) => @mouth(bin).plus(33.5 * x, -24.0 + 41.0 * y)
+    :beyond(:row(_)) => @mouth(bin).plus(1.0 + 16.0 * x, -19.0 + 29.0 * y)
+    :beyond(:column(_)) => @mouth(bin).plus(x * (12.0 + 24.0 * y), -7.0 + 10.0 * y)
+  }
+}
+
 // A flywheel fills the corner between the hoppers.
 pub fn Layout.wheel_radius(self) -> F64 { (@hopper_end() - margin) * 0.37 }
 

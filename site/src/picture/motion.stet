@@ -1,15 +1,21 @@
-// Where each potato is at each moment of a run.
+// Where each potato is at each moment of a run, or of a try.
 import math { pi }
 import ../rules/bed { Gauge }
 import ../rules/grid { Lane }
+import ../rules/outlook { Ending }
 import ./layout { Layout, Point, hopper_scale }
 import ./run { Ride, Run, falling_time }
+import ./tryout { Tryout }
 
 // A potato hops this far at a time, and takes this far to leave its hopper's zigzag.
 const hop_length = 50.0
 const merging_length = 60.0
 
-// `looks` picks one of the many shapes that a potato can have.
+// Tried potatoes all end up this size, so that four fit round a hole.
+const berthed_radius = 14.0
+
+// `looks` picks one of the many shapes that a potato can have. A tried one has its `ending` once
+// it's there.
 pub data Potato {
   at: Point,
   size: Gauge,
@@ -17,6 +23,7 @@ pub data Potato {
   tilt: F64,
   looks: Int,
   is_in_hole: Bool = false,
+  ending: Ending? = none,
 }
 
 pub fn waiting(layout: Layout, lane: Lane, position: Int, size: Gauge) -> Potato {
@@ -43,6 +50,27 @@ pub fn during(layout: Layout, run: Run, ride: Ride, seconds: F64) -> Potato {
     at: layout.mouth(ride.bin).toward(resting.at, fall),
     radius: mix(riding_radius(layout, ride), resting.radius, fall),
     tilt: queued.tilt + 0.8 * (fall * pi).sin(),
+  }
+}
+
+pub fn trying(layout: Layout, tried: Tryout, position: Int, seconds: F64) -> Potato {
+  ride = tried.ride(layout, position)
+  queued = waiting(layout, ride.lane, position, ride.size)
+  if seconds < ride.departs { return shaken(queued, seconds) }
+  if seconds < ride.arrives { return riding(layout, ride, queued, seconds) }
+
+  ending = tried.trips[position].ending
+  place = tried.trips[..position].count(other => other.ending.bin(ride.lane) == ride.bin)
+  settled = min((seconds - ride.arrives) / falling_time, 1.0)
+
+  // One that drops dwindles into its hole, and comes back into view beside it.
+  dip = if ending is :drops(_) { 0.7 * (settled * pi).sin() } else { 0.0 }
+  Potato {
+    ..queued,
+    at: layout.mouth(ride.bin).toward(layout.berth(ride.bin, place), settled * settled),
+    radius: mix(riding_radius(layout, ride), berthed_radius, settled) * (1.0 - dip),
+    tilt: queued.tilt * (1.0 - settled),
+    ending,
   }
 }
 

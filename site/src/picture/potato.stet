@@ -8,15 +8,22 @@ import ./motion { Potato }
 const skins: List<Text> = ["#e9c27c", "#e2b36c", "#efcf93", "#e6b583"]
 const peel = "#7b4f24"
 const ink = "#3a2412"
+const pit = "#1e1511"
 const outline_points = 28
 
 pub fn paint(pen: Pen, potato: Potato, watched: Point?) {
+  // A tried potato that has dropped lies in a dark pit, with its eyes out of sight.
+  has_dropped = potato.ending is some(:drops(_))
+  if has_dropped { brush.disc(pen, potato.at, potato.radius * 1.32, pit) }
   pen.save()
   pen.translate(potato.at.x, potato.at.y)
   pen.rotate(potato.tilt)
   if potato.is_in_hole { pen.global_alpha = 0.8 }
   paint_body(pen, potato)
-  if not potato.is_in_hole { paint_eyes(pen, potato.radius, gaze(potato, watched)) }
+  if not potato.is_in_hole and not has_dropped {
+    paint_eyes(pen, potato.radius, gaze(potato, watched))
+  }
+
   pen.restore()
   if not potato.is_in_hole { paint_figure(pen, potato) }
 }
@@ -31,7 +38,8 @@ pub fn paint_ghost(pen: Pen, potato: Potato) {
 fn paint_figure(pen: Pen, potato: Potato) {
   belly = potato.at.around(potato.radius * 0.24, 0.25 + potato.tilt / tau)
   figure = min(11.0 + potato.radius * 0.58, potato.radius * 1.3)
-  brush.write(pen, "{potato.size}", belly, figure, ink, tilt: potato.tilt)
+  doubt = if potato.ending is some(:stops(_)) { "?" } else { "" }
+  brush.write(pen, "{potato.size}{doubt}", belly, figure, ink, tilt: potato.tilt)
 }
 
 fn paint_body(pen: Pen, potato: Potato) {

@@ -1,12 +1,13 @@
 // All that one frame shows, as plain values. The painter adds nothing but decoration.
 import ../rules/bed { Bin, Gauge }
-import ../rules/grid { Spot, lanes, spots }
+import ../rules/grid { Lane, Spot, lanes, spots }
 import ../rules/outlook { Check, Standing }
 import ../rules/puzzle { Label, Measure, Puzzle }
 import ../rules/sheet { Limits, Sheet }
 import ./layout { Layout, Point, tag_room }
 import ./motion { Potato }
 import ./run { Run }
+import ./tryout { Tryout }
 
 pub data Hole { spot: Spot, limits: Limits, caption: Text, is_repeated: Bool }
 
@@ -38,7 +39,13 @@ pub fn compose(puzzle: Puzzle, sheet: Sheet, focus: Focus, checks: [Check] = [])
     resting_tag(layout, label, standing)
   })
 
-  Scene { layout, focus, holes: holes(sheet), tags, potatoes: waiting_potatoes(puzzle, layout) }
+  Scene {
+    layout,
+    focus,
+    holes: holes(sheet),
+    tags,
+    potatoes: waiting_potatoes(puzzle, layout, lanes(puzzle.side)),
+  }
 }
 
 // The same scene, some way into a run.
@@ -47,13 +54,26 @@ pub fn Scene.during(self, puzzle: Puzzle, run: Run, seconds: F64) -> Scene {
     ..self,
     tags: puzzle.labels.map(label => running_tag(@layout, label, run, seconds)),
     potatoes: run.rides.map(ride => motion.during(@layout, run, ride, seconds)),
-    ghosts: waiting_potatoes(puzzle, @layout),
+    ghosts: waiting_potatoes(puzzle, @layout, lanes(puzzle.side)),
     running_for: min(seconds, run.duration()),
     won_for: if seconds >= run.duration() and puzzle.accepts(run.bed) {
       seconds - run.duration()
     } else {
       none
     },
+  }
+}
+
+// The same scene, some way into a try. The other lanes' potatoes stay in their hoppers.
+pub fn Scene.trying(self, puzzle: Puzzle, tried: Tryout, seconds: F64) -> Scene {
+  others = lanes(puzzle.side).filter(lane => lane != tried.lane)
+  moving =
+    List.filled_by(tried.trips.size, position => motion.trying(@layout, tried, position, seconds))
+  Scene {
+    ..self,
+    potatoes: waiting_potatoes(puzzle, @layout, others) + moving,
+    ghosts: waiting_potatoes(puzzle, @layout, [tried.lane]),
+    running_for: min(seconds, tryout.duration),
   }
 }
 
@@ -111,9 +131,9 @@ fn running_tag(layout: Layout, label: Label, run: Run, seconds: F64) -> Tag {
   }
 }
 
-fn waiting_potatoes(puzzle: Puzzle, layout: Layout) -> List<Potato> {
+fn waiting_potatoes(puzzle: Puzzle, layout: Layout, along: [Lane]) -> List<Potato> {
   var potatoes = List<Potato>()
-  for lane in lanes(puzzle.side) {
+  for lane in along {
     for position, size in puzzle.crop.load(lane) {
       potatoes.push(motion.waiting(layout, lane, position, size))
     }

@@ -106,3 +106,65 @@ test "no potato jumps from one frame to the next" {
     before = after
   }
 }
+
+fn tried(puzzle: Puzzle, sheet: Sheet, lane: Lane, seconds: F64) -> Scene {
+  compose(puzzle, sheet, Focus {}).trying(puzzle, Tryout.of(puzzle.crop, sheet, lane), seconds)
+}
+
+test "a try moves one lane's potatoes to where they end, and leaves its clues on show" {
+  var sheet = sheet_of("1.. ... ...", 4)
+  sheet.set(spot("B1"), Limits { low: 2, high: 3 })
+  sheet.set(spot("C1"), Limits { low: 1, high: 3 })
+  still = compose(sample_puzzle(), sheet, Focus {})
+  scene = tried(sample_puzzle(), sheet, :row(0), 3.0)
+  expect scene.potatoes[11..].map(it => (it.size, place_of(scene.layout, it.at)))
+    == [(1, (0, 0)), (2, (0, 1)), (3, (0, 1)), (4, (0, 3))]
+  expect (scene.ghosts, scene.potatoes[..11]) == (still.potatoes[..4], still.potatoes[4..])
+  expect (scene.holes, scene.tags) == (still.holes, still.tags)
+}
+
+// With every hole a 1, most potatoes go the whole way. With none marked, most share the first hole.
+test "on every bed, tried potatoes are still within three seconds, and none covers a figure" {
+  set_time_limit(5m)
+  for id in each(Level.all).beds() {
+    puzzle = setter.set(id).puzzle
+    var ones = puzzle.blank_sheet()
+    for hole in spots(puzzle.side) { ones.set(hole, Limits.exactly(1)) }
+    for sheet in [ones, puzzle.blank_sheet()] {
+      for lane in lanes(puzzle.side) {
+        scene = tried(puzzle, sheet, lane, 2.5)
+        expect scene == tried(puzzle, sheet, lane, 60.0)
+        ended = scene.potatoes.filter(it => it.ending is not none)
+        expect ended.map(it => it.size) == puzzle.crop.load(lane)
+        expect ended.all(it => is_clear(scene, it, ended))
+      }
+    }
+  }
+}
+
+// A potato's figure is up to 12 across, a hole's marks 48 by 18, and a tag is 25 high.
+fn is_clear(scene: Scene, potato: Potato, fellows: [Potato]) -> Bool {
+  fellows.all(it => it == potato or gap(potato.at, it.at, 12.0, 14.0) >= potato.radius)
+    and scene.holes.all(it => gap(potato.at, scene.layout.hole(it.spot), 48.0, 18.0) >= 12.0)
+    and scene.tags.all(it => gap(potato.at, it.at, it.room, 25.0) >= 12.0)
+}
+
+// How far a point is from a box.
+fn gap(from: Point, middle: Point, width: F64, height: F64) -> F64 {
+  across = max((from.x - middle.x).abs() - width / 2.0, 0.0)
+  across.hypot(max((from.y - middle.y).abs() - height / 2.0, 0.0))
+}
+
+test "no tried potato jumps from one frame to the next" {
+  sheet = sheet_of("12. 1.. 2..", 4)
+  lane = each(Lane.row(0), Lane.column(0))
+  var before = tried(sample_puzzle(), sheet, lane, 0.0).potatoes
+  for frame in 1..180 {
+    after = tried(sample_puzzle(), sheet, lane, F64(frame) / 60.0).potatoes
+    for i, it in after {
+      expect (it.at.x - before[i].at.x).hypot(it.at.y - before[i].at.y) < 12.0
+    }
+
+    before = after
+  }
+}

@@ -32,6 +32,28 @@ pub fn fate(sheet: Sheet, lane: Lane, step: Int, potato: Gauge) -> Fate {
   if is_crate or potato <= sheet.at(lane.spot(step)).low { :lands } else { :arrives }
 }
 
+// Where a potato gets to when its lane is tried. It stops on a hole that could go either way.
+pub type Ending = drops(Spot) | stops(Spot) | rolls_off
+
+pub fn ending(sheet: Sheet, lane: Lane, potato: Gauge) -> Ending {
+  require lane.index() < sheet.side
+
+  for step in 0..sheet.side {
+    spot = lane.spot(step)
+    if potato <= sheet.at(spot).low { return :drops(spot) }
+    if potato <= sheet.at(spot).high { return :stops(spot) }
+  }
+
+  :rolls_off
+}
+
+pub fn Ending.bin(self, lane: Lane) -> Bin {
+  match self {
+    :drops(spot) | :stops(spot) => :under(spot)
+    :rolls_off => :beyond(lane)
+  }
+}
+
 pub type Standing = met | broken | open
 
 // `least` and `most` are what the label's bin could hold, though not all that's between may happen.

@@ -56,6 +56,21 @@ test "a potato's fate is what every sizing of its lane agrees on" (notes: Notes,
   }
 }
 
+test "a tried potato ends at the first place that some sizing of its lane puts it" (
+  notes: Notes,
+  potato: Gauge,
+) {
+  sheet = noted(notes)
+  for lane in lanes(3) {
+    passed = trips(sheet, lane, potato).sorted()
+    expect ending(sheet, lane, potato) == match passed[0] {
+      3 => Ending.rolls_off
+      first if passed.all(it => it == first) => :drops(lane.spot(first))
+      first => :stops(lane.spot(first))
+    }
+  }
+}
+
 type Load = List<Gauge> where it.size <= 5
 
 test "a label's check is what every sizing of the holes before its bin agrees on" (
