@@ -69,6 +69,7 @@ button { touch-action: manipulation; }
 .fate.may_arrive .spud { background: none; color: var(--foreground); outline: 1px dashed; outline-offset: -1px; }
 .fate.lands { color: var(--leaf); font-weight: 700; }
 .facts { min-height: 3lh; font-size: 0.85rem; line-height: 1.2; }
+.facts .tag { padding-block: 0; }
 .holding { display: inline-block; }
 .holding.met { color: var(--leaf); }
 .holding.broken { color: var(--primary-text); }
@@ -86,6 +87,10 @@ button { touch-action: manipulation; }
 .keys.waiting { border-radius: 0.4rem; background: #ffd970; box-shadow: 0 0 0 3px #ffd970; }
 .keys.waiting span { color: #3a2412; font-weight: 700; }
 .prompt { flex: 1; color: var(--primary-text); font-size: 0.8rem; font-weight: 700; line-height: 1; text-align: center; white-space: normal; }
+
+.tries { display: grid; grid-template-columns: 1fr 1fr; gap: 0.35rem 0.5rem; margin-block-start: 0.2rem; }
+.tries button { padding-inline: 0.25rem; background: var(--straw); border: 1px solid var(--edge); }
+.report { grid-column: 1 / -1; min-height: 3lh; font-size: 0.85rem; line-height: 1.2; }
 
 .standing [role="status"] { display: grid; gap: 0.2rem; align-content: start; min-height: 5.25rem; }
 .standing p { color: var(--muted-foreground); }
@@ -124,6 +129,6 @@ button { touch-action: manipulation; }
 
 @media (max-width: 22rem) {
   .loads p { grid-template-columns: 2.9rem; }
-  .facts { min-height: 5lh; }
+  .facts, .report { min-height: 5lh; }
   .fate { height: 2.75rem; align-content: start; text-align: center; white-space: normal; }
 }

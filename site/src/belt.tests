@@ -174,6 +174,22 @@ test "a tag gets a tick or a cross as well as its color, unless labels aren't be
   expect edges.map(edge => paint_at(tab, edge)) == [blue, blue, blue]
 }
 
+test "a tried potato is painted where it ended, with a question mark if it stopped"
+    with Lettering = DryLettering {} {
+  set_time_limit(2m)
+  var sheet = sheet_of("... 1.. ...", 3)
+  sheet.toggle(spot("B2"), :at_least(2))
+  tab = first_bed_with(sheet)
+  play(tab, "A2, t")
+  wait(3s)
+  expect reading(seedlings).tiles[3..6] == ["1", "≥2 Σ8 2 3?", "? Σ2"]
+  expect reading(seedlings).hoppers == first_loads
+  pits = [0, 1].map(place => seedlings.berth(:under(spot("B2")), place).plus(0.0, -16.0))
+  expect pits.map(at => paint_at(tab, at) == (0x1e, 0x15, 0x11)) == [true, false]
+  tab.press("escape")
+  expect reading(seedlings).tiles[3..6] == ["1", "≥2 Σ8", "? Σ2"]
+}
+
 // Whether a point has a wrong tag's color.
 fn is_red(tab: BrowserTab, layout: Layout, at: Point) -> Bool {
   paint_at(tab, at, layout: layout) == (0xc8, 0x1e, 0x1e)

@@ -47,6 +47,8 @@ fn current_scene() -> Scene {
   still = scene.compose(game.setting.puzzle, game.sheet, focus, checks: game.checks)
   if game.run is some(run) {
     still.during(game.setting.puzzle, run, game.run_seconds)
+  } else if game.tried is some(tried) {
+    still.trying(game.setting.puzzle, tried, game.tried_seconds)
   } else {
     still
   }

@@ -7,9 +7,10 @@ import ./chimes
 import ./frames
 import ./picture/prize
 import ./picture/run { Run }
+import ./picture/tryout { Tryout }
 import ./progress { Progress }
 import ./rules/bed { Bin, Gauge }
-import ./rules/grid { Spot }
+import ./rules/grid { Lane, Spot }
 import ./rules/hint { Hint, next_hint }
 import ./rules/level { BedId }
 import ./rules/outlook { Check }
@@ -19,6 +20,7 @@ import ./rules/sheet { Limits, Mark, Sheet }
 // A bed is `graded` while its right run is on show, and `already_graded` with just its answer.
 pub type Stage = numbering | repeating | ready | running | misgraded | graded | already_graded
 pub type Bound = at_least | at_most
+pub type Way = row | column
 
 const first_hole = Bin.under(Spot { row: 0, column: 0 })
 
@@ -42,6 +44,10 @@ pub var waiting: Bound? = none
 pub var run: Run? = none
 pub var run_seconds = 0.0
 
+// So does a lane that's been tried, until the player turns to something else.
+pub var tried: Tryout? = none
+pub var tried_seconds = 0.0
+
 pub live stage = current_stage()
 pub live is_blank = @sheet == @setting.puzzle.blank_sheet()
 
@@ -54,6 +60,10 @@ tested claim @sheet == @progress.sheet(@id)
 // What's on show is always about the bed and the marks that the player has now.
 tested claim if @run is some(run) {
   @sheet.finished_bed() == run.bed and run.crop == @setting.puzzle.crop
+}
+
+tested claim if @tried is some(tried) {
+  @run is none and tried == Tryout.of(@setting.puzzle.crop, @sheet, tried.lane)
 }
 
 // The player is asked to run the belt only if there's something to learn from it.
@@ -115,7 +125,7 @@ fn take_outside_marks() {
 fn load_sheet() {
   @sheet = @progress.sheet(@id)
   @history.clear()
-  clear_run_hint_and_wait()
+  clear_all_but_marks()
 }
 
 task record_grade {
@@ -181,14 +191,19 @@ fn save_marks(changed: Sheet) {
   (open_id, shown) = (@id, @sheet)
   @saved.change(it => it.keep(open_id, shown, changed))
   @sheet = @progress.sheet(@id)
-  clear_run_hint_and_wait()
+  clear_all_but_marks()
 }
 
-fn clear_run_hint_and_wait() {
+fn clear_all_but_marks() {
   play.stop()
   @run = none
   @hint = none
+  cancel()
+}
+
+pub fn cancel() {
   stop_waiting()
+  end_try()
 }
 
 pub live has_hint = @stage is :numbering | :repeating | :misgraded
@@ -203,6 +218,7 @@ pub fn hint_or_follow() {
   if not @has_hint { return }
   found = next_hint(@setting, @sheet) else return
   select(:under(found.spot()))
+  end_try()
   @hint = found
 }
 
@@ -242,7 +258,7 @@ pub fn run_or_skip() {
     stop_waiting()
     @run_seconds = run.duration()
   } else if @stage != :repeating and @sheet.finished_bed() is some(bed) {
-    stop_waiting()
+    cancel()
     chimes.wake()
     play(Run(@setting.puzzle, bed))
 
@@ -264,4 +280,35 @@ action play(take started: Run) {
     for size in started.landing_between(@run_seconds, @run_seconds + elapsed) { chimes.plop(size) }
     @run_seconds += elapsed
   }
+}
+
+// The selected hole's row or column, or a crate's own lane. None can be tried during a run.
+pub fn lane_to_try(way: Way) -> Lane? {
+  if @run is not none { return none }
+  lanes = @selected.approaches(@sheet.side).map(((lane, _)) => lane)
+  lanes.first_where(lane => (lane is :row(_)) == (way == :row))
+}
+
+pub fn try_lane(way: Way) {
+  lane = lane_to_try(way) else return
+  stop_waiting()
+  play_try(Tryout.of(@setting.puzzle.crop, @sheet, lane))
+  Window.scroll_into_view("board")
+}
+
+action play_try(take started: Tryout) {
+  restart if running
+
+  @tried = started
+  @tried_seconds = if frames.is_motion_reduced() { tryout.duration } else { 0.0 }
+  var clock = await frames.start()
+  while @tried_seconds < tryout.duration {
+    elapsed = await clock.tick()
+    @tried_seconds += elapsed
+  }
+}
+
+fn end_try() {
+  play_try.stop()
+  @tried = none
 }

@@ -1,6 +1,6 @@
 // What's known about the selected hole or crate, and the buttons that mark it.
 import icons { Icon }
-import ./game
+import ./game { Way }
 import ./picture/scene
 import ./rules/grid { Lane }
 import ./rules/outlook
@@ -11,7 +11,10 @@ import ./words
 pub view Keypad() {
   live sizes = Limits.open(game.sheet.widest).sizes()
 
-  <section class="card keypad" aria-label={if game.selected is :under(_) { "The selected hole" } else { "The selected crate" }}>
+  <section
+    class="card keypad"
+    aria-label={if game.selected is :under(_) { "The selected hole" } else { "The selected crate" }}
+  >
     <header>
       <h2>
         match game.selected {
@@ -59,7 +62,36 @@ pub view Keypad() {
       }
       <span></span>
     </div>
+    <Tries/>
   </section>
+}
+
+view Tries() {
+  <div class="tries">
+    <TryButton way={:row} shortcut="T"/>
+    <TryButton way={:column} shortcut="C"/>
+    <div class="report">
+      <p role="status">
+        if game.tried is some(tried) { {words.endings(tried)} }
+      </p>
+      if game.run is not none {
+        <p class="muted">"A lane can be tried again once a mark changes."</p>
+      } else if game.tried is none {
+        <p class="muted">"Try a lane to see how far the marks take its potatoes."</p>
+      }
+    </div>
+  </div>
+}
+
+view TryButton(way: Way, shortcut: Str) {
+  <button
+    aria-keyshortcuts={shortcut}
+    disabled={game.lane_to_try(way) is none}
+    on.click={game.try_lane(way)}
+  >
+    <Icon name={if way == :row { icons.arrow_right } else { icons.arrow_down }}/>
+    "Try {way.name}"
+  </button>
 }
 
 // This is drawn even when it's empty, since a screen reader only tells of changes to what was

@@ -1,5 +1,8 @@
-import test_tabs { css, open_tab, wait }
-import ./player { facts, fates, fill, hole, labels, marks_on, play, status }
+import test_tabs { BrowserTab, css, open_blank_tab, open_tab, wait }
+import ./player {
+  endings, facts, fates, fill, hole, labels, marks_on, paint_at, play, seedlings, status,
+}
+import ./rules/samples { spot }
 
 with test_tabs
 
@@ -79,14 +82,135 @@ test "Check labels hides how the labels stand, on every bed, visit and tab, and 
   expect marks_on(tab, "A1") == "size 2" and labels(tab, "open") != ""
 }
 
-test "broken labels don't stop a hint or a run" {
+test "broken labels don't stop a hint or a run, and no lane is tried while that's on show" {
   set_time_limit(2m)
   tab = open_tab("/?bed=earlies-3")
   tab.set_frame_rate(1)
   fill(tab, "3214 4123 1432 2341")
   expect (labels(tab, "broken"), labels(tab, "met")) == ("A3 B3 B4", "A1 C1 D1 A2 C3")
-  play(tab, "Run the belt, Skip to the end")
+  play(tab, "Try row, r, t")
+  expect endings(tab) == "" and tab.is_disabled("Try row")
+  play(tab, "Skip to the end")
   expect status(tab).starts_with("Not quite: 3 labels don't match.")
-  play(tab, "Hint")
+  play(tab, "Hint, escape, c")
   expect status(tab).starts_with("Have another look at A3.")
+  expect endings(tab) == "" and tab.is_disabled("Try row") and tab.is_disabled("Try column")
+  play(tab, "Rub it out, Try column")
+  expect endings(tab).starts_with("Column A:")
+}
+
+fn slow_tab(bed: Str) -> BrowserTab {
+  tab = open_tab("/?bed={bed}")
+  tab.set_frame_rate(4)
+  tab
+}
+
+test "a try says where each potato ends, and stays on show while other holes are picked" {
+  tab = slow_tab("prize-7")
+  play(tab, "At least 2, At most 3, B1, At most 5, l, Try row")
+  expect tab.count(css(".keys.waiting")) == 0
+  play(tab, "F6")
+  wait(1m)
+  expect endings(tab)
+    == "Row 1: the 2 drops through A1, the 3 stops on A1, the 5 stops on B1 and the 7 rolls into the crate."
+  play(tab, "Undo")
+  expect endings(tab) == "" and marks_on(tab, "B1") == "unknown"
+}
+
+test "a lane can be tried with a repeat in it" {
+  tab = slow_tab("prize-7")
+  play(tab, "2, B1, 2, C1, At least 4, At most 5, Try row")
+  expect status(tab).starts_with("A size repeats") and labels(tab, "met").contains("B1")
+  expect endings(tab)
+    == "Row 1: the 2 drops through A1, the 3 drops through C1, the 5 stops on C1 and the 7 rolls into the crate."
+  play(tab, "escape")
+  expect endings(tab) == ""
+}
+
+test "a crate has just its own lane to try" {
+  tab = slow_tab("wonky-12")
+  play(tab, "A5, 5, E5, right, c")
+  expect endings(tab) == "" and tab.is_disabled("Try column")
+  play(tab, "t, C5, down, t")
+  expect endings(tab).ends_with("the 5 drops through A5 and the 6 stops on B5.")
+  expect tab.is_disabled("Try row") and tab.is_enabled("Try column")
+}
+
+test "a try ends on just the things that the rules name" {
+  set_time_limit(3m)
+  tab = slow_tab("earlies-3")
+  play(tab, "D4, 1, 2, Undo, A1, t")
+  for steps in [
+    "B2",
+    "down",
+    "l",
+    "9",
+    "backspace",
+    "r",
+    "Check labels",
+    "Sound",
+    "How to play, escape",
+  ] {
+    play(tab, steps)
+    expect endings(tab).starts_with("Row 1:")
+  }
+
+  for steps in ["escape", "l, escape", "Redo", "Undo", "3", "Start over", "h", "Mark it", "Prize"] {
+    play(tab, "t")
+    expect endings(tab) != ""
+    play(tab, steps)
+    expect endings(tab) == "" and tab.count(css(".keys.waiting")) == 0
+  }
+
+  play(tab, "t, c")
+  expect endings(tab).starts_with("Column A:")
+  play(open_tab(tab.address()), "1")
+  wait(100ms)
+  expect endings(tab) == ""
+}
+
+test "a try leaves a hint on show, and so does the Escape that ends it" {
+  tab = slow_tab("earlies-3")
+  play(tab, "Hint")
+  hint = status(tab)
+  for step in ["Try row", "escape"] {
+    play(tab, step)
+    expect status(tab) == hint and tab.is_visible("Mark it")
+  }
+}
+
+test "tried potatoes take under three seconds to settle, or none with reduced motion" {
+  is_reduced = each(false, true)
+  tab = open_blank_tab()
+  tab.set_reduced_motion(is_reduced)
+  tab.set_frame_rate(4)
+  tab.visit("/")
+  play(tab, "t")
+  pit = seedlings.berth(:under(spot("A1")), 0).plus(0.0, -16.0)
+  expect (paint_at(tab, pit) == (0x1e, 0x15, 0x11)) == is_reduced
+  wait(3s)
+  expect paint_at(tab, pit) == (0x1e, 0x15, 0x11)
+}
+
+test "picking, trying and the switch save nothing, leave Undo alone, and grade nothing" {
+  set_time_limit(3m)
+  tab = slow_tab("earlies-3")
+  fill(tab, "3214 4123 2341 1432")
+  expect labels(tab, "met") == "A1 C1 D1 A2 A3 B3 C3 B4"
+  saved = tab.stored(:local, "harvester-belt")
+  for name in ["A1", "B2", "C3", "D4"] {
+    for button in ["Try row", "Try column"] {
+      play(tab, "{name}, {button}, Check labels")
+      wait(3s)
+    }
+  }
+
+  expect tab.stored(:local, "harvester-belt") == saved
+  play(tab, "Undo")
+  expect marks_on(tab, "D4") == "unknown"
+  play(tab, "Redo")
+  tab.reload()
+  expect status(tab).starts_with("Every hole is numbered")
+  play(tab, "r, r")
+  expect status(tab).starts_with("Graded!")
 }

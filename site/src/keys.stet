@@ -1,7 +1,7 @@
 // The keyboard's shortcuts.
 import widgets/shortcuts { Command }
 import ./board
-import ./game { Bound }
+import ./game { Bound, Way }
 import ./rules/bed { Gauge }
 import ./rules/sheet { Limits }
 
@@ -15,11 +15,14 @@ pub type Action =
   | redo
   | run
   | hint
+  | try_lane(Way)
 
 // These are the ones that the guide lists.
 pub const tool_commands: List<Command<Action>> = [
   Command { id: :erase, label: "Erase", keys: "backspace" },
   Command { id: :hint, label: "Get a hint, or follow it", keys: "h" },
+  Command { id: :try_lane(:row), label: "Try row", keys: "t" },
+  Command { id: :try_lane(:column), label: "Try column", keys: "c" },
   Command { id: :run, label: "Run the belt", keys: "r" },
   Command { id: :undo, label: "Undo", keys: "mod+z" },
   Command { id: :redo, label: "Redo", keys: "mod+shift+z" },
@@ -44,9 +47,9 @@ fn marking_commands() -> List<Command<Action>> {
     .sizes()
     .map(size => Command { id: Action.digit(size), label: "Size {size}", keys: "{size}" })
 
-  // Escape is left to the browser unless there's a wait to end.
-  if game.waiting is none { return digits }
-  digits + [Command { id: Action.cancel, label: "Note no limit", keys: "escape" }]
+  // Escape is left to the browser unless there's a wait or a try to end.
+  if game.waiting is none and game.tried is none { return digits }
+  digits + [Command { id: Action.cancel, label: "End the wait or the try", keys: "escape" }]
 }
 
 pub fn press(event: KeyEvent) {
@@ -55,7 +58,7 @@ pub fn press(event: KeyEvent) {
     // A key that's held down would make its mark and rub it out by turns.
     :digit(size) => if not event.repeat { game.type_digit(size) }
     :limit(bound) => if not event.repeat { game.wait_for_digit(bound) }
-    :cancel => game.stop_waiting()
+    :cancel => game.cancel()
     :erase => if not event.repeat { game.mark(:erase) }
     :move(down, right) => {
       game.move_selection(down, right)
@@ -64,6 +67,7 @@ pub fn press(event: KeyEvent) {
     :undo => game.undo()
     :redo => game.redo()
     :hint => if not event.repeat { game.hint_or_follow() }
+    :try_lane(way) => if not event.repeat { game.try_lane(way) }
     :run => if not event.repeat { game.run_or_skip() }
   }
 }

@@ -9,7 +9,8 @@ with test_tabs
 
 // What the keypad tells a screen reader of the wait, and the rows of keys that it lights.
 fn prompt(tab: BrowserTab) -> List<Text> {
-  tab.texts(css(".keypad [role=status], .keys.waiting > :first-child")).filter(it => it != "")
+  tab.texts(css(".keypad header [role=status], .keys.waiting > :first-child"))
+    .filter(it => it != "")
 }
 
 fn prompt_for(letter: Str) -> List<Text> {
@@ -103,7 +104,17 @@ fn marks_after(interruption: Str) -> Text {
 
 test "a letter goes on waiting through whatever leaves the hole and the marks alone" {
   set_time_limit(2m)
-  interruption = each("m", "5", "x", "r", "tab", "Sound", "another window", "a mark on another bed")
+  interruption = each(
+    "m",
+    "5",
+    "x",
+    "r",
+    "tab",
+    "Sound",
+    "Check labels",
+    "another window",
+    "a mark on another bed",
+  )
   expect marks_after(interruption) == "at most 2"
 }
 
@@ -121,6 +132,8 @@ test "a letter stops waiting once the player turns to something else" {
     "ctrl+shift+z",
     "Start over",
     "a mark in another tab",
+    "t",
+    "Try column",
     "h",
     "Hint",
     "How to play, escape",

@@ -73,3 +73,6 @@ pub fn labels(tab: BrowserTab, standing: Str) -> Text {
 
   names.map(name => Text(name.cut(',').0.cut('.').0)).join(" ")
 }
+
+// Where the tried lane's potatoes ended, in words. It's empty if no try is on show.
+pub fn endings(tab: BrowserTab) -> Text { tab.texts(css(".report [role=status]")).join("") }

@@ -1,4 +1,5 @@
 // The sentences that the page says about holes, bins and hints.
+import ./picture/tryout { Tryout }
 import ./rules/argument { Argument, argue }
 import ./rules/bed { Bed, Bin, Gauge }
 import ./rules/grid { Lane, Spot, lanes }
@@ -115,6 +116,16 @@ pub fn mismatches(puzzle: Puzzle, bed: Bed) -> Text {
 pub fn contents(potatoes: [Gauge]) -> Text {
   if potatoes.is_empty() { return "nothing" }
   series(potatoes.sorted().map(size => "a {size}"), "and")
+}
+
+pub fn endings(tried: Tryout) -> Text {
+  told = tried.trips.map(trip => match trip.ending {
+    :drops(spot) => "the {trip.size} drops through {spot.name()}"
+    :stops(spot) => "the {trip.size} stops on {spot.name()}"
+    :rolls_off => "the {trip.size} rolls into the crate"
+  })
+
+  "{capitalized(tried.lane.name())}: {series(told, "and")}."
 }
 
 pub fn hint(puzzle: Puzzle, sheet: Sheet, it: Hint) -> Text {

@@ -126,7 +126,7 @@ pub fn Layout.berth(self, bin: Bin, place: Int) -> Point {
   match bin {
     :under(_) => @mouth(bin).plus(33.5 * x, -24.0 + 41.0 * y)
     :beyond(:row(_)) => @mouth(bin).plus(1.0 + 16.0 * x, -19.0 + 29.0 * y)
-    :beyond(:column(_)) => @mouth(bin).plus(x * (12.0 + 24.0 * y), -7.0 + 10.0 * y)
+    :beyond(:column(_)) => @mouth(bin).plus(-34.5 + 23.0 * F64(place), -2.0 + 4.0 * x)
   }
 }
 

@@ -12,15 +12,13 @@ const pit = "#1e1511"
 const outline_points = 28
 
 pub fn paint(pen: Pen, potato: Potato, watched: Point?) {
-  // A tried potato that has dropped lies in a dark pit, with its eyes out of sight.
-  has_dropped = potato.ending is some(:drops(_))
-  if has_dropped { brush.disc(pen, potato.at, potato.radius * 1.32, pit) }
+  if potato.ending is some(:drops(_)) { brush.disc(pen, potato.at, potato.radius * 1.32, pit) }
   pen.save()
   pen.translate(potato.at.x, potato.at.y)
   pen.rotate(potato.tilt)
   if potato.is_in_hole { pen.global_alpha = 0.8 }
   paint_body(pen, potato)
-  if not potato.is_in_hole and not has_dropped {
+  if not potato.is_in_hole and potato.ending is none {
     paint_eyes(pen, potato.radius, gaze(potato, watched))
   }
 
@@ -36,10 +34,15 @@ pub fn paint_ghost(pen: Pen, potato: Potato) {
 }
 
 fn paint_figure(pen: Pen, potato: Potato) {
+  // A tried potato ends up small, so it turns its face away and gives its figure all the room.
+  if potato.ending is some(ending) {
+    text = if ending is :stops(_) { "{potato.size}?" } else { "{potato.size}" }
+    return brush.write(pen, text, potato.at, potato.radius * 1.5, ink)
+  }
+
   belly = potato.at.around(potato.radius * 0.24, 0.25 + potato.tilt / tau)
   figure = min(11.0 + potato.radius * 0.58, potato.radius * 1.3)
-  doubt = if potato.ending is some(:stops(_)) { "?" } else { "" }
-  brush.write(pen, "{potato.size}{doubt}", belly, figure, ink, tilt: potato.tilt)
+  brush.write(pen, "{potato.size}", belly, figure, ink, tilt: potato.tilt)
 }
 
 fn paint_body(pen: Pen, potato: Potato) {
