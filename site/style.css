@@ -109,7 +109,8 @@ button { touch-action: manipulation; }
 .guide { width: min(48rem, 100vw - 1rem); max-width: none; }
 .guide header { display: flex; align-items: center; justify-content: space-between; }
 .lesson { display: grid; grid-template-columns: repeat(auto-fit, minmax(min(16rem, 100%), 1fr)); gap: 1.25rem; align-items: start; }
-.lesson .stack { --gap: 0.6rem; }
+.following :is(h3, ul) { margin-block: 0; }
+.lesson .stack, .following { --gap: 0.6rem; }
 
 @media (max-width: 55rem) {
   .page { width: auto; max-width: 36rem; padding: 0.5rem; }
@@ -129,6 +130,7 @@ button { touch-action: manipulation; }
 
 @media (max-width: 22rem) {
   .loads p { grid-template-columns: 2.9rem; }
+  .keypad h2 { font-size: 1rem; }
   .facts, .report { min-height: 5lh; }
   .fate { height: 2.75rem; align-content: start; text-align: center; white-space: normal; }
 }

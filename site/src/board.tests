@@ -44,11 +44,11 @@ test "the arrows lead on to a labelled crate, and only back from it" {
   for (steps, picked) in [
     ("E4, right", "Hole E4"),
     ("E5, down", "Hole E5"),
-    ("right", "Crate of row 5"),
-    ("up, down, right", "Crate of row 5"),
+    ("right", "Row 5 crate"),
+    ("up, down, right", "Row 5 crate"),
     ("left", "Hole E5"),
-    ("C5, down", "Crate of column C"),
-    ("left, right, down", "Crate of column C"),
+    ("C5, down", "Column C crate"),
+    ("left, right, down", "Column C crate"),
     ("up", "Hole C5"),
   ] {
     play(tab, steps)

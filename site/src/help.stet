@@ -68,6 +68,7 @@ view Guide(on.close) {
         <p>"On Wonky beds there's one more size than there are holes in a lane."</p>
       </div>
     </div>
+    <Following/>
     <div class="wide-only stack">
       <p>
         "Arrow keys move, and a digit numbers a hole. To note a limit, press " <KeyCaps keys="l"/>
@@ -79,6 +80,38 @@ view Guide(on.close) {
       <shortcuts.Sheet commands={keys.tool_commands}/>
     </div>
   </dialog.Dialog>
+}
+
+view Following() {
+  <div class="following stack">
+    <h3>"Following the potatoes"</h3>
+    <p>
+      "The page keeps track of what your marks settle. A hole may be any size that its own number "
+      "or limits allow, whatever the other holes and labels say. For the hole that you pick, the "
+      "keypad calls each potato the first of these that applies:"
+    </p>
+    <ul>
+      <li><b>"gone"</b> ": an earlier hole is surely big enough for it."</li>
+      <li><b>"too big"</b> ": this hole is surely too small."</li>
+      <li><b>"may arrive"</b> ": an earlier hole might be big enough."</li>
+      <li><b>"lands"</b> ": this hole is surely big enough."</li>
+      <li><b>"arrives"</b> ": it gets here, and may or may not fit."</li>
+    </ul>
+    <p>
+      "A label is " <b>"met"</b> " (✓) if its bin surely holds that amount, " <b>"broken"</b>
+      " (✗) if it surely doesn't, and otherwise open. The keypad gives the least and the most that "
+      "the bin could hold. Turn off Check labels to do without that help."
+    </p>
+    <p>
+      "A crate with a label can be picked too, by a click or by arrowing on from its lane's last "
+      "hole. Any potato fits it, and it can't be marked."
+    </p>
+    <p>
+      "Try row and Try column send a lane's potatoes along it. One that surely drops through a hole "
+      "is left there in a dark ring. One that could go either way stops there, with a question "
+      "mark. They stay until you change a mark, press Escape, or ask for a hint, a run or another try."
+    </p>
+  </div>
 }
 
 view Example() {

@@ -1,6 +1,8 @@
-import test_tabs { css, open_tab, role, wait }
+import test_tabs { BrowserTab, css, open_tab, role, wait }
 import ./picture/layout { Layout }
-import ./player { paint_at, says }
+import ./player { facts, fill, paint_at, play, says }
+import ./rules/level { Level }
+import ./rules/outlook { Fate }
 import ./rules/samples { spot }
 
 with test_tabs
@@ -51,5 +53,51 @@ test "at any width, nothing runs out of the window, the levels or a dialog" {
     tab.resize(width, 640)
     expect not tab.overflows_horizontally(css("html"))
     expect not tab.overflows_horizontally(css(if opener == "Sound" { ".levels" } else { "dialog" }))
+  }
+}
+
+test "the guide explains each word that the keypad uses, and lists the keys for a try" {
+  tab = open_tab("/")
+  tab.set_frame_rate(1)
+  tab.click("How to play")
+  expect tab.texts(css(".following b")) == Fate.all.map(it => Text(it.title)) + ["met", "broken"]
+  expect tab.has_text(css(".guide .shortcuts"), "Try row")
+    and tab.has_text(css(".guide .shortcuts"), "Try column")
+}
+
+test "every level's bed and marking keys fit a small phone, even below the introduction" {
+  set_time_limit(2m)
+  tab = open_tab("/?bed={each(Level.all).name}-1")
+  tab.resize(360, 740)
+  expect tab.bounding_box(css(".board")).y >= 0.0
+  expect tab.bounding_boxes(css(".keys button")).all(key => key.y + key.height <= 740.0)
+}
+
+// How far each of the keypad's buttons, and the card below it, is from the top of the bed.
+fn key_places(tab: BrowserTab) -> List<Text> {
+  top = tab.bounding_box(css(".board")).y
+  tab.bounding_boxes(css(".keypad button, .standing")).map(key => (key.y - top).to_fixed(1))
+}
+
+// The most that's ever said is of a wrong run that puts eight potatoes in one labelled bin.
+test "no key moves as the words change, at any width" {
+  set_time_limit(3m)
+  tab = open_tab("/?bed=wonky-14")
+  tab.set_frame_rate(1)
+  widths = [280, 320, 353, 360, 412, 881, 1280]
+  var blank = List<List<Text>>()
+  for width in widths {
+    tab.resize(width, 740)
+    blank.push(key_places(tab))
+  }
+
+  fill(tab, "61234 12345 23456 34561 45612")
+  for steps in ["A1, c", "r, r", "Start over, E5", "down, c", "Check labels"] {
+    play(tab, steps)
+    expect steps != "r, r" or facts(tab).split_text(" a ").list().size == 10
+    for i, width in widths {
+      tab.resize(width, 740)
+      expect key_places(tab) == blank[i] and not tab.overflows_horizontally(css("html"))
+    }
   }
 }

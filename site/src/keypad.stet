@@ -19,7 +19,7 @@ pub view Keypad() {
       <h2>
         match game.selected {
           :under(spot) => "Hole {spot.name()}"
-          :beyond(lane) => "Crate of {lane.name()}"
+          :beyond(lane) => "{words.capitalized(lane.name())} crate"
         }
       </h2>
       <Waiting/>
