@@ -20,6 +20,8 @@ pub data Tryout { lane: Lane, trips: List<Trip> }
 
 pub fn Tryout.of(crop: Crop, sheet: Sheet, lane: Lane) -> Tryout {
   require lane.index() < sheet.side
+  claim result.lane == lane and result.trips.map(trip => trip.size) == crop.load(lane)
+  claim every trip in result.trips { trip.ending == outlook.ending(sheet, lane, trip.size) }
 
   trips = crop.load(lane).map(size => Trip { size, ending: outlook.ending(sheet, lane, size) })
   Tryout { lane, trips }

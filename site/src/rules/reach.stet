@@ -7,7 +7,7 @@ import ./puzzle { Label, Measure, Puzzle }
 import ./sheet { Sheet }
 
 // The widest of a lane's first holes, which is 0 if there are none.
-spec fn screen(bed: Bed, lane: Lane, holes: Int) -> Int {
+pub spec fn screen(bed: Bed, lane: Lane, holes: Int) -> Int {
   require 0 <= holes <= bed.side
   claim 0 <= result <= max_gauge
   claim every step in 0..holes { bed.hole(lane.spot(step)) <= result }
@@ -57,7 +57,7 @@ pub fn share(load: [Gauge], measure: Measure, screen_size: Int, hole: Int) -> In
 }
 
 // The screen's arithmetic gives the same as running the potatoes one by one.
-proof fn share_is_delivered(load: [Gauge], measure: Measure, bed: Bed, lane: Lane, step: Int) {
+pub proof fn share_is_delivered(load: [Gauge], measure: Measure, bed: Bed, lane: Lane, step: Int) {
   require 0 <= step <= bed.side
 
   spec bin = if step < bed.side { Bin.under(lane.spot(step)) } else { Bin.beyond(lane) }
