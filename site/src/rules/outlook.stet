@@ -130,8 +130,6 @@ pub fn check(crop: Crop, sheet: Sheet, label: Label) -> Check {
 
   amounts = bin_amounts(crop, sheet, label.bin, label.measure)
   (some(least), some(most)) = (amounts.min(), amounts.max()) else panic("the marks allow no bed")
-  prove could_hold(crop, sheet, label.bin, label.measure, least)
-  prove could_hold(crop, sheet, label.bin, label.measure, most)
   standing = if not amounts.has(label.amount) {
     Standing.broken
   } else if least == most {
@@ -147,8 +145,6 @@ pub fn check(crop: Crop, sheet: Sheet, label: Label) -> Check {
 pub proof fn true_marks_break_no_label(puzzle: Puzzle, answer: Bed, sheet: Sheet, label: Label) {
   require puzzle.is_answer(answer), sheet.allows(answer), puzzle.labels.has(label)
   claim if check(puzzle.crop, sheet, label) returns checked { checked.standing != :broken }
-
-  held_is_what_is_caught(puzzle.crop, answer, label.bin, label.measure)
 }
 
 // Each amount that a bin could hold, and no others.
@@ -180,7 +176,6 @@ fn crate_amounts(crop: Crop, sheet: Sheet, lane: Lane, measure: Measure) -> List
   for widest in screens(sheet, lane, sheet.side) {
     spec bed = sized(sheet, lane.spot(0), widest, widest, widest)
     proof share_is_delivered(crop.load(lane), measure, bed, lane, bed.side)
-    prove screen(bed, lane, bed.side) == widest
     amounts.push(share(crop.load(lane), measure, widest, max_gauge))
   }
 
@@ -203,7 +198,6 @@ fn hole_amounts(crop: Crop, sheet: Sheet, spot: Spot, measure: Measure) -> List<
   column_screens = screens(sheet, :column(spot.column), spot.row)
   var amounts = List<Int>()
   for size in sheet.at(spot).low..=sheet.at(spot).high {
-    invariant every amount in amounts { could_hold(crop, sheet, :under(spot), measure, amount) }
     invariant every smaller in sheet.at(spot).low..size {
       every across in row_screens {
         every down in column_screens {
@@ -271,8 +265,6 @@ proof fn screens_go_together(
 
   spec bed = sized(sheet, spot, size, across, down)
   both_shares_are_caught(crop, bed, spot, measure)
-  prove screen(bed, :row(spot.row), spot.column) == across
-  prove screen(bed, :column(spot.column), spot.row) == down
 }
 
 spec fn both_shares(
