@@ -94,7 +94,13 @@ fn current_checks() -> List<Check> {
 
 pub fn check_on(bin: Bin) -> Check? { @checks.first_where(check => check.label.bin == bin) }
 
-pub fn set_checking(is_on: Bool) { @checking.set(is_on) }
+// The switch, picking and trying a lane never save a mark or a grade.
+pub fn set_checking(is_on: Bool) {
+  claim never uses Progress.keep
+  claim never uses Progress.grade
+
+  @checking.set(is_on)
+}
 
 fn bed_in_address() -> BedId? { BedId.parse(try router.query("bed")) }
 
@@ -138,6 +144,9 @@ task record_grade {
 fn save_grade(graded: Setting, marks: Sheet) { @saved.change(it => it.grade(graded, marks)) }
 
 pub fn select(bin: Bin) {
+  claim never uses Progress.keep
+  claim never uses Progress.grade
+
   @selected = bin
   stop_waiting()
 }
@@ -290,6 +299,9 @@ pub fn lane_to_try(way: Way) -> Lane? {
 }
 
 pub fn try_lane(way: Way) {
+  claim never uses Progress.keep
+  claim never uses Progress.grade
+
   lane = lane_to_try(way) else return
   stop_waiting()
   play_try(Tryout.of(@setting.puzzle.crop, @sheet, lane))

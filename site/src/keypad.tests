@@ -214,3 +214,10 @@ test "picking, trying and the switch save nothing, leave Undo alone, and grade n
   play(tab, "r, r")
   expect status(tab).starts_with("Graded!")
 }
+
+test "the keys still work after a run disables the Try button that had the focus" {
+  tab = slow_tab("seedlings-1")
+  fill(tab, "321 132 213")
+  play(tab, "Try row, r, r")
+  expect status(tab).starts_with("Graded!")
+}
