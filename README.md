@@ -24,7 +24,7 @@ It's written in Stet, whose pages are experimental. It has only been tried in Ch
   the number, makes that limit, and keeps the opposite one unless they contradict. Erase and Start
   over clear them.
 - On a keyboard, the arrows move and a digit numbers the hole. L or M before a digit notes at least
-  or at most. H is a hint, R runs the belt, and Ctrl+Z undoes.
+  or at most. H is a hint, T and C try a lane, R runs the belt, and Ctrl+Z undoes.
 - L and M wait for their digit however long it takes, and the keypad shows and says which is
   waiting. The other letter switches the limit. The wait ends with nothing noted on Escape, an
   arrow, picking any hole or crate, any other change of marks, a hint, a run, a try, a dialog or
@@ -61,7 +61,8 @@ trying a lane and the switch change no mark, are no step of Undo, and grade noth
   at once with reduced motion. Each rolls over the holes that are surely too small. It drops through
   one that's surely big enough, stops on one that could go either way, or rolls into the crate.
 - Where they ended stays on show, and in words, until Escape, a change of marks, a new hint, a run,
-  another try or another bed. One Escape ends both a try and a wait, unless it closes a dialog.
+  another try or another bed. One Escape ends both a try and a wait, unless it closes a dialog. They
+  lie round their hole's marks, in a dark ring if they dropped, or with a "?" if they stopped.
 - A lane can be tried with any marks, but not while a run is on show. Trying ends a wait for a
   digit, and leaves a hint on show. It makes no sound, and isn't saved.
 
@@ -116,6 +117,14 @@ A proof says nothing of a call that panics or never ends.
   has no other place for it. A label that's quoted is one of the puzzle's, and the amounts that its
   bin would catch otherwise include every one that it could, and never the label's own. They may
   include some that it couldn't. Putting those facts into words is only tested.
+- **Following the potatoes.** Whatever is called sure is so for every way of sizing the holes within
+  the marks, and whatever is left open goes each way for some sizing. That covers each potato's word,
+  where a tried potato ends, and whether a label is met or broken. A bin can hold its least and its
+  most, and nothing beyond them. Marks that are true of an answer break no label. That the page asks
+  about the right hole and marks, and shows what it's told, is only tested.
+- **Picking.** An arrow leads only to a hole or a labelled crate. Picking, trying a lane and the
+  switch never call what saves marks or grades. That they leave Undo alone, and where each arrow
+  leads, is only tested.
 - **Runs.** A run's timetable has exactly one ride for each potato in the crop, and no others. Each
   ends at the bin that the rules give. The times in it are only tested.
 - **Grades.** Asking for a grade marks a bed as graded just when every hole is numbered as in its
@@ -139,30 +148,35 @@ The claim that the page asks with the player's own marks rests on Stet's experim
 - Each sentence of each hint, from blank to finished on all 500 beds, is read back from its words
   and checked by trying the holes' sizes, without the solver.
 - The potatoes and tallies follow the timetable, and a finished run's bins hold what the rules say.
-- The marks on show are the saved ones, and the run and the hint on show belong to the open bed and
-  those marks. A graded bed with its answer on it never asks to be run. That's checked after every event of every page test.
+- The marks on show are the saved ones, and the run, the try and the hint on show belong to the open
+  bed and those marks. No try shows during a run, and no limit waits on a crate. A graded bed with its
+  answer on it never asks to be run. That's checked after every event of every page test.
+- What ends a try, and what doesn't. On all 500 beds, blank and with every hole a 1, each lane's
+  potatoes settle in time, and clear of each other's figures, the marks and the tags.
+- Check labels, across beds, reloads and tabs.
 - Marks read back as they were saved, with their kept limits, and both earlier releases' still open.
-- Kept limits change no hint, and nothing that's drawn or read out.
+- Kept limits change no hint, no label's check, and nothing that's drawn or read out.
 - What a digit does after L or M, with drawn keys and pauses, and with each thing that ends the wait.
-- The keypad, the keys, the focus, double clicks, undo, and the layout from 280 pixels up.
+- The keypad, the keys, the focus, double clicks, undo, and the layout from 280 pixels up. At 360 by
+  740, each level's bed and marking keys fit one screen. No key moves with the longest words.
 - Two tabs at once, including one that hasn't heard of the other's save. If both save within a few
   milliseconds, the browser may still lose one change.
 - The picture. Every bed's scene has each clue in its place. The figures that the page writes on
-  the canvas are read back, with where they go, for a bed of each level, and during and after a run.
-  Pixels are sampled for hole sizes, highlights, the colors of tags, and ink where each clue should
-  be, but no test recognizes a figure by its shape.
+  the canvas are read back, with where they go, for a bed of each level, during and after a run, and
+  after a try. Pixels are sampled for hole sizes, highlights, the colors of tags, the edges of a
+  crate's tag, and ink where each clue should be, but no test recognizes a figure by its shape.
 - The sound. Tests hear the pitch of each note that's played, but not what reaches the speaker.
 
 ## The code
 
 | In site/src | |
 |-|-|
-| rules/ | The puzzle, the solver, the setter, hints and their arguments, with their claims. There are no vars or views |
-| picture/ | The layout, a run's timetable and each frame's scene, and the code that paints them. All text goes through the port in brush.stet, where tests read it |
+| rules/ | The puzzle, the solver, the setter, hints and their arguments, and what the marks settle (outlook.stet), with their claims. There are no vars or views |
+| picture/ | The layout, the timetables of a run and a try, and each frame's scene, and the code that paints them. All text goes through the port in brush.stet, where tests read it |
 | game.stet, progress.stet | The state of play, and what's saved |
-| words.stet | The sentences for hints and screen readers |
+| words.stet | The sentences for hints, labels, tries and screen readers |
 | The rest | The views, the keys and the sound |
 
 It uses Stet's look, icons, dialog, toasts, tooltips, shortcuts and undo. It leaves out tabs,
 because the levels are links that each have an address, and list_keys, which moves along one axis
-where the bed has two.
+where the bed has two. Check labels is the browser's own switch.
