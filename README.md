@@ -66,6 +66,22 @@ trying a lane and the switch change no mark, are no step of Undo, and grade noth
 - A lane can be tried with any marks, but not while a run is on show. Trying ends a wait for a
   digit, and leaves a hint on show. It makes no sound, and isn't saved.
 
+## Sending a bed with its marks
+
+- Copy link copies a link to the open bed with its marks as they are now, and says so. If the
+  browser refuses, the link is shown instead, until the marks or the bed change. Copying works at
+  any time, and leaves a hint, a try, a run and a wait for a digit as they were.
+- The link has each hole's number, limits and kept limits, and whether it's numbered outright. Wrong
+  marks and repeats go too. Nothing else does, so a finished bed arrives ungraded.
+- It's the bed's address, then `&marks=` and three digits for each hole, which is at most 115
+  characters more. A blank bed gives just its address, which leaves the opener's own marks alone.
+- Opening it saves its marks on that bed, as one step of Undo. The address then turns into the plain
+  one, so a reload or Back never puts the link's marks over later work.
+- If the bed already has other marks in that browser, the page asks first. Keep mine, Escape and
+  leaving the page all leave them as they were. The two sets of marks are never mixed.
+- If a link's marks are cut short, or make no sense for its bed, none is used. The bed opens as its
+  plain address would, and the page says that they couldn't be read.
+
 ## Limits
 
 - Marks are in the browser's local storage, which can lose its last minute if the browser is killed.
