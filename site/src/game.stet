@@ -2,6 +2,7 @@
 import router
 import storage
 import extra/undo { History }
+import widgets/dialog
 import widgets/toasts
 import ./chimes
 import ./frames
@@ -13,6 +14,7 @@ import ./rules/bed { Bin, Gauge }
 import ./rules/grid { Lane, Spot }
 import ./rules/hint { Hint, next_hint }
 import ./rules/level { BedId }
+import ./rules/link
 import ./rules/outlook { Check }
 import ./rules/setter { Setting }
 import ./rules/sheet { Limits, Mark, Sheet }
@@ -105,14 +107,37 @@ pub fn set_checking(is_on: Bool) {
 fn bed_in_address() -> BedId? { BedId.parse(try router.query("bed")) }
 
 task follow_address {
-  restart on router.query("bed")
+  restart on router.query("bed"), router.query("marks")
 
-  if bed_in_address() is some(wanted) { return open(wanted) }
-  if router.query("bed") is not none {
+  if bed_in_address() is some(wanted) {
+    open(wanted)
+    digits = router.query("marks") else return
+    await take_linked_marks(digits)
+  } else if router.query("bed") is not none {
     toasts.show("That link doesn't lead to a bed.", kind: :warning)
   }
 
+  // A link's marks leave the address, or a reload would put them over the player's later work.
   router.replace("?bed={@id.key()}")
+}
+
+fn take_linked_marks(digits: Str) {
+  linked = link.read_marks(digits, @sheet.side, @sheet.widest)
+    else return toasts.show("That link's marks couldn't be read.", kind: :warning)
+
+  if @is_blank or linked == @sheet or await ask_to_replace() { change_sheet(linked) }
+}
+
+// Undo would bring the player's marks back, but only until the bed is left or reloaded.
+fn ask_to_replace() -> Bool {
+  stop_waiting()
+  await dialog.confirm(
+    "Replace your marks on this bed?",
+    detail: "This link has marks on it, and you already have different ones here.",
+    accept: "Use the link's",
+    decline: "Keep mine",
+    is_destructive: true,
+  )
 }
 
 fn open(wanted: BedId) {
