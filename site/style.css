@@ -102,7 +102,10 @@ button { touch-action: manipulation; }
 .stage-graded h2, .stage-already_graded h2 { color: var(--leaf); }
 
 .tools { display: flex; flex-wrap: wrap; justify-content: space-between; }
-.tools label { flex-basis: 100%; padding: 0.4rem 0.7rem; }
+.tools label { padding: 0.4rem 0.7rem; }
+#uncopied { flex-basis: 100%; font-size: 0.85rem; }
+#uncopied p { margin: 0; }
+#uncopied textarea { width: 100%; margin-block: 0.3rem; background: var(--paper); word-break: break-all; }
 .rules { gap: 0.6rem; }
 .intro { margin: 0; padding: 0.25rem; font-size: 0.85rem; }
 

@@ -13,8 +13,10 @@ import ./picker { BedChooser, Levels }
 import ./picture/brush { CanvasLettering, Lettering }
 import ./progress
 import ./rules/level { first_bed }
+import ./sharing { Copier, CopyButton, Uncopied, WebCopier }
 import ./status { Status }
 
+with Copier = WebCopier {}
 with Lettering = CanvasLettering {}
 with Speaker = WebSpeaker {}
 
@@ -69,6 +71,7 @@ view Tools() {
       <Icon name={icons.rotate_ccw}/>
       "Start over"
     </button>
+    <CopyButton/>
     <label>
       <input
         type="checkbox"
@@ -78,5 +81,6 @@ view Tools() {
       />
       "Check labels"
     </label>
+    <Uncopied/>
   </div>
 }

@@ -3,9 +3,17 @@
 // hasn't got. So a blank hole is 000, one that's from 2 to 3 is 023, and a 3 over those is 323.
 import ./bed { Gauge }
 import ./grid { Side, spots }
+import ./level { BedId }
 import ./sheet { Limits, Sheet }
 
-pub fn write_marks(sheet: Sheet) -> Text {
+// What follows the page's own address in a link to this bed with these marks.
+pub fn query_for(id: BedId, sheet: Sheet) -> Text {
+  plain = "?bed={id.key()}"
+  if sheet == Sheet.blank(sheet.side, sheet.widest) { return plain }
+  "{plain}&marks={write_marks(sheet)}"
+}
+
+fn write_marks(sheet: Sheet) -> Text {
   var digits = ""
   for spot in spots(sheet.side) {
     noted = sheet.noted(spot)
