@@ -1,6 +1,7 @@
 // The state of play, and each thing that the player can do to it.
 import router
 import storage
+import tab
 import extra/undo { History }
 import widgets/dialog
 import widgets/toasts
@@ -112,6 +113,9 @@ task follow_address {
   if bed_in_address() is some(wanted) {
     open(wanted)
     digits = router.query("marks") else return
+
+    // A link is often opened behind another tab, where a toast would come and go unseen.
+    await until tab.visible
     await take_linked_marks(digits)
   } else if router.query("bed") is not none {
     toasts.show("That link doesn't lead to a bed.", kind: :warning)

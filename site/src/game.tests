@@ -1,4 +1,4 @@
-import test_tabs { BrowserTab, open_tab, wait }
+import test_tabs { BrowserTab, open_blank_tab, open_tab, wait }
 import ./picture/scene { Focus }
 import ./player { marks_on, play, status }
 import ./rules/grid { spots }
@@ -133,4 +133,14 @@ test "a link with the answer on it grades nothing" with test_tabs {
   expect status(tab).starts_with("Every hole is numbered")
   play(tab, "Bed 1")
   expect tab.is_visible("0 of 100 graded") and tab.is_visible("Number 1, begun")
+}
+
+test "a link that's opened behind another tab still says that its marks couldn't be read"
+    with test_tabs {
+  tab = open_blank_tab()
+  tab.hide()
+  tab.visit("/?bed=earlies-3&marks=32")
+  wait(1m)
+  tab.show()
+  expect tab.is_visible(unread)
 }
