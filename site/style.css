@@ -112,8 +112,8 @@ button { touch-action: manipulation; }
 .guide { width: min(48rem, 100vw - 1rem); max-width: none; }
 .guide header { display: flex; align-items: center; justify-content: space-between; }
 .lesson { display: grid; grid-template-columns: repeat(auto-fit, minmax(min(16rem, 100%), 1fr)); gap: 1.25rem; align-items: start; }
-.following :is(h3, ul) { margin-block: 0; }
-.lesson .stack, .following { --gap: 0.6rem; }
+:is(.following, .sending) :is(h3, ul) { margin-block: 0; }
+.lesson .stack, .following, .sending { --gap: 0.6rem; }
 
 @media (max-width: 55rem) {
   .page { width: auto; max-width: 36rem; padding: 0.5rem; }

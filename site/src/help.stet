@@ -79,6 +79,7 @@ view Guide(on.close) {
       </p>
       <shortcuts.Sheet commands={keys.tool_commands}/>
     </div>
+    <Sending/>
   </dialog.Dialog>
 }
 
@@ -110,6 +111,18 @@ view Following() {
       "Try row and Try column send a lane's potatoes along it. One that surely drops through a hole "
       "is left there in a dark ring. One that could go either way stops there, with a question "
       "mark. They stay until you change a mark, press Escape, or ask for a hint, a run or another try."
+    </p>
+  </div>
+}
+
+view Sending() {
+  <div class="sending stack">
+    <h3>"Sending a bed"</h3>
+    <p>
+      "Copy link copies a link to this bed with your numbers and limits as they are now, and nothing "
+      "else. Open it on another device to carry on there, or send it to a friend. Anyone who has "
+      "other marks on that bed is asked before they're replaced. If the browser won't copy the link, "
+      "it's shown for you to copy by hand."
     </p>
   </div>
 }

@@ -65,6 +65,13 @@ test "the guide explains each word that the keypad uses, and lists the keys for 
     and tab.has_text(css(".guide .shortcuts"), "Try column")
 }
 
+test "the guide explains Copy link" {
+  tab = open_tab("/")
+  tab.set_frame_rate(1)
+  tab.click("How to play")
+  expect tab.has_text(css(".guide .sending"), "Copy link copies a link to this bed")
+}
+
 test "every level's bed and marking keys fit a small phone, even below the introduction" {
   set_time_limit(2m)
   tab = open_tab("/?bed={each(Level.all).name}-1")
