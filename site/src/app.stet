@@ -26,6 +26,11 @@ const config = site.Config { base: "./" }
 claim before game.save_grade(setting, sheet) { setting.id == game.id and sheet == game.sheet }
 claim never uses progress.Progress.grade except [game.save_grade]
 
+// A link's marks never take the place of other marks without a yes.
+claim before game.put_on_bed(linked) {
+  game.is_blank or linked == game.sheet or dialog.confirm returned true
+}
+
 view Page() {
   <div class="page" on.keydown={keys.press(event)}>
     <header class="masthead">

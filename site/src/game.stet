@@ -126,11 +126,15 @@ task follow_address {
 }
 
 fn take_linked_marks(digits: Str) {
+  claim never uses Progress.keep except [put_on_bed]
+
   linked = link.read_marks(digits, @sheet.side, @sheet.widest)
     else return toasts.show("That link's marks couldn't be read.", kind: :warning)
 
-  if @is_blank or linked == @sheet or await ask_to_replace() { change_sheet(linked) }
+  if @is_blank or linked == @sheet or await ask_to_replace() { put_on_bed(linked) }
 }
+
+fn put_on_bed(linked: Sheet) { change_sheet(linked) }
 
 // Undo would bring the player's marks back, but only until the bed is left or reloaded.
 fn ask_to_replace() -> Bool {

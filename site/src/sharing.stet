@@ -3,6 +3,7 @@ import browser
 import icons { Icon }
 import widgets/toasts
 import ./game
+import ./progress { Progress }
 import ./rules/link
 
 // The clipboard is behind this port so that a test can have the browser refuse.
@@ -31,6 +32,9 @@ task put_link_away {
 
 action copy_link() {
   restart if running
+
+  claim never uses Progress.keep
+  claim before toasts.show(_) { Copier.copy_text returned :copied }
 
   @is_refused = false
   if await Copier.copy_text(@address) is :copied {

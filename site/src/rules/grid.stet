@@ -44,6 +44,8 @@ pub fn Lane.spot(self, step: Index) -> Spot {
 // Every spot of a bed, in reading order.
 pub fn spots(side: Side) -> List<Spot> {
   claim every spot: Spot { result.has(spot) == spot.is_within(side) }
+  claim result.size == side * side
+  claim every i in 0..result.size { result[i].row * side + result[i].column == i }
 
   var found = List<Spot>()
   for row in 0..side {
