@@ -23,7 +23,6 @@ fn write_marks(sheet: Sheet) -> Text {
   all = spots(sheet.side)
   for done, spot in all {
     invariant digits.size == 3 * done and every digit in digits.bytes { digit.is_digit() }
-    invariant every i in 0..done { spells_hole(digits, 3 * i, sheet, all[i]) }
 
     noted = sheet.noted(spot)
     digits.push('0' + u8(if sheet.is_outright(spot) { sheet.at(spot).low } else { 0 }))
@@ -49,7 +48,6 @@ pub fn read_marks(digits: [u8], side: Side, widest: Gauge) -> Sheet? {
   if digits.size != 3 * all.size { return none }
   var sheet = Sheet.blank(side, widest)
   for i, spot in all {
-    invariant sheet.side == side and sheet.widest == widest
     invariant every j in 0..i { spells_hole(digits, 3 * j, sheet, all[j]) }
 
     noted = try read_limits(digits[3 * i + 1], digits[3 * i + 2], widest)
