@@ -12,6 +12,12 @@ It's written in Stet, whose pages are experimental. It has only been tried in Ch
     stet test           # runs the tests, of which the page's need Chromium
     stet release        # writes the site to site/dist
 
+## A question for the owner
+
+What should a link with marks do to a bed that the opener has already marked? For now the page asks,
+since a friend's own work would otherwise be gone after one reload. That costs one more press when
+you send a bed back to your own first device.
+
 ## Playing
 
 - Pick a hole, and give it a size or note that it's at least or at most some size. Limits that meet
@@ -78,15 +84,17 @@ trying a lane and the switch change no mark, are no step of Undo, and grade noth
 - Opening it saves its marks on that bed, as one step of Undo. The address then turns into the plain
   one, so a reload or Back never puts the link's marks over later work.
 - If the bed already has other marks in that browser, the page asks first. Keep mine, Escape and
-  leaving the page all leave them as they were. The two sets of marks are never mixed.
+  leaving the page all leave them as they were. A yes replaces them all, and keeps the bed's grade.
 - If a link's marks are cut short, or make no sense for its bed, none is used. The bed opens as its
-  plain address would, and the page says that they couldn't be read.
+  plain address would, and the page says that they couldn't be read. A link that's opened behind
+  another tab is read once it's on show.
 
 ## Limits
 
 - Marks are in the browser's local storage, which can lose its last minute if the browser is killed.
   A save that can't be read is set aside without a word, and the player starts afresh.
 - Start over doesn't ask first. It can be undone, but only until the bed is left or reloaded.
+- A link has no check digit. If it's edited into other marks that its bed could have, those open.
 - A run that's left halfway grades nothing. The marks are kept, and the belt has to be run again.
 - A hint's list may include an amount that couldn't happen, as in "it would catch 0 or 2" where only
   0 is possible. The hint is true all the same.
@@ -152,8 +160,17 @@ A proof says nothing of a call that panics or never ends.
   marks, and no two beds share an address. A press is merged into the newest saved sheet, which
   takes just the holes that it changed, so another tab's marks on the rest are kept. Writing that
   sheet out and reading it back is only tested, and the page shows what it reads back.
+- **Links.** Any marks, on any kind of bed, read back from their digits exactly, with kept limits and
+  how each hole was numbered. None are read if the digits are cut short or are for another size of
+  bed, and whatever is read is just what the digits spell. A link is at most 150 characters longer
+  than its bed's address. Getting the digits into the address, and from there to the bed, is only
+  tested.
+- **Opening and copying a link.** A link's marks are put on the bed only if it's blank, has those
+  marks already, or the player has said yes. Copy link saves no marks, and says that it copied only
+  if the clipboard's port said so. That it leaves a hint, a try, a run and a wait is only tested.
 
-The claim that the page asks with the player's own marks rests on Stet's experimental model of pages.
+The claims that the page asks for a grade with the player's own marks, and asks before a link
+replaces marks, rest on Stet's experimental model of pages.
 
 ### Only tested
 
@@ -171,6 +188,9 @@ The claim that the page asks with the player's own marks rests on Stet's experim
   potatoes settle in time, and clear of each other's figures, the marks and the tags.
 - Check labels, across beds, reloads and tabs.
 - Marks read back as they were saved, with their kept limits, and both earlier releases' still open.
+- What a link's digits mean is pinned, so that links that were sent go on working. On each level, a
+  hole's 1,000 possible digits are read just when some presses give those marks. A browser that
+  refuses to copy is a fake one.
 - Kept limits change no hint, no label's check, and nothing that's drawn or read out.
 - What a digit does after L or M, with drawn keys and pauses, and with each thing that ends the wait.
 - The keypad, the keys, the focus, double clicks, undo, and the layout from 280 pixels up. At 360 by
@@ -187,12 +207,13 @@ The claim that the page asks with the player's own marks rests on Stet's experim
 
 | In site/src | |
 |-|-|
-| rules/ | The puzzle, the solver, the setter, hints and their arguments, and what the marks settle (outlook.stet), with their claims. There are no vars or views |
+| rules/ | The puzzle, the solver, the setter, hints and their arguments, what the marks settle (outlook.stet), and how a link writes them (link.stet), with their claims. There are no vars or views |
 | picture/ | The layout, the timetables of a run and a try, and each frame's scene, and the code that paints them. All text goes through the port in brush.stet, where tests read it |
 | game.stet, progress.stet | The state of play, and what's saved |
 | words.stet | The sentences for hints, labels, tries and screen readers |
-| The rest | The views, the keys and the sound |
+| The rest | The views, the keys, the sound and Copy link (sharing.stet) |
 
 It uses Stet's look, icons, dialog, toasts, tooltips, shortcuts and undo. It leaves out tabs,
 because the levels are links that each have an address, and list_keys, which moves along one axis
-where the bed has two. Check labels is the browser's own switch.
+where the bed has two. Check labels is the browser's own switch. A link that couldn't be copied
+is in a plain field and not a dialog, which would end a wait for a digit.
