@@ -86,8 +86,7 @@ trying a lane and the switch change no mark, are no step of Undo, and grade noth
 - If the bed already has other marks in that browser, the page asks first. Keep mine, Escape and
   leaving the page all leave them as they were. A yes replaces them all, and keeps the bed's grade.
 - If a link's marks are cut short, or make no sense for its bed, none is used. The bed opens as its
-  plain address would, and the page says that they couldn't be read. A link that's opened behind
-  another tab is read once it's on show.
+  plain address would, and the page says that they couldn't be read, until that's dismissed.
 
 ## Limits
 

@@ -1,7 +1,6 @@
 // The state of play, and each thing that the player can do to it.
 import router
 import storage
-import tab
 import extra/undo { History }
 import widgets/dialog
 import widgets/toasts
@@ -113,9 +112,6 @@ task follow_address {
   if bed_in_address() is some(wanted) {
     open(wanted)
     digits = router.query("marks") else return
-
-    // A link is often opened behind another tab, where a toast would come and go unseen.
-    await until tab.visible
     await take_linked_marks(digits)
   } else if router.query("bed") is not none {
     toasts.show("That link doesn't lead to a bed.", kind: :warning)
@@ -128,8 +124,9 @@ task follow_address {
 fn take_linked_marks(digits: Str) {
   claim never uses Progress.keep except [put_on_bed]
 
+  // The warning stays until it's dismissed, since a link is often opened behind another tab.
   linked = link.read_marks(digits, @sheet.side, @sheet.widest)
-    else return toasts.show("That link's marks couldn't be read.", kind: :warning)
+    else return toasts.show("That link's marks couldn't be read.", kind: :warning, duration: 0s)
 
   if @is_blank or linked == @sheet or await ask_to_replace() { put_on_bed(linked) }
 }
