@@ -111,65 +111,61 @@ trying a lane and the switch change no mark, are no step of Undo, and grade noth
 
 ### Proved, for every input
 
-A proof says nothing of a call that panics or never ends.
+The proofs are of the rules behind the page. It's only tested that each key and button uses the
+right rule, on the right hole and marks, and that the page shows and says what the rule gave. A
+proof says nothing of code that crashes or never ends.
 
 - **Potatoes.** Each drops through the first hole in its lane that fits, and rolls off only if none
   does. It ends up in exactly one bin, and a bin holds just the potatoes that fall into it.
 - **Answers.** A bed is accepted exactly when its sizes are in range, no size repeats in a row or
   column, and every label is true of it.
-- **Puzzles.** No step of the solver can rule out an answer. So any puzzle that the setter gives out
-  has no second answer, hidden holes included. That its one answer keeps the rules is checked on
-  every call.
+- **Puzzles.** No puzzle has a second answer, even for its hidden holes. That its one answer keeps
+  the rules is checked each time the puzzle is made.
 - **Marks.** Pressing a mark makes it, or rubs it out if the hole has it, and changes no other hole.
-  A press never gives a hole a limit that wasn't pressed, on show or kept, and pressing one limit
-  keeps the opposite one unless they contradict each other. L 1, or M and the widest size, notes
-  nothing, so it only takes away what it replaces. The holes that count as repeats are just those
-  that share a number in a row or column. Which key presses which mark is only tested.
+  A hole never gains a limit that wasn't pressed. Pressing one limit keeps the opposite one, unless
+  they contradict each other. "At least 1" and "at most the widest size" note nothing, and only take
+  away what they replace. Holes count as repeats just when they share a number in a row or column.
 - **Trial numbers.** A number keeps just the limits that it doesn't contradict, and Erase leaves
-  none. Giving an unnumbered hole a number that its limits allow, and pressing it again, leaves
-  every hole exactly as it was. That this holds across a reload is only tested.
-- **Hints.** A hint finds a mistake exactly when some mark is untrue of the answer, and the hole
-  that it names has such a mark. Any other hint tightens one hole's limits, loosens neither, and
-  keeps them true of the answer. That there's always a next step is only tested.
+  none. If you give an unnumbered hole a number that its limits allow, and press it again, every
+  hole is exactly as it was.
+- **Hints.** A hint points out a mistake exactly when a mark on show is wrong, and names a hole that
+  has one. Any other hint narrows one hole's limits, and never rules out its true size. That there's
+  always a next step is only tested.
 - **Following a hint** changes no other hole. Mark it gives the hole exactly what the hint
-  concluded, and a number keeps the hole's limits beneath it. Rub it out takes off just a number
-  that was given outright, or else all the hole's limits. That the button hands over the hint on
-  show, and saves the result, is only tested.
-- **A hint's reasons** are true, and rule out just the sizes that its step takes away. A size that
-  would repeat is in the hole's row or column already. A lane that needs a size does need it, and
-  has no other place for it. A label that's quoted is one of the puzzle's, and the amounts that its
-  bin would catch otherwise include every one that it could, and never the label's own. They may
-  include some that it couldn't. Putting those facts into words is only tested.
+  concluded, and a number keeps the hole's limits beneath it. Rub it out takes off just the number,
+  if it was given outright, and otherwise all the hole's limits.
+- **A hint's reasons** are true, and rule out just the sizes that the hint takes away. If it says
+  that a size would repeat, the row or column has that size. If it says that a lane needs a size, it
+  does, and has no other place for it. If it lists what a bin would catch, the list has every amount
+  that could happen, perhaps some that couldn't, and never the one on the bin's label.
 - **Following the potatoes.** Whatever is called sure is so for every way of sizing the holes within
-  the marks, and whatever is left open goes each way for some sizing. That covers each potato's word,
+  the marks, and whatever is left open really could go either way. That covers each potato's word,
   where a tried potato ends, and whether a label is met or broken. A bin can hold its least and its
-  most, and nothing beyond them. Marks that are true of an answer break no label. That the page asks
-  about the right hole and marks, and shows what it's told, is only tested.
-- **Picking.** An arrow leads only to a hole or a labelled crate. Picking, trying a lane and the
-  switch never call what saves marks or grades. That they leave Undo alone, and where each arrow
-  leads, is only tested.
-- **Runs.** A run's timetable has exactly one ride for each potato in the crop, and no others. Each
-  ends at the bin that the rules give. The times in it are only tested.
-- **Grades.** Asking for a grade marks a bed as graded just when every hole is numbered as in its
-  answer, and changes no other bed's grade. Nor does marking or visiting a bed. The page asks only
-  through `save_grade`, and gives that only the open bed and the player's own marks. That it hands
-  them on, at the end of a right run, is only tested. The proof stops at the browser's storage,
-  which is taken at its word when it's read back.
-- **Saving** one bed's marks leaves every other bed's alone, visiting or grading a bed changes no
-  marks, and no two beds share an address. A press is merged into the newest saved sheet, which
-  takes just the holes that it changed, so another tab's marks on the rest are kept. Writing that
-  sheet out and reading it back is only tested, and the page shows what it reads back.
-- **Links.** Any marks, on any kind of bed, read back from their digits exactly, with kept limits and
-  how each hole was numbered. None are read if the digits are cut short or are for another size of
-  bed, and whatever is read is just what the digits spell. A link is at most 150 characters longer
-  than its bed's address. Getting the digits into the address, and from there to the bed, is only
+  most, and nothing beyond them. Marks that are all right never break a label.
+- **Picking.** An arrow leads only to a hole or a labelled crate. Picking, trying a lane and Check
+  labels save no mark or grade. Where each arrow leads, and that these leave Undo alone, is only
   tested.
-- **Opening and copying a link.** A link's marks are put on the bed only if it's blank, has those
-  marks already, or the player has said yes. Copy link saves no marks, and says that it copied only
-  if the clipboard's port said so. That it leaves a hint, a try, a run and a wait is only tested.
+- **Runs.** Each potato rides exactly once, and ends in the bin that the rules give. When it sets
+  off and lands is only tested.
+- **Grades.** Marks earn a grade exactly when every hole is numbered as in the bed's answer. Grading
+  one bed changes no other's grade, and marking or visiting a bed changes none. The page only asks
+  for a grade for the open bed and the marks on show. That those are what then get graded, at the
+  end of a right run, is only tested.
+- **Saving.** Saving one bed's marks leaves every other bed's alone, visiting or grading a bed
+  changes no marks, and no two beds share an address. Merging a change into a bed's marks takes just
+  the holes that it changed. It's only tested that a save merges in that way, so that another tab's
+  marks are kept, and that marks and grades are saved and come back as they were.
+- **Links.** Any marks, on any bed, read back exactly from a link's digits, with their kept limits
+  and how each hole was numbered. Digits that are cut short, or are for a bed with more or fewer
+  holes, give no marks. A link is at most 150 characters longer than its bed's address. Getting the
+  digits into the address, and from there onto the bed, is only tested.
+- **Opening a link** puts its marks on the bed only if the bed is blank, has those marks already, or
+  you've said yes. Telling whether the bed is blank is only tested.
+- **Copy link** saves no marks, and says "Link copied" only after copying has reported success. That
+  it leaves a hint, a try, a run and a wait as they were is only tested.
 
-The claims that the page asks for a grade with the player's own marks, and asks before a link
-replaces marks, rest on Stet's experimental model of pages.
+The proofs of when the page grades a bed, saves, or uses and copies a link rest on Stet's model of
+pages, which is experimental.
 
 ### Only tested
 
