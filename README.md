@@ -12,12 +12,6 @@ It's written in Stet, whose pages are experimental. It has only been tried in Ch
     stet test           # runs the tests, of which the page's need Chromium
     stet release        # writes the site to site/dist
 
-## A question for the owner
-
-What should a link with marks do to a bed that the opener has already marked? For now the page asks,
-since a friend's own work would otherwise be gone after one reload. That costs one more press when
-you send a bed back to your own first device.
-
 ## Playing
 
 - Pick a hole, and give it a size or note that it's at least or at most some size. Limits that meet
