@@ -16,6 +16,11 @@ pub fn marks_on(tab: BrowserTab, name: Str) -> Text {
   Text(says(tab, name).cut('.').0.split_text(", ").list()[1])
 }
 
+// The marks of several holes, such as "A1 B1".
+pub fn marks_of(tab: BrowserTab, names: Str) -> List<Text> {
+  names.words().list().map(name => marks_on(tab, name))
+}
+
 // Takes steps such as "B1, At most 3, l, 2". One with a capital is clicked, and any other is a key.
 pub fn play(tab: BrowserTab, steps: Str) {
   for step in steps.split_text(", ") {

@@ -1,5 +1,5 @@
 import test_tabs { BrowserTab, css, open_tab, role, wait }
-import ./player { endings, fill, first_answer, labels, marks_on, play, status }
+import ./player { endings, fill, first_answer, labels, marks_of, marks_on, play, status }
 import ./rules/grid { spots }
 
 with test_tabs
@@ -32,10 +32,6 @@ fn link_after(bed: Str, steps: Str) -> Text {
 }
 
 fn elsewhere(sent: Str) -> BrowserTab { open_tab(sent, browser: "elsewhere") }
-
-fn marks_of(tab: BrowserTab, names: Str) -> List<Text> {
-  names.words().list().map(name => marks_on(tab, name))
-}
 
 // What's in the regions whose changes a screen reader tells of.
 fn announced(tab: BrowserTab) -> Text {
