@@ -1,6 +1,11 @@
 // Undo after Start over and "Use the link's".
-import test_tabs { open_tab, wait }
+import json
+import random
+import test_tabs { BrowserTab, open_tab, wait }
 import ./player { marks_of, marks_on, play }
+import ./progress { Progress }
+import ./rules/level { BedId }
+import ./rules/sheet { Sheet }
 
 with test_tabs
 
@@ -59,4 +64,95 @@ test "each bed remembers its own replaced marks, until another tab marks it" {
     expect tab.is_disabled("Undo") and marks_of(tab, "A1 B1") == ["unknown", "size 2"]
     tab.reload()
   }
+}
+
+fn saved_marks(tab: BrowserTab, bed: Str) -> Sheet {
+  saved = json.decode<Progress>(tab.stored(:local, "harvester-belt") else "\{}")
+  saved.sheet(BedId.parse(bed) else panic("{bed} is no bed"))
+}
+
+// `owed` has the marks that Undo has to bring back on each bed, in whichever tab it's pressed.
+test "in two tabs that wander, Undo offers each bed's replaced marks until that bed changes" {
+  set_time_limit(4m)
+  tabs = [open_tab("/?bed=earlies-3"), open_tab("/?bed=earlies-3")]
+  marks = ["l, 2, m, 3, 3", "l, 2, m, 2", "4", "m, 3", "backspace"]
+  var rng = random.new(each(1, 2)), owed = Map<Text, Sheet>(), brought_back = 0
+  for _ in 0..70 {
+    turn = rng.below(2)
+    (tab, other) = (tabs[turn], tabs[1 - turn])
+    bed = Text(tab.address().cut('=').1 else "")
+    before = saved_marks(tab, bed)
+    var is_replacing = false
+    match rng.below(8) {
+      0 | 1 => play(tab, "{["A1", "B1"][rng.below(2)]}, {marks[rng.below(marks.size)]}")
+      2 | 3 if tab.is_enabled("Start over") => {
+        tab.click("Start over")
+        is_replacing = true
+      }
+      2..=4 => {
+        tab.visit("/?bed={bed}&marks={rng.below(2) + 2}23" + "0".repeat(45))
+        is_replacing = tab.is_visible("Use the link's")
+        if is_replacing { tab.click("Use the link's") }
+      }
+      5 => {
+        next = "earlies-{3 + rng.below(2)}"
+        tab.visit("/?bed={next}")
+        expect tab.is_enabled("Undo") == owed.has(next)
+      }
+      else => {
+        tab.press("ctrl+z")
+        if owed.get(bed) is some(replaced) {
+          expect saved_marks(tab, bed) == replaced
+          brought_back += 1
+          if rng.below(2) == 0 { tab.click("Redo") }
+        }
+      }
+    }
+
+    wait(100ms)
+    if saved_marks(tab, bed) == before { continue }
+    if is_replacing { owed[bed] = before } else { _ = owed.swap_remove(bed) }
+    if other.address() == tab.address() { expect other.is_enabled("Undo") == is_replacing }
+  }
+
+  expect brought_back >= 3
+}
+
+// Plays on as another tab would while this one is frozen, and gives the marks that it left.
+fn behind_its_back(tab: BrowserTab, steps: Str) -> Sheet {
+  other = open_tab("/?bed=earlies-3", browser: "unheard")
+  other.store(:local, "harvester-belt", tab.stored(:local, "harvester-belt"))
+  other.reload()
+  play(other, steps)
+  tab.store(:local, "harvester-belt", other.stored(:local, "harvester-belt"), is_heard: false)
+  saved_marks(other, "earlies-3")
+}
+
+test "neither Undo nor Redo rubs out a mark from a tab that this one hasn't heard from" {
+  set_time_limit(3m)
+  (steps, button, theirs) = each(
+    ("Size 3", "Undo", "A1, Size 2"),
+    ("Size 3, Undo", "Redo", "A1, Size 2"),
+    ("Size 3, Start over", "Undo", "A1, Size 2"),
+    ("Size 3, Start over", "Undo", "B1, Size 2"),
+    ("Size 3, Start over, Undo", "Redo", "A1, At most 2"),
+    ("Size 3, Start over, B1, Size 1, Undo", "Undo", "A1, Size 2"),
+    ("Size 3, Start over", "Undo", "A1, Size 2, Start over"),
+  )
+  tab = open_tab("/?bed=earlies-3")
+  play(tab, steps)
+  left = behind_its_back(tab, theirs)
+  tab.click(button)
+  expect saved_marks(tab, "earlies-3") == left and tab.is_disabled("Redo")
+  expect tab.is_enabled("Undo") == theirs.ends_with("Start over")
+}
+
+test "a tab that hasn't heard of a Start over loses no marks by starting over too" {
+  set_time_limit(2m)
+  (theirs, b1) = each(("Start over", "unknown"), ("B1, Size 2", "size 2"))
+  tab = open_tab("/?bed=earlies-3")
+  play(tab, "Size 3")
+  _ = behind_its_back(tab, theirs)
+  play(tab, "Start over, Undo")
+  expect marks_of(tab, "A1 B1") == ["size 3", b1]
 }
