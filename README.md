@@ -23,6 +23,11 @@ It's written in Stet, whose pages are experimental. It has only been tried in Ch
   off. Pressing the number again or a hint's Rub it out brings them back. Pressing a limit takes off
   the number, makes that limit, and keeps the opposite one unless they contradict. Erase and Start
   over clear them.
+- Undo brings back the marks that Start over or "Use the link's" replaced, even after another bed or
+  a reload, and in any tab, until that bed's marks next change. Redoing either counts as doing it
+  again. Each bed remembers its own, and they go in no link. Other steps of Undo last for the visit.
+- Another tab's change to the open bed ends this tab's steps of Undo. Neither Undo nor Redo rubs out
+  a mark that another tab has made since.
 - On a keyboard, the arrows move and a digit numbers the hole. L or M before a digit notes at least
   or at most. H is a hint, T and C try a lane, R runs the belt, and Ctrl+Z undoes.
 - L and M wait for their digit however long it takes, and the keypad shows and says which is
@@ -86,7 +91,10 @@ trying a lane and the switch change no mark, are no step of Undo, and grade noth
 
 - Marks are in the browser's local storage, which can lose its last minute if the browser is killed.
   A save that can't be read is set aside without a word, and the player starts afresh.
-- Start over doesn't ask first. It can be undone, but only until the bed is left or reloaded.
+- Start over doesn't ask first. Once the bed's marks change again, even by a mark that's then undone
+  or by a link, what it replaced can only be had by undoing back to it in that tab, before the bed is
+  left or reloaded. The same goes for "Use the link's". A tab that's still running an earlier
+  release forgets every bed's replaced marks when it saves.
 - A link has no check digit. If it's edited into other marks that its bed could have, those open.
 - A run that's left halfway grades nothing. The marks are kept, and the belt has to be run again.
 - A hint's list may include an amount that couldn't happen, as in "it would catch 0 or 2" where only
@@ -149,6 +157,12 @@ proof says nothing of code that crashes or never ends.
   changes no marks, and no two beds share an address. Merging a change into a bed's marks takes just
   the holes that it changed. It's only tested that a save merges in that way, so that another tab's
   marks are kept, and that marks and grades are saved and come back as they were.
+- **Replaced marks.** A save that replaces a bed's marks remembers exactly those that were saved,
+  with their kept limits and how each hole was numbered. Any other change to that bed forgets them,
+  and nothing else does. The check before Undo and Redo passes no step that would change a hole that
+  another tab has marked since, and lets replaced marks come back only if the bed is as the tab shows
+  it. That the page makes that check, says which saves replace, and puts what's remembered back on
+  the bed is only tested.
 - **Links.** Any marks, on any bed, read back exactly from a link's digits, with their kept limits
   and how each hole was numbered. Digits that are cut short, or are for a bed with more or fewer
   holes, give no marks. A link is at most 150 characters longer than its bed's address. Getting the
@@ -176,7 +190,7 @@ pages, which is experimental.
 - What ends a try, and what doesn't. On all 500 beds, blank and with every hole a 1, each lane's
   potatoes settle in time, and clear of each other's figures, the marks and the tags.
 - Check labels, across beds, reloads and tabs.
-- Marks read back as they were saved, with their kept limits, and both earlier releases' still open.
+- Marks read back as they were saved, with their kept limits, and earlier releases' still open.
 - What a link's digits mean is pinned, so that links that were sent go on working. On each level, a
   hole's 1,000 possible digits are read just when some presses give those marks. A browser that
   refuses to copy is a fake one.
@@ -186,6 +200,7 @@ pages, which is experimental.
   740, each level's bed and marking keys fit one screen. No key moves with the longest words.
 - Two tabs at once, including one that hasn't heard of the other's save. If both save within a few
   milliseconds, the browser may still lose one change.
+- Undo of replaced marks, in drawn sessions of two tabs with marks, links, reloads and other beds.
 - The picture. Every bed's scene has each clue in its place. The figures that the page writes on
   the canvas are read back, with where they go, for a bed of each level, during and after a run, and
   after a try. Pixels are sampled for hole sizes, highlights, the colors of tags, the edges of a

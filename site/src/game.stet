@@ -9,7 +9,7 @@ import ./frames
 import ./picture/prize
 import ./picture/run { Run }
 import ./picture/tryout { Tryout }
-import ./progress { Progress }
+import ./progress { Progress, Version }
 import ./rules/bed { Bin, Gauge }
 import ./rules/grid { Lane, Spot }
 import ./rules/hint { Hint, next_hint }
@@ -23,6 +23,7 @@ import ./rules/sheet { Limits, Mark, Sheet }
 pub type Stage = numbering | repeating | ready | running | misgraded | graded | already_graded
 pub type Bound = at_least | at_most
 pub type Way = row | column
+type Move = change | undo | redo
 
 const first_hole = Bin.under(Spot { row: 0, column: 0 })
 
@@ -36,8 +37,12 @@ pub var id = bed_in_address() else @progress.last_bed()
 pub live setting = setter.set(@id)
 pub var sheet = @progress.sheet(@id)
 pub var selected = first_hole
-pub var history = History<Sheet>.new()
 pub var hint: Hint? = none
+
+// The marks that `sheet` took the place of. Of Undo's steps, only that one outlasts a visit.
+var replaced = @progress.replaced_marks(@id)
+pub var history = history_back_to(@replaced)
+live version = Version { sheet: @sheet, replaced: @replaced }
 
 // The limit that L or M has begun on the selected hole, until its digit comes.
 pub var waiting: Bound? = none
@@ -58,6 +63,11 @@ pub live checks = current_checks()
 
 // The marks on show are the ones that are saved.
 tested claim @sheet == @progress.sheet(@id)
+
+// Marks that are saved as replaced are always on offer.
+tested claim if @progress.replaced_marks(@id) is some(marks) {
+  @replaced == marks and @history.can_undo()
+}
 
 // What's on show is always about the bed and the marks that the player has now.
 tested claim if @run is some(run) {
@@ -131,9 +141,9 @@ fn take_linked_marks(digits: Str) {
   if @is_blank or linked == @sheet or await ask_to_replace() { put_on_bed(linked) }
 }
 
-fn put_on_bed(linked: Sheet) { change_sheet(linked) }
+fn put_on_bed(linked: Sheet) { change_sheet(linked, is_replacement: not @is_blank) }
 
-// Undo would bring the player's marks back, but only until the bed is left or reloaded.
+// Undo would bring the player's marks back, but only until the bed next changes.
 fn ask_to_replace() -> Bool {
   stop_waiting()
   await dialog.confirm(
@@ -155,13 +165,20 @@ fn open(wanted: BedId) {
 
 // Another tab may have this bed open too. Undo would then rub out its work, so the history goes.
 fn take_outside_marks() {
-  if @progress.sheet(@id) != @sheet { load_sheet() }
+  if @progress.has_moved_on(@id, @version) { load_sheet() }
 }
 
 fn load_sheet() {
   @sheet = @progress.sheet(@id)
-  @history.clear()
+  @replaced = @progress.replaced_marks(@id)
+  @history = history_back_to(@replaced)
   clear_all_but_marks()
+}
+
+fn history_back_to(earlier: Sheet?) -> History<Version> {
+  var steps = History<Version>.new()
+  if earlier is some(marks) { steps.record(Version { sheet: marks }) }
+  steps
 }
 
 task record_grade {
@@ -207,29 +224,45 @@ pub fn type_digit(size: Gauge) {
   })
 }
 
-pub fn start_over() { change_sheet(@setting.puzzle.blank_sheet()) }
+pub fn start_over() {
+  change_sheet(@setting.puzzle.blank_sheet(), is_replacement: true)
+}
 
 pub fn undo() {
-  var earlier = copy @sheet
-  if @history.undo(edit earlier) { save_marks(earlier) }
+  var earlier = copy @version
+  if @history.undo(edit earlier) { save_marks(earlier, :undo) }
 }
 
 pub fn redo() {
-  var later = copy @sheet
-  if @history.redo(edit later) { save_marks(later) }
+  var later = copy @version
+  if @history.redo(edit later) { save_marks(later, :redo) }
 }
 
-fn change_sheet(changed: Sheet) {
+fn change_sheet(changed: Sheet, is_replacement: Bool = false) {
   if changed == @sheet { return }
-  @history.record(@sheet)
-  save_marks(changed)
+  @history.record(@version)
+  save_marks(
+    Version { sheet: changed, replaced: if is_replacement { @sheet } else { none } },
+    :change,
+  )
 }
 
 // The save may be the first that this tab hears of another's marks, so the sheet is read back.
-fn save_marks(changed: Sheet) {
-  (open_id, shown) = (@id, @sheet)
-  @saved.change(it => it.keep(open_id, shown, changed))
+fn save_marks(wanted: Version, move: Move) {
+  (open_id, shown) = (@id, @version)
+  is_replacement = move != :undo and wanted.replaced is not none
+  was_behind = @saved.change(it => {
+    is_behind = it.has_moved_on(open_id, shown)
+    if move == :change or it.can_retrace(open_id, shown, wanted) {
+      it.keep(open_id, shown.sheet, wanted.sheet, is_replacement: is_replacement)
+    }
+
+    is_behind
+  })
+
+  if was_behind { return load_sheet() }
   @sheet = @progress.sheet(@id)
+  @replaced = wanted.replaced
   clear_all_but_marks()
 }
 

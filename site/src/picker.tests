@@ -60,6 +60,19 @@ test "what the second release saved still opens, with nothing beneath its number
   expect tab.is_visible("1 of 100 graded") and tab.is_visible("Number 7, graded")
 }
 
+test "what the third release saved still opens, with nothing to undo" {
+  tab = open_blank_tab()
+  tab.store(
+    :local,
+    "harvester-belt",
+    `{"marks":{"seedlings-2":"223323131313131313"},"met":{"seedlings-2":["A1"]},"kept":{"seedlings-2":{"B1":"23"}},"graded":[],"recent":["seedlings-2"]}`,
+  )
+  tab.visit("/")
+  expect top_row(tab) == ["A1, size 2", "B1, size 3", "C1, at least 2"] and tab.is_disabled("Undo")
+  play(tab, "At most 2, B1, Size 3")
+  expect top_row(tab) == ["A1, at least 2", "B1, at least 2", "C1, at least 2"]
+}
+
 test "an undo and a redo are both saved" {
   tab = open_tab("/")
   fill(tab, "..1 2.. .3.")
@@ -151,7 +164,8 @@ test "whatever the player does next, a mark that this tab hasn't heard of is kep
   with_c1 = `{"marks":{"seedlings-1":"112212131313131313"}}`
   tab.store(:local, "harvester-belt", with_c1, is_heard: false)
   tab.click(button)
-  expect top_row(tab) == ["A1, {a1}", "B1, {b1}", "C1, at most 2"] and tab.is_disabled("Undo")
+  expect top_row(tab) == ["A1, {a1}", "B1, {b1}", "C1, at most 2"]
+  expect tab.is_enabled("Undo") == (button == "Start over")
   tab.reload()
   expect top_row(tab) == ["A1, {a1}", "B1, {b1}", "C1, at most 2"]
 }

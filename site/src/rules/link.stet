@@ -15,7 +15,7 @@ pub fn query_for(id: BedId, sheet: Sheet) -> Text {
   "{plain}&marks={write_marks(sheet)}"
 }
 
-fn write_marks(sheet: Sheet) -> Text {
+pub fn write_marks(sheet: Sheet) -> Text {
   claim spells(result, sheet)
   claim every digit in result.bytes { digit.is_digit() }
 

@@ -113,6 +113,14 @@ pub spec fn Sheet.marks_on(self, spot: Spot) -> (Limits, Bool, Limits) {
   (@at(spot), @is_outright(spot), @noted(spot))
 }
 
+pub fn Sheet.differs_at(self, other: Sheet, spot: Spot) -> Bool {
+  claim result == (@marks_on(spot) != other.marks_on(spot))
+
+  @at(spot) != other.at(spot)
+    or @is_outright(spot) != other.is_outright(spot)
+    or @noted(spot) != other.noted(spot)
+}
+
 // Takes on the marks of each hole that differs between two sheets, and leaves the rest alone.
 pub fn Sheet.take_changes(edit self, before: Sheet, after: Sheet) {
   require after.widest == @widest
@@ -128,14 +136,9 @@ pub fn Sheet.take_changes(edit self, before: Sheet, after: Sheet) {
       @marks_on(other) == if is_changed { after.marks_on(other) } else { old @marks_on(other) }
     }
 
-    (limits, is_outright, noted) = (after.at(spot), after.is_outright(spot), after.noted(spot))
-    if (limits, is_outright, noted)
-        == (before.at(spot), before.is_outright(spot), before.noted(spot)) {
-      continue
-    }
-
-    @set(spot, limits)
-    if after.beneath.has(spot) { @beneath[spot] = noted }
+    if not after.differs_at(before, spot) { continue }
+    @set(spot, after.at(spot))
+    if after.beneath.has(spot) { @beneath[spot] = after.noted(spot) }
   }
 }
 
