@@ -1,5 +1,5 @@
 #!/usr/bin/env node
-// Kills Chromium's graphics process, as a driver's reset would, and expects the picture to come back.
+// Kills Chromium's graphics process, as a driver's reset would, and expects every picture back.
 import assert from "node:assert/strict";
 import { setTimeout as sleep } from "node:timers/promises";
 import { becomesTrue, withTab } from "./support/chromium.mjs";
@@ -28,4 +28,14 @@ await withTab(onGpu, async (tab) => {
   await sleep(4000);
   await expectToSurviveReset(tab, "the bed");
   await expectToSurviveReset(tab, "after a second reset, the bed");
+});
+
+// With reduced motion nothing is repainted for its own sake, so each of these is a still picture.
+await withTab([...onGpu, "--force-prefers-reduced-motion"], async (tab) => {
+  await tab.visit("/?bed=seedlings-1&marks=300200100100300200200100000");
+  for (const button of ["How to play", "Close", "Hint", "Mark it", "Run the belt"]) {
+    await tab.click(button);
+    await sleep(1000);
+    await expectToSurviveReset(tab, `after ${button}, the screen`);
+  }
 });
