@@ -10,6 +10,7 @@ It's written in Stet, whose pages are experimental. It has only been tried in Ch
     stet run --watch    # serves it at http://127.0.0.1:8080 (needs Node 22.15 or later)
     stet prove          # proves the claims
     stet test           # runs the tests, of which the page's need Chromium
+    stet test --scripts # also runs those in test/, which drive Chromium themselves
     stet release        # writes the site to site/dist
 
 ## Playing
@@ -205,6 +206,8 @@ pages, which is experimental.
   the canvas are read back, with where they go, for a bed of each level, during and after a run, and
   after a try. Pixels are sampled for hole sizes, highlights, the colors of tags, the edges of a
   crate's tag, and ink where each clue should be, but no test recognizes a figure by its shape.
+- After Chromium's graphics process is killed, the whole screen comes back as it was, with a try, a
+  hint, a finished run or the guide on show.
 - The sound. Tests hear the pitch of each note that's played, but not what reaches the speaker.
 
 ## The code

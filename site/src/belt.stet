@@ -1,4 +1,5 @@
-// The canvas, which is painted again whenever its scene, its size or its screen changes.
+// The canvas, which is painted again whenever its scene, its size or its screen changes, and when
+// the browser has wiped it by resetting its graphics.
 import browser
 import ./picture/painter
 import ./picture/scene { Scene }
@@ -7,6 +8,7 @@ pub view Belt(scene: Scene, description: Str) {
   var canvas: HTMLCanvasElement? = none
   var width = 0
   var pixel_ratio = 0.0
+  var resets = 0
 
   // A browser only tells of a change from one given resolution, so this asks afresh each time.
   task follow_screen {
@@ -17,7 +19,7 @@ pub view Belt(scene: Scene, description: Str) {
   }
 
   task repaint {
-    restart on scene, @canvas, @width, @pixel_ratio
+    restart on scene, @canvas, @width, @pixel_ratio, @resets
 
     if @canvas is some(element) { painter.paint(element, scene) }
   }
@@ -28,6 +30,7 @@ pub view Belt(scene: Scene, description: Str) {
     on.mount={
       @canvas = element
       ResizeObserver(_ => @width = element.client_width).observe(element)
+      element.on_contextrestored(_ => @resets += 1)
     }
   ></canvas>
 }
