@@ -1,6 +1,6 @@
 import random
 import test_tabs { BrowserTab, css, open_tab, wait }
-import ./player { fill, first_answer, hole, marks_on, play }
+import ./player { endings, fill, first_answer, hole, marks_on, play }
 import ./rules/samples { spot }
 import ./rules/sheet { Sheet }
 import ./words
@@ -171,4 +171,14 @@ test "a wait moves no key, even in a narrow window" {
   tab.press("l")
   expect tab.bounding_boxes(css(".keypad button")) == keys
   expect not tab.overflows_horizontally(css("html"))
+}
+
+test "L, M and H work with Shift held, and Ctrl+C is left to the browser" {
+  tab = open_tab("/?bed=earlies-3")
+  play(tab, "shift+l, 2")
+  expect marks_on(tab, "A1") == "at least 2"
+  play(tab, "shift+m, 3")
+  expect marks_on(tab, "A1") == "from 2 to 3"
+  play(tab, "shift+h, ctrl+c")
+  expect tab.is_visible("Mark it") and endings(tab) == ""
 }
