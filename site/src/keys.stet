@@ -52,8 +52,16 @@ fn marking_commands() -> List<Command<Action>> {
   digits + [Command { id: Action.cancel, label: "End the wait or the try", keys: "escape" }]
 }
 
+fn action_for(
+  edit hearing: shortcuts.Listener,
+  event: KeyEvent,
+  offered: [Command<Action>],
+) -> Action? {
+  hearing.press(event, offered)
+}
+
 pub fn press(event: KeyEvent) {
-  chosen = @listener.press(event, @commands) else return
+  chosen = action_for(edit @listener, event, @commands) else return
   match chosen {
     // A key that's held down would make its mark and rub it out by turns.
     :digit(size) => if not event.repeat { game.type_digit(size) }

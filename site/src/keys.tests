@@ -1,5 +1,6 @@
 import random
 import test_tabs { BrowserTab, css, open_tab, wait }
+import unicode
 import ./player { endings, fill, first_answer, hole, marks_on, play }
 import ./rules/samples { spot }
 import ./rules/sheet { Sheet }
@@ -181,4 +182,49 @@ test "L, M and H work with Shift held, and Ctrl+C is left to the browser" {
   expect marks_on(tab, "A1") == "from 2 to 3"
   play(tab, "shift+h, ctrl+c")
   expect tab.is_visible("Mark it") and endings(tab) == ""
+}
+
+// What each layout types on the keys where a US keyboard has its letters, and which of those stand
+// for L, M, H, T, C and R.
+table Keyboard | typed: Str                   | letters: Str {
+  us           | "qwertyuiopasdfghjklzxcvbnm" | "lmhtcr"
+  french       | "azertyuiopqsdfghjklwxcvbn," | "lmhtcr"
+  bepo         | "bépoè^vdljauie,ctsràyx.k'q" | "lmhtcr"
+  dvorak       | "',.pyfgcrlaoeuidhtn;qjkxbm" | "lmhtcr"
+  turkish      | "fgğıodrnhpuieaütkmljövcçzs" | "lmhtcr"
+  russian      | "йцукенгшщзфывапролдячсмить" | "дьреск"
+  greek        | ";ςερτυθιοπασδφγηξκλζχψωβνμ" | "λμητψρ"
+  georgian     | "ქწერტყუიოპასდფგჰჯკლზხცვბნმ" | "ლმჰტცრ"
+  thai         | "ๆไำพะัีรนยฟหกดเ้่าสผปแอิืท"       | "สท้ะแพ"
+}
+
+const letter_actions: List<Action> = [
+  :limit(:at_least), :limit(:at_most), :hint, :try_lane(:row), :try_lane(:column), :run,
+]
+
+fn heard(event: KeyEvent) -> Action? {
+  var fresh = shortcuts.Listener()
+  action_for(edit fresh, event, tool_commands + other_commands)
+}
+
+test "on any layout, in either case, a letter does its own job and no other key does one" {
+  keyboard = each(Keyboard.all)
+  (shift, is_capital) = (each(false, true), each(false, true))
+  places = Keyboard.us.typed.upper_ascii()
+  for i, typed in keyboard.typed.chars.list() {
+    key = if is_capital { unicode.upper("{typed}") } else { "{typed}" }
+    event = KeyEvent { key, code: "Key{places[i..i + 1]}", shift }
+    expect heard(event) == keyboard.letters.chars.list().find(typed).map(at => letter_actions[at])
+
+    // With any of these held, the key is the browser's, or else Undo or Redo.
+    expect heard(KeyEvent { ..event, alt: true }) is none
+    for held in [KeyEvent { ..event, ctrl: true }, KeyEvent { ..event, meta: true }] {
+      expect heard(held) is none or heard(held) == if shift { Action.redo } else { Action.undo }
+    }
+  }
+}
+
+test "a key that types no letter goes by what it types, wherever it is" {
+  key = each("", "Dead", "Process", "Unidentified", "/", "µ", "٣", "ArrowUp", "Backspace")
+  expect heard(KeyEvent { key, code: "KeyM", shift: true }) is none
 }
