@@ -31,6 +31,9 @@ It's written in Stet, whose pages are experimental. It has only been tried in Ch
   a mark that another tab has made since.
 - On a keyboard, the arrows move and a digit numbers the hole. L or M before a digit notes at least
   or at most. H is a hint, T and C try a lane, R runs the belt, and Ctrl+Z undoes.
+- Those letters work with or without Shift. A key that types a letter outside the Latin alphabet,
+  or a vowel or tone sign as in Hindi or Thai, counts as the letter in its place on a US keyboard.
+  Any other key goes by what it types, even an accented one such as è.
 - L and M wait for their digit however long it takes, and the keypad shows and says which is
   waiting. The other letter switches the limit. The wait ends with nothing noted on Escape, an
   arrow, picking any hole or crate, any other change of marks, a hint, a run, a try, a dialog or
@@ -197,6 +200,7 @@ pages, which is experimental.
   refuses to copy is a fake one.
 - Kept limits change no hint, no label's check, and nothing that's drawn or read out.
 - What a digit does after L or M, with drawn keys and pauses, and with each thing that ends the wait.
+- Each letter key of nine keyboard layouts, in either case, with Shift, Ctrl, Alt or none.
 - The keypad, the keys, the focus, double clicks, undo, and the layout from 280 pixels up. At 360 by
   740, each level's bed and marking keys fit one screen. No key moves with the longest words.
 - Two tabs at once, including one that hasn't heard of the other's save. If both save within a few

@@ -1,4 +1,5 @@
 // The keyboard's shortcuts.
+import unicode
 import widgets/shortcuts { Command }
 import ./board
 import ./game { Bound, Way }
@@ -52,16 +53,27 @@ fn marking_commands() -> List<Command<Action>> {
   digits + [Command { id: Action.cancel, label: "End the wait or the try", keys: "escape" }]
 }
 
-fn action_for(
-  edit hearing: shortcuts.Listener,
-  event: KeyEvent,
-  offered: [Command<Action>],
-) -> Action? {
-  hearing.press(event, offered)
+// A letter counts the same with or without Shift, and one from another alphabet counts as the
+// letter in its place on a US keyboard.
+fn with_plain_letter(event: KeyEvent) -> KeyEvent {
+  if event.ctrl or event.meta or event.alt { return event }
+  is_foreign = event.key.chars.list().any(is_of_another_alphabet)
+  key = if is_foreign { event.code.strip_prefix("Key") else "" } else { event.key }
+  if key.bytes is ['A'..='Z' | 'a'..='z'] {
+    KeyEvent { ..event, key: key.lower_ascii(), shift: false }
+  } else {
+    event
+  }
+}
+
+// Thai and Hindi write some of their letters as marks on another.
+fn is_of_another_alphabet(typed: Char) -> Bool {
+  (unicode.is_letter(typed) or unicode.mark_category(typed) is not none)
+    and unicode.script(typed) is not :latin | :common | :inherited
 }
 
 pub fn press(event: KeyEvent) {
-  chosen = action_for(edit @listener, event, @commands) else return
+  chosen = @listener.press(with_plain_letter(event), @commands) else return
   match chosen {
     // A key that's held down would make its mark and rub it out by turns.
     :digit(size) => if not event.repeat { game.type_digit(size) }

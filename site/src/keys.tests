@@ -204,7 +204,7 @@ const letter_actions: List<Action> = [
 
 fn heard(event: KeyEvent) -> Action? {
   var fresh = shortcuts.Listener()
-  action_for(edit fresh, event, tool_commands + other_commands)
+  fresh.press(with_plain_letter(event), tool_commands + other_commands)
 }
 
 test "on any layout, in either case, a letter does its own job and no other key does one" {
