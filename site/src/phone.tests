@@ -1,6 +1,7 @@
 // On a touch screen, the bed and what's said about it are on screen together.
-import test_tabs { BrowserTab, css, open_blank_tab, wait }
+import test_tabs { BrowserTab, css, open_blank_tab, open_tab, wait }
 import ./player { endings, fill, hole, status }
+import ./rules/level { Level }
 
 with test_tabs
 
@@ -11,6 +12,16 @@ const phones = [
   Screen { width: 390, height: 844 },
   Screen { width: 740, height: 360 },
   Screen { width: 844, height: 340 },
+]
+
+// Phones with their browser's bars on show, one that's wide enough for a desktop's layout, and a
+// tablet.
+const other_screens = [
+  Screen { width: 320, height: 568 },
+  Screen { width: 390, height: 664 },
+  Screen { width: 667, height: 320 },
+  Screen { width: 932, height: 380 },
+  Screen { width: 768, height: 1024 },
 ]
 
 const hint_words = ".hint, .actions > :first-child"
@@ -80,4 +91,83 @@ test "the whole bed is on screen during a run, and then with the verdict and its
   wait(30s)
   expect tab.texts(css(".standing h2, .actions > *")).join(", ") == verdict
   expect shows_bed_with(tab, screen, verdict_words)
+}
+
+// The next hint here is the longest that following the hints gives on any bed.
+const wordiest =
+  "wonky-70&marks=400600500100300023400600000500600000000000000100500000000000023000000000000"
+
+// Taps a button just as it comes on screen at the bottom, or else as it's about to leave the top.
+fn tap_at_edge(tab: BrowserTab, screen: Screen, name: Str, is_top: Bool) {
+  (bed, button) = (tab.bounding_box(css(".board")), tab.bounding_box(name))
+  is_below_bed = screen.width < screen.height
+  wanted = if not is_top {
+    F64(screen.height) - button.height
+  } else if is_below_bed {
+    bed.height
+  } else {
+    0.0
+  }
+
+  tab.scroll_by(css("html"), 0.0, button.y - wanted)
+  tab.tap(name)
+}
+
+test "on any touch screen, however it's scrolled, each button shows its words with the bed" {
+  set_time_limit(4m)
+  screen = each(phones.list() + other_screens.list())
+  tab = open_on(screen, "prize-7")
+  for is_top in [false, true] {
+    tab.visit("/?bed={wordiest}")
+    if tab.is_visible("Use the link's") { tab.tap("Use the link's") }
+    for (button, words) in [
+      ("Hint", hint_words),
+      ("Try row", try_words),
+      ("Try column", try_words),
+    ] {
+      tap_at_edge(tab, screen, button, is_top)
+      expect shows_bed_with(tab, screen, words)
+    }
+
+    tab.visit("/?bed=seedlings-1&marks=100200300200300100300100200")
+    for (button, words) in [
+      ("Run the belt", verdict_words),
+      ("Skip to the end", verdict_words),
+      ("Watch again", verdict_words),
+      ("Hint", hint_words),
+    ] {
+      tap_at_edge(tab, screen, button, is_top)
+      expect shows_bed_with(tab, screen, words)
+      if button == "Watch again" { wait(15s) }
+      expect shows_bed_with(tab, screen, words) and not tab.overflows_horizontally(css("html"))
+    }
+  }
+}
+
+test "a phone's keys keep their size, and upright they fit one screen with a full-size bed" {
+  set_time_limit(3m)
+  screen = each(phones)
+  tab = open_on(screen, "prize-7")
+  for level in Level.all {
+    tab.visit("/?bed={level.name}-1")
+    (bed, keys) = (tab.bounding_box(css(".board")), tab.bounding_boxes(css(".keys button")))
+    card = F64(min(screen.width - 16, 560))
+    expect keys.all(
+      key => key.height >= 44.0 and key.width >= (card - 89.0) / F64(level.widest) - 5.0
+    )
+    if screen.width > screen.height { continue }
+    expect bed.width == if level == :seedlings and screen.width == 360 { 304.0 } else { card }
+    expect keys.all(key => key.y + key.height - bed.y <= F64(screen.height))
+  }
+}
+
+test "with a mouse, a hint doesn't scroll the page, and the bed scrolls away with it" {
+  tab = open_tab("/?bed=prize-7")
+  (width, height) = each((1280, 600), (800, 500), (400, 800))
+  tab.resize(width, height)
+  bed = tab.bounding_box(css(".board"))
+  tab.press("h")
+  expect tab.is_visible("Mark it") and tab.bounding_box(css(".board")) == bed
+  tab.scroll_by(css("html"), 0.0, 200.0)
+  expect tab.bounding_box(css(".board")).y == bed.y - 200.0
 }
