@@ -48,6 +48,15 @@ It's written in Stet, whose pages are experimental. It has only been tried in Ch
 - There are five levels of 100 beds, from 3×3 to 6×6. A bed's address, such as `?bed=wonky-12`,
   gives everyone the same puzzle. Marks and graded beds are kept in the browser.
 
+## On a touch screen
+
+- After a tap on Hint, a Try button or the run's button, the page scrolls as little as it takes to
+  show the whole bed together with the words for it, and their buttons.
+- Upright, the bed stays at the top of the screen, and the cards scroll beneath it.
+- Sideways, the bed fits the screen's height, with the hint, the verdict and a try's words beside it.
+  The keypad is below them, since its keys would have to be narrower to go beside the bed. On a
+  screen that's over 880 pixels wide, the bed stays in view beside the cards.
+
 ## Following the potatoes
 
 All of this goes by the marks on show. A hole may be any size that its own number or limits allow,
@@ -99,6 +108,9 @@ trying a lane and the switch change no mark, are no step of Undo, and grade noth
   or by a link, what it replaced can only be had by undoing back to it in that tab, before the bed is
   left or reloaded. The same goes for "Use the link's". A tab that's still running an earlier
   release forgets every bed's replaced marks when it saves.
+- An upright screen that's under 1.6 times as high as it's wide, and under 832 pixels high, has no
+  room to keep the bed in view. There a tap shows a hint's words, or the bed for a try or a run.
+- On a phone, a notice such as "Link copied" lies over the bottom of the screen until it goes.
 - A link has no check digit. If it's edited into other marks that its bed could have, those open.
 - A run that's left halfway grades nothing. The marks are kept, and the belt has to be run again.
 - A hint's list may include an amount that couldn't happen, as in "it would catch 0 or 2" where only
@@ -203,6 +215,8 @@ pages, which is experimental.
 - Each letter key of nine keyboard layouts, in either case, with Shift, Ctrl, Alt or none.
 - The keypad, the keys, the focus, double clicks, undo, and the layout from 280 pixels up. At 360 by
   740, each level's bed and marking keys fit one screen. No key moves with the longest words.
+- The bed is on screen with a hint, a try or a verdict, on emulated touch screens of nine sizes,
+  including 360 by 740, 390 by 844, 740 by 360 and 844 by 340. No real phone has been tried.
 - Two tabs at once, including one that hasn't heard of the other's save. If both save within a few
   milliseconds, the browser may still lose one change.
 - Undo of replaced marks, in drawn sessions of two tabs with marks, links, reloads and other beds.

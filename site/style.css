@@ -137,3 +137,33 @@ button { touch-action: manipulation; }
   .facts, .report { min-height: 5lh; }
   .fate { height: 2.75rem; align-content: start; text-align: center; white-space: normal; }
 }
+
+/* On a touch screen, the whole bed can be seen along with a hint, a try's words or a verdict. */
+@media (pointer: coarse) {
+  .board, .standing, #endings { scroll-margin: 0.5rem; }
+  /* A run leaves room for its verdict, so that the buttons stay on screen when it ends. */
+  :is(.stage-running, .stage-misgraded, .stage-graded) [role="status"] { min-height: 8rem; }
+}
+
+/* Where the panel is beside the bed, it scrolls past it. */
+@media (pointer: coarse) and (width > 55rem) {
+  .board { position: sticky; top: 0.5rem; max-width: calc(100svh - 1rem); }
+}
+
+/* Upright, it scrolls beneath the bed, so long as that leaves room to use it. */
+@media (pointer: coarse) and (max-width: 55rem) and (max-aspect-ratio: 5/8),
+  (pointer: coarse) and (max-width: 55rem) and (min-height: 52rem) and (orientation: portrait) {
+  .board { position: sticky; top: 0; z-index: 1; scroll-margin: 0; background: var(--straw); box-shadow: 0 0 0 100vw var(--straw); clip-path: inset(0 -100vw -0.25rem); }
+  .panel *, #endings { scroll-margin-block-start: min(100vw - 0.5rem, 35.5rem); }
+}
+
+/* Sideways, the words go beside the bed, and the keypad below them both keeps its width. */
+@media (pointer: coarse) and (max-width: 55rem) and (orientation: landscape) {
+  .page { max-width: none; }
+  main { position: relative; grid-template-columns: min(100svh - 1rem, 100vw - 18rem) minmax(0, 1fr); grid-template-rows: auto minmax(4.75rem, 1fr); }
+  .board, .intro + main .board { grid-row: 1 / 3; width: 100%; }
+  .panel { display: contents; }
+  .panel > * { grid-column: 1 / -1; }
+  .standing { grid-area: 1 / 2; }
+  #endings:not(:empty) { position: absolute; grid-area: 2 / 2 / 3 / 3; inset: 0 0 auto; padding: 0.6rem 0.75rem; border: 1px solid var(--edge); border-radius: var(--radius); background: var(--paper); }
+}

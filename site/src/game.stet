@@ -292,6 +292,13 @@ pub fn hint_or_follow() {
   select(:under(found.spot()))
   end_try()
   @hint = found
+  scroll_on_touch_screen(["board", "standing"])
+}
+
+// Shows each element in turn, so the last one wins on a screen that has no room for them all.
+fn scroll_on_touch_screen(elements: [Str]) {
+  if not Window.matches_media("(pointer: coarse)") { return }
+  for element in elements { Window.scroll_into_view(element) }
 }
 
 // The marks once Mark it or Rub it out has acted on a hint.
@@ -329,12 +336,14 @@ pub fn run_or_skip() {
   if @run is some(run) and @stage == :running {
     stop_waiting()
     @run_seconds = run.duration()
+    scroll_on_touch_screen(["board", "standing"])
   } else if @stage != :repeating and @sheet.finished_bed() is some(bed) {
     cancel()
     chimes.wake()
     play(Run(@setting.puzzle, bed))
+    scroll_on_touch_screen(["standing"])
 
-    // On a phone, the button can be a long way below the bed.
+    // In a small window, the button can be a long way below the bed.
     Window.scroll_into_view("board")
   }
 }
@@ -368,6 +377,7 @@ pub fn try_lane(way: Way) {
   lane = lane_to_try(way) else return
   stop_waiting()
   play_try(Tryout.of(@setting.puzzle.crop, @sheet, lane))
+  scroll_on_touch_screen(["endings"])
   Window.scroll_into_view("board")
 }
 

@@ -71,7 +71,7 @@ view Tries() {
     <TryButton way={:row} shortcut="T"/>
     <TryButton way={:column} shortcut="C"/>
     <div class="report">
-      <p role="status">
+      <p id="endings" role="status">
         if game.tried is some(tried) { {words.endings(tried)} }
       </p>
       if game.run is not none {

@@ -87,7 +87,7 @@ test "the whole bed is on screen during a run, and then with the verdict and its
   tab = open_on(screen, bed)
   fill(tab, rows)
   tab.tap("Run the belt")
-  expect status(tab).starts_with("Here they come") and shows_bed_with(tab, screen, ".standing h2")
+  expect status(tab).starts_with("Here they come") and shows_bed_with(tab, screen, verdict_words)
   wait(30s)
   expect tab.texts(css(".standing h2, .actions > *")).join(", ") == verdict
   expect shows_bed_with(tab, screen, verdict_words)

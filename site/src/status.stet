@@ -4,7 +4,7 @@ import ./game
 import ./words
 
 pub view Status() {
-  <section class="card standing stage-{game.stage.name}" aria-label="Progress">
+  <section id="standing" class="card standing stage-{game.stage.name}" aria-label="Progress">
     <div role="status">
       if game.hint is some(hint) {
         <p class="hint">{words.hint(game.setting.puzzle, game.sheet, hint)}</p>
