@@ -110,7 +110,8 @@ trying a lane and the switch change no mark, are no step of Undo, and grade noth
   release forgets every bed's replaced marks when it saves.
 - An upright screen that's under 1.6 times as high as it's wide, and under 832 pixels high, has no
   room to keep the bed in view. There a tap shows a hint's words, or the bed for a try or a run.
-- On a phone, a notice such as "Link copied" lies over the bottom of the screen until it goes.
+- On a phone, a tap's scroll leaves room for one notice, such as "Link copied". More can cover
+  the words.
 - A link has no check digit. If it's edited into other marks that its bed could have, those open.
 - A run that's left halfway grades nothing. The marks are kept, and the belt has to be run again.
 - A hint's list may include an amount that couldn't happen, as in "it would catch 0 or 2" where only
@@ -237,6 +238,9 @@ pages, which is experimental.
 | game.stet, progress.stet | The state of play, and what's saved |
 | words.stet | The sentences for hints, labels, tries and screen readers |
 | The rest | The views, the keys, the sound and Copy link (sharing.stet) |
+
+The scripts in test/ do what a page test can't: reset the browser's graphics, and type on other
+keyboard layouts.
 
 It uses Stet's look, icons, dialog, toasts, tooltips, shortcuts and undo. It leaves out tabs,
 because the levels are links that each have an address, and list_keys, which moves along one axis

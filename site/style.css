@@ -155,6 +155,7 @@ button { touch-action: manipulation; }
   (pointer: coarse) and (max-width: 55rem) and (min-height: 52rem) and (orientation: portrait) {
   .board { position: sticky; top: 0; z-index: 1; scroll-margin: 0; background: var(--straw); box-shadow: 0 0 0 100vw var(--straw); clip-path: inset(0 -100vw -0.25rem); }
   .panel *, #endings { scroll-margin-block-start: min(100vw - 0.5rem, 35.5rem); }
+  .page:has(.toast) :is(.standing, #endings) { scroll-margin-block-end: 6rem; }
 }
 
 /* Sideways, the words go beside the bed, and the keypad below them both keeps its width. */

@@ -47,7 +47,8 @@ fn shows_bed_with(tab: BrowserTab, screen: Screen, words: Str) -> Bool {
       and box.y + box.height < F64(screen.height + 1)
   })
 
-  others = tab.bounding_boxes(css(".board, .standing:not(:has({words})), .keypad button, .tools"))
+  others =
+    tab.bounding_boxes(css(".board, .standing:not(:has({words})), .keypad button, .tools, .toast"))
   is_within and said.all(box => not others.any(other => other.overlaps(box)))
 }
 
@@ -141,6 +142,16 @@ test "on any touch screen, however it's scrolled, each button shows its words wi
       if button == "Watch again" { wait(15s) }
       expect shows_bed_with(tab, screen, words) and not tab.overflows_horizontally(css("html"))
     }
+  }
+}
+
+test "a notice that's on show covers neither a hint nor a try's words" {
+  set_time_limit(2m)
+  screen = each(phones)
+  tab = open_on(screen, "prize-7&marks=1")
+  for (key, words) in [("t", try_words), ("h", hint_words)] {
+    tab.press(key)
+    expect tab.is_visible(css(".toast")) and shows_bed_with(tab, screen, words)
   }
 }
 
