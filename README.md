@@ -44,7 +44,7 @@ It's written in Stet, whose pages are experimental. It has only been tried in Ch
 - The belt runs once every hole is numbered with no repeats. It runs over *your* holes, so a wrong
   answer shows which bins came out wrong.
 - A graded bed that has its answer on it, and no run on show, says "Already graded", and offers
-  Watch again and Next bed.
+  Watch again and Next bed. Once all 100 beds of a level are graded, there's no Next bed.
 - There are five levels of 100 beds, from 3×3 to 6×6. A bed's address, such as `?bed=wonky-12`,
   gives everyone the same puzzle. Marks and graded beds are kept in the browser.
 
@@ -98,7 +98,8 @@ trying a lane and the switch change no mark, are no step of Undo, and grade noth
 - If the bed already has other marks in that browser, the page asks first. Keep mine, Escape and
   leaving the page all leave them as they were. A yes replaces them all, and keeps the bed's grade.
 - If a link's marks are cut short, or make no sense for its bed, none is used. The bed opens as its
-  plain address would, and the page says that they couldn't be read, until that's dismissed.
+  plain address would, and the page says that they couldn't be read. That warning follows the
+  player to other beds until it's dismissed.
 
 ## Limits
 
@@ -113,6 +114,9 @@ trying a lane and the switch change no mark, are no step of Undo, and grade noth
 - On a phone, a tap's scroll leaves room for one notice, such as "Link copied". More can cover
   the words.
 - A link has no check digit. If it's edited into other marks that its bed could have, those open.
+  One that's cut before the end of the word `marks` opens its bed without a warning.
+- On a 360 by 740 touch screen, the bed and all of its marking keys fit together only after a short
+  scroll.
 - A run that's left halfway grades nothing. The marks are kept, and the belt has to be run again.
 - A hint's list may include an amount that couldn't happen, as in "it would catch 0 or 2" where only
   0 is possible. The hint is true all the same.
