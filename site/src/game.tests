@@ -1,4 +1,4 @@
-import test_tabs { BrowserTab, open_blank_tab, open_tab, wait }
+import test_tabs { BrowserTab, css, open_blank_tab, open_tab, wait }
 import ./picture/scene { Focus }
 import ./player { marks_on, play, status }
 import ./rules/grid { spots }
@@ -143,4 +143,22 @@ test "a link that's opened behind another tab still says that its marks couldn't
   wait(1m)
   tab.show()
   expect tab.is_visible(unread)
+}
+
+test "the warning about a link's marks follows the player to other beds until it's dismissed"
+    with test_tabs {
+  tab = open_tab("/?bed=earlies-3&marks=32")
+  play(tab, "Prize")
+  wait(1m)
+  expect tab.address() == "/?bed=prize-1" and tab.is_visible(unread)
+  tab.click(css(".toast button"))
+  wait(1s)
+  expect not tab.is_visible(unread)
+}
+
+test "a link that's cut before the end of the word marks opens its bed without a warning"
+    with test_tabs {
+  tab = opened_over_own_marks("/?bed=earlies-3&mark")
+  expect top_row(tab) == own_row and tab.address() == "/?bed=earlies-3&mark"
+  expect not tab.is_visible(unread) and not tab.is_visible(question)
 }

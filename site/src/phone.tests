@@ -1,5 +1,5 @@
 // On a touch screen, the bed and what's said about it are on screen together.
-import test_tabs { BrowserTab, css, open_blank_tab, open_tab, wait }
+import test_tabs { BoundingBox, BrowserTab, css, open_blank_tab, open_tab, wait }
 import ./player { endings, fill, hole, status }
 import ./rules/level { Level }
 
@@ -37,16 +37,17 @@ fn open_on(screen: Screen, bed: Str) -> BrowserTab {
   tab
 }
 
+fn Screen.holds(self, box: BoundingBox) -> Bool {
+  box.x > -1.0
+    and box.x + box.width < F64(@width + 1)
+    and box.y > -1.0
+    and box.y + box.height < F64(@height + 1)
+}
+
 // Whether the whole bed and these words are within the screen, with nothing over either of them.
 fn shows_bed_with(tab: BrowserTab, screen: Screen, words: Str) -> Bool {
   (bed, said) = (tab.bounding_box(css(".board")), tab.bounding_boxes(css(words)))
-  is_within = (said + [bed]).all(box => {
-    box.x > -1.0
-      and box.x + box.width < F64(screen.width + 1)
-      and box.y > -1.0
-      and box.y + box.height < F64(screen.height + 1)
-  })
-
+  is_within = (said + [bed]).all(box => screen.holds(box))
   others =
     tab.bounding_boxes(css(".board, .standing:not(:has({words})), .keypad button, .tools, .toast"))
   is_within and said.all(box => not others.any(other => other.overlaps(box)))
@@ -143,6 +144,26 @@ test "on any touch screen, however it's scrolled, each button shows its words wi
       expect shows_bed_with(tab, screen, words) and not tab.overflows_horizontally(css("html"))
     }
   }
+}
+
+test "with no room for both, a tap on Hint shows its words, and one on Try row shows the bed" {
+  squat = Screen { width: 500, height: 640 }
+  tab = open_on(squat, "prize-7")
+  tab.tap("Hint")
+  expect tab.is_visible("Mark it")
+  expect tab.bounding_boxes(css(hint_words)).count(box => squat.holds(box)) == 2
+  tab.tap("Try row")
+  expect squat.holds(tab.bounding_box(css(".board")))
+}
+
+test "at 360 by 740, the bed and all of its marking keys fit together only after a short scroll" {
+  set_time_limit(2m)
+  screen = phones[0]
+  tab = open_on(screen, each("seedlings-1", "prize-7"))
+  marking = css(".board, .keys button")
+  expect not tab.bounding_boxes(marking).all(box => screen.holds(box))
+  tab.scroll_by(css("html"), 0.0, 50.0)
+  expect tab.bounding_boxes(marking).all(box => screen.holds(box))
 }
 
 test "a notice that's on show covers neither a hint nor a try's words" {

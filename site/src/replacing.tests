@@ -1,8 +1,8 @@
 // Undo after Start over and "Use the link's".
 import json
 import random
-import test_tabs { BrowserTab, open_tab, wait }
-import ./player { marks_of, marks_on, play }
+import test_tabs { BrowserTab, css, open_blank_tab, open_tab, wait }
+import ./player { fill, first_answer, marks_of, marks_on, play, status }
 import ./progress { Progress }
 import ./rules/level { BedId }
 import ./rules/sheet { Sheet }
@@ -155,4 +155,80 @@ test "a tab that hasn't heard of a Start over loses no marks by starting over to
   _ = behind_its_back(tab, theirs)
   play(tab, "Start over, Undo")
   expect marks_of(tab, "A1 B1") == ["size 3", b1]
+}
+
+// The save once the link has replaced a 1 on A1 and a 4 on B1.
+const save_after_link = `{"marks":{"earlies-3":"33221314141414141414141414141414"},"met":{"earlies-3":["B1"]},"kept":{"earlies-3":{"A1":"23"}},"replaced":{"earlies-3":"100400000000000000000000000000000000000000000000"},"graded":[],"recent":["earlies-3"]}`
+
+fn opened_with(save: Str) -> BrowserTab {
+  tab = open_blank_tab()
+  tab.store(:local, "harvester-belt", save)
+  tab.visit("/")
+  tab
+}
+
+test "a link's marks and those that it replaced are saved as exactly this text" {
+  tab = open_tab("/?bed=earlies-3")
+  play(tab, "Size 1, B1, Size 4")
+  tab.visit(linked)
+  tab.click("Use the link's")
+  expect tab.stored(:local, "harvester-belt") == save_after_link
+}
+
+test "replaced marks come back from a save with their kept limits" {
+  tab = opened_with(save_after_link.replace("100400", "420040"))
+  expect marks_of(tab, "A1 B1 C1") == ["size 3", "size 2", "at most 3"]
+  play(tab, "Undo")
+  expect marks_of(tab, "A1 B1 C1") == ["size 4", "size 4", "unknown"]
+  play(tab, "A1, Size 4")
+  expect marks_on(tab, "A1") == "at least 2"
+}
+
+test "replaced marks that are a digit short aren't offered, and the bed's own still open" {
+  tab = opened_with(save_after_link.replace("100400", "42004"))
+  expect marks_of(tab, "A1 B1 C1") == ["size 3", "size 2", "at most 3"] and tab.is_disabled("Undo")
+}
+
+test "a save that's cut short opens a blank first bed without a notice, and is saved over" {
+  tab = opened_with(save_after_link[..save_after_link.size - 1])
+  expect tab.address() == "/?bed=seedlings-1" and status(tab).starts_with("9 holes to number")
+  expect tab.is_disabled("Start over") and tab.count(css(".toast, [role=alert]:not(:empty)")) == 0
+  play(tab, "Size 3")
+  tab.reload()
+  expect marks_on(tab, "A1") == "size 3"
+}
+
+test "after a later mark, replaced marks can be undone back to only until a reload" {
+  tab = open_tab("/?bed=earlies-3")
+  play(tab, "Size 3, Start over, B1, Size 1, Undo, Undo")
+  expect marks_of(tab, "A1 B1") == ["size 3", "unknown"]
+  play(tab, "Start over, B1, Size 1, Undo")
+  tab.reload()
+  expect tab.is_disabled("Start over") and tab.is_disabled("Undo")
+}
+
+test "a link that opens on a blank bed asks nothing, and forgets what Start over replaced" {
+  tab = open_tab("/?bed=earlies-3")
+  play(tab, "Size 3, Start over")
+  tab.visit("/?bed=earlies-3&marks=000200" + "0".repeat(42))
+  expect not tab.is_visible("Use the link's") and marks_of(tab, "A1 B1") == ["unknown", "size 2"]
+  tab.reload()
+  expect marks_on(tab, "B1") == "size 2" and tab.is_disabled("Undo")
+}
+
+test "a link that replaces a graded bed's answer keeps its grade, and Undo brings the answer back" {
+  set_time_limit(2m)
+  tab = open_tab("/")
+  tab.set_frame_rate(5)
+  fill(tab, first_answer)
+  play(tab, "r, r")
+  tab.visit("/?bed=seedlings-1&marks=100" + "0".repeat(24))
+  tab.click("Use the link's")
+  tab.reload()
+  expect status(tab).starts_with("8 holes to number")
+  play(tab, "Bed 1")
+  expect tab.is_visible("1 of 100 graded")
+  play(tab, "Close, Undo")
+  expect tab.texts(css(".standing h2, .actions > *"))
+    == ["Already graded", "Watch again", "Next bed"]
 }

@@ -126,6 +126,21 @@ test "however its answer comes back on show, a graded bed offers what it did aft
   expect offer(tab) == "Graded!, Watch again, Next bed"
 }
 
+test "once all of a level's beds are graded, there's no Next bed" {
+  others = List.filled_by(99, i => "\"seedlings-{i + 2}\"")
+  tab = open_blank_tab()
+  tab.store(:local, "harvester-belt", `{"graded":[` + others.join(",") + "]}")
+  tab.set_frame_rate(5)
+  tab.visit("/")
+  fill(tab, first_answer)
+  play(tab, "r, r")
+  expect offer(tab) == "Graded!, Watch again"
+  tab.reload()
+  expect offer(tab) == "Already graded, Watch again"
+  play(tab, "Bed 1")
+  expect tab.is_visible("100 of 100 graded")
+}
+
 test "a bed that's graded in one tab says so in another" {
   other = open_tab("/")
   play(filled(first_answer), "r, r")
