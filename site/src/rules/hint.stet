@@ -89,3 +89,34 @@ fn effort(sheet: Sheet, step: Step) -> Int {
 
   thought + if is_numbered { 0 } else { 3 }
 }
+
+// The marks once Mark it or Rub it out has acted on a hint.
+pub fn follow(shown: Hint, marks: Sheet) -> Sheet {
+  require not (shown is :step(step) and step.limits.high > marks.widest)
+  claim every other: Spot {
+    other == shown.spot() or result.marks_on(other) == marks.marks_on(other)
+  }
+
+  // Mark it gives the hole just what the hint concluded, and a number keeps the hole's limits.
+  claim if shown is :step(step) { result.at(step.spot) == step.limits }
+  claim if shown is :step(step)
+      and step.limits.is_tighter_than(marks.at(step.spot))
+      and step.limits.number() is not none {
+    result.is_outright(step.spot) and result.noted(step.spot) == marks.at(step.spot)
+  }
+
+  // Rub it out takes off just a number that was given outright, or else the hole's limits.
+  claim if shown is :mistake(spot) {
+    result.noted(spot) == result.at(spot)
+      and result.at(spot)
+        == if marks.is_outright(spot) { marks.noted(spot) } else { Limits.open(marks.widest) }
+  }
+
+  var marked = marks
+  match shown {
+    :step(step) => marked.conclude(step.spot, step.limits)
+    :mistake(spot) => marked.rub_out(spot)
+  }
+
+  marked
+}
