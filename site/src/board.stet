@@ -7,6 +7,7 @@ import ./picture/layout { Layout }
 import ./picture/scene { Focus, Scene }
 import ./rules/bed { Bin }
 import ./rules/grid { spots }
+import ./scrolling { Part }
 import ./words
 
 pub view Board() {
@@ -20,7 +21,7 @@ pub view Board() {
     if page.exists(".hole:focus, .crate:focus") { focus_selection() }
   }
 
-  <div id="board" class="board">
+  <div id={Part.board.name} class="board">
     <Belt scene={@picture} description={words.crop(game.setting.puzzle)}/>
     <div role="group" aria-label="Holes">
       for spot in spots(@layout.side) key spot.name() {

@@ -18,6 +18,7 @@ import ./rules/link
 import ./rules/outlook { Check }
 import ./rules/setter { Setting }
 import ./rules/sheet { Limits, Mark, Sheet }
+import ./scrolling
 
 // A bed is `graded` while its right run is on show, and `already_graded` with just its answer.
 pub type Stage = numbering | repeating | ready | running | misgraded | graded | already_graded
@@ -292,28 +293,19 @@ pub fn hint_or_follow() {
   select(:under(found.spot()))
   end_try()
   @hint = found
-  scroll_on_touch_screen(["board", "standing"])
-}
-
-// Shows each element in turn, so the last one wins on a screen that has no room for them all.
-fn scroll_on_touch_screen(elements: [Str]) {
-  if not Window.matches_media("(pointer: coarse)") { return }
-  for element in elements { Window.scroll_into_view(element) }
+  scrolling.show_words()
 }
 
 pub fn run_or_skip() {
   if @run is some(run) and @stage == :running {
     stop_waiting()
     @run_seconds = run.duration()
-    scroll_on_touch_screen(["board", "standing"])
+    scrolling.show_words()
   } else if @stage != :repeating and @sheet.finished_bed() is some(bed) {
     cancel()
     chimes.wake()
     play(Run(@setting.puzzle, bed))
-    scroll_on_touch_screen(["standing"])
-
-    // In a small window, the button can be a long way below the bed.
-    Window.scroll_into_view("board")
+    scrolling.show_bed(:standing)
   }
 }
 
@@ -346,8 +338,7 @@ pub fn try_lane(way: Way) {
   lane = lane_to_try(way) else return
   stop_waiting()
   play_try(Tryout.of(@setting.puzzle.crop, @sheet, lane))
-  scroll_on_touch_screen(["endings"])
-  Window.scroll_into_view("board")
+  scrolling.show_bed(:endings)
 }
 
 action play_try(take started: Tryout) {

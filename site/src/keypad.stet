@@ -6,6 +6,7 @@ import ./rules/grid { Lane }
 import ./rules/outlook
 import ./rules/puzzle { Label }
 import ./rules/sheet { Limits, Mark }
+import ./scrolling { Part }
 import ./words
 
 pub view Keypad() {
@@ -71,7 +72,7 @@ view Tries() {
     <TryButton way={:row} shortcut="T"/>
     <TryButton way={:column} shortcut="C"/>
     <div class="report">
-      <p id="endings" role="status">
+      <p id={Part.endings.name} role="status">
         if game.tried is some(tried) { {words.endings(tried)} }
       </p>
       if game.run is not none {

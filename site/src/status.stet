@@ -1,10 +1,11 @@
 // Where things stand, and the button for what comes next.
 import icons { Icon }
 import ./game
+import ./scrolling { Part }
 import ./words
 
 pub view Status() {
-  <section id="standing" class="card standing stage-{game.stage.name}" aria-label="Progress">
+  <section id={Part.standing.name} class="card standing stage-{game.stage.name}" aria-label="Progress">
     <div role="status">
       if game.hint is some(hint) {
         <p class="hint">{words.hint(game.setting.puzzle, game.sheet, hint)}</p>
