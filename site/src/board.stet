@@ -5,6 +5,7 @@ import ./belt { Belt }
 import ./game
 import ./picture/layout { Layout }
 import ./picture/scene { Focus, Scene }
+import ./playback
 import ./rules/bed { Bin }
 import ./rules/grid { spots }
 import ./scrolling { Part }
@@ -46,10 +47,10 @@ fn current_scene() -> Scene {
   selected = if game.stage == :running { none } else { some(game.selected) }
   focus = Focus { selected, cited: cited_bin() }
   still = scene.compose(game.setting.puzzle, game.sheet, focus, checks: game.checks)
-  if game.run is some(run) {
-    still.during(game.setting.puzzle, run, game.run_seconds)
-  } else if game.tried is some(tried) {
-    still.trying(game.setting.puzzle, tried, game.tried_seconds)
+  if playback.run is some(run) {
+    still.during(game.setting.puzzle, run, playback.run_seconds)
+  } else if playback.tried is some(tried) {
+    still.trying(game.setting.puzzle, tried, playback.tried_seconds)
   } else {
     still
   }

@@ -5,10 +5,9 @@ import extra/undo { History }
 import widgets/dialog
 import widgets/toasts
 import ./chimes
-import ./frames
-import ./picture/prize
 import ./picture/run { Run }
 import ./picture/tryout { Tryout }
+import ./playback
 import ./progress { Progress, Version }
 import ./rules/bed { Bin, Gauge }
 import ./rules/grid { Lane, Spot }
@@ -48,14 +47,6 @@ live version = Version { sheet: @sheet, replaced: @replaced }
 // The limit that L or M has begun on the selected hole, until its digit comes.
 pub var waiting: Bound? = none
 
-// A run stays on show after it ends, until the sheet changes.
-pub var run: Run? = none
-pub var run_seconds = 0.0
-
-// So does a lane that's been tried, until the player turns to something else.
-pub var tried: Tryout? = none
-pub var tried_seconds = 0.0
-
 pub live stage = current_stage()
 pub live is_blank = @sheet == @setting.puzzle.blank_sheet()
 
@@ -71,12 +62,12 @@ tested claim if @progress.replaced_marks(@id) is some(marks) {
 }
 
 // What's on show is always about the bed and the marks that the player has now.
-tested claim if @run is some(run) {
+tested claim if playback.run is some(run) {
   @sheet.finished_bed() == run.bed and run.crop == @setting.puzzle.crop
 }
 
-tested claim if @tried is some(tried) {
-  @run is none and tried == Tryout.of(@setting.puzzle.crop, @sheet, tried.lane)
+tested claim if playback.tried is some(tried) {
+  playback.run is none and tried == Tryout.of(@setting.puzzle.crop, @sheet, tried.lane)
 }
 
 // The player is asked to run the belt only if there's something to learn from it.
@@ -90,8 +81,8 @@ tested claim @setting.puzzle.can_pick(@selected) and (@selected is :under(_) or 
 tested claim @hint is none or @hint == next_hint(@setting, @sheet)
 
 fn current_stage() -> Stage {
-  if @run is some(run) {
-    if @run_seconds < run.duration() { return :running }
+  if playback.run is some(run) {
+    if playback.run_seconds < run.duration() { return :running }
     return if @setting.puzzle.accepts(run.bed) { :graded } else { :misgraded }
   }
 
@@ -268,15 +259,14 @@ fn save_marks(wanted: Version, move: Move) {
 }
 
 fn clear_all_but_marks() {
-  play.stop()
-  @run = none
+  playback.end_run()
   @hint = none
   cancel()
 }
 
 pub fn cancel() {
   stop_waiting()
-  end_try()
+  playback.end_try()
 }
 
 pub live has_hint = @stage is :numbering | :repeating | :misgraded
@@ -291,42 +281,28 @@ pub fn hint_or_follow() {
   if not @has_hint { return }
   found = next_hint(@setting, @sheet) else return
   select(:under(found.spot()))
-  end_try()
+  playback.end_try()
   @hint = found
   scrolling.show_words()
 }
 
 pub fn run_or_skip() {
-  if @run is some(run) and @stage == :running {
+  if @stage == :running {
     stop_waiting()
-    @run_seconds = run.duration()
+    playback.skip_run()
     scrolling.show_words()
   } else if @stage != :repeating and @sheet.finished_bed() is some(bed) {
     cancel()
+    @hint = none
     chimes.wake()
-    play(Run(@setting.puzzle, bed))
+    playback.play_run(Run(@setting.puzzle, bed))
     scrolling.show_bed(:standing)
-  }
-}
-
-action play(take started: Run) {
-  restart if running
-
-  end = started.duration() + prize.duration
-  @hint = none
-  @run = started
-  @run_seconds = if frames.is_motion_reduced() { end } else { 0.0 }
-  var clock = await frames.start()
-  while @run_seconds < end {
-    elapsed = await clock.tick()
-    for size in started.landing_between(@run_seconds, @run_seconds + elapsed) { chimes.plop(size) }
-    @run_seconds += elapsed
   }
 }
 
 // The selected hole's row or column, or a crate's own lane. None can be tried during a run.
 pub fn lane_to_try(way: Way) -> Lane? {
-  if @run is not none { return none }
+  if playback.run is not none { return none }
   lanes = @selected.approaches(@sheet.side).map(((lane, _)) => lane)
   lanes.first_where(lane => (lane is :row(_)) == (way == :row))
 }
@@ -337,23 +313,6 @@ pub fn try_lane(way: Way) {
 
   lane = lane_to_try(way) else return
   stop_waiting()
-  play_try(Tryout.of(@setting.puzzle.crop, @sheet, lane))
+  playback.play_try(Tryout.of(@setting.puzzle.crop, @sheet, lane))
   scrolling.show_bed(:endings)
-}
-
-action play_try(take started: Tryout) {
-  restart if running
-
-  @tried = started
-  @tried_seconds = if frames.is_motion_reduced() { tryout.duration } else { 0.0 }
-  var clock = await frames.start()
-  while @tried_seconds < tryout.duration {
-    elapsed = await clock.tick()
-    @tried_seconds += elapsed
-  }
-}
-
-fn end_try() {
-  play_try.stop()
-  @tried = none
 }

@@ -2,6 +2,7 @@
 import icons { Icon }
 import ./game { Way }
 import ./picture/scene
+import ./playback
 import ./rules/grid { Lane }
 import ./rules/outlook
 import ./rules/puzzle { Label }
@@ -73,11 +74,11 @@ view Tries() {
     <TryButton way={:column} shortcut="C"/>
     <div class="report">
       <p id={Part.endings.name} role="status">
-        if game.tried is some(tried) { {words.endings(tried)} }
+        if playback.tried is some(tried) { {words.endings(tried)} }
       </p>
-      if game.run is not none {
+      if playback.run is not none {
         <p class="muted">"A lane can be tried again once a mark changes."</p>
-      } else if game.tried is none {
+      } else if playback.tried is none {
         <p class="muted">"Try a lane to see how far the marks take its potatoes."</p>
       }
     </div>
@@ -147,7 +148,7 @@ view Facts() {
     } else {
       "Its bin has no label."
     }
-    if game.stage is :graded | :misgraded and game.run is some(run) {
+    if game.stage is :graded | :misgraded and playback.run is some(run) {
       " This run put in {words.contents(@puzzle.crop.caught(run.bed, game.selected))}."
     }
   </p>

@@ -3,6 +3,7 @@ import unicode
 import widgets/shortcuts { Command }
 import ./board
 import ./game { Bound, Way }
+import ./playback
 import ./rules/bed { Gauge }
 import ./rules/sheet { Limits }
 
@@ -49,7 +50,7 @@ fn marking_commands() -> List<Command<Action>> {
     .map(size => Command { id: Action.digit(size), label: "Size {size}", keys: "{size}" })
 
   // Escape is left to the browser unless there's a wait or a try to end.
-  if game.waiting is none and game.tried is none { return digits }
+  if game.waiting is none and playback.tried is none { return digits }
   digits + [Command { id: Action.cancel, label: "End the wait or the try", keys: "escape" }]
 }
 

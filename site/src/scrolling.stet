@@ -1,7 +1,7 @@
 // Scrolling the bed, and what's said about it, into view.
 //
-// Each scroll goes only as far as it has to. So after two, both parts are on screen if there's room,
-// and otherwise the second is. The touch rules in style.css make that room.
+// Each scroll goes only as far as it has to. So after two, both parts are on screen if there's
+// room, and otherwise the second is. The touch rules in style.css make that room.
 
 // The parts of the page that are scrolled to. Each one's view takes its id from here.
 pub type Part = board | standing | endings

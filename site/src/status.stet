@@ -1,11 +1,16 @@
 // Where things stand, and the button for what comes next.
 import icons { Icon }
 import ./game
+import ./playback
 import ./scrolling { Part }
 import ./words
 
 pub view Status() {
-  <section id={Part.standing.name} class="card standing stage-{game.stage.name}" aria-label="Progress">
+  <section
+    id={Part.standing.name}
+    class="card standing stage-{game.stage.name}"
+    aria-label="Progress"
+  >
     <div role="status">
       if game.hint is some(hint) {
         <p class="hint">{words.hint(game.setting.puzzle, game.sheet, hint)}</p>
@@ -87,11 +92,11 @@ view Message() {
     }
     :misgraded => {
       <h2>"Not quite"</h2>
-      if game.run is some(run) { <p>{words.mismatches(@puzzle, run.bed)}</p> }
+      if playback.run is some(run) { <p>{words.mismatches(@puzzle, run.bed)}</p> }
     }
     :graded => {
       <h2>"Graded!"</h2>
-      if game.run is some(run) {
+      if playback.run is some(run) {
         <p>"All {run.rides.size} potatoes are in, and every label is right."</p>
       }
     }
