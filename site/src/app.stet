@@ -3,6 +3,7 @@ import site
 import widgets/dialog
 import widgets/toasts
 import widgets/tooltips
+import ./address
 import ./board { Board }
 import ./chimes { SoundButton, Speaker, WebSpeaker }
 import ./game
@@ -27,7 +28,7 @@ claim before game.save_grade(setting, sheet) { setting.id == game.id and sheet =
 claim never uses progress.Progress.grade except [game.save_grade]
 
 // A link's marks never take the place of other marks without a yes.
-claim before game.put_on_bed(linked) {
+claim before address.put_on_bed(linked) {
   game.is_blank or linked == game.sheet or dialog.confirm returned true
 }
 

@@ -1,9 +1,7 @@
 // The state of play, and each thing that the player can do to it.
-import router
 import storage
 import extra/undo { History }
-import widgets/dialog
-import widgets/toasts
+import ./address
 import ./chimes
 import ./picture/run { Run }
 import ./picture/tryout { Tryout }
@@ -13,7 +11,6 @@ import ./rules/bed { Bin, Gauge }
 import ./rules/grid { Lane, Spot }
 import ./rules/hint { Hint, follow, next_hint }
 import ./rules/level { BedId }
-import ./rules/link
 import ./rules/outlook { Check }
 import ./rules/setter { Setting }
 import ./rules/sheet { Limits, Mark, Sheet }
@@ -33,7 +30,7 @@ pub live progress = @saved.value
 live checking = storage.slot("harvester-belt-checking", true, shows_notice: false)
 pub live is_checking = @checking.value
 
-pub var id = bed_in_address() else @progress.last_bed()
+pub var id = address.bed() else @progress.last_bed()
 pub live setting = setter.set(@id)
 pub var sheet = @progress.sheet(@id)
 pub var selected = first_hole
@@ -106,48 +103,7 @@ pub fn set_checking(is_on: Bool) {
   @checking.set(is_on)
 }
 
-fn bed_in_address() -> BedId? { BedId.parse(try router.query("bed")) }
-
-task follow_address {
-  restart on router.query("bed"), router.query("marks")
-
-  if bed_in_address() is some(wanted) {
-    open(wanted)
-    digits = router.query("marks") else return
-    await take_linked_marks(digits)
-  } else if router.query("bed") is not none {
-    toasts.show("That link doesn't lead to a bed.", kind: :warning)
-  }
-
-  // A link's marks leave the address, or a reload would put them over the player's later work.
-  router.replace("?bed={@id.key()}")
-}
-
-fn take_linked_marks(digits: Str) {
-  claim never uses Progress.keep except [put_on_bed]
-
-  // The warning stays until it's dismissed, since a link is often opened behind another tab.
-  linked = link.read_marks(digits, @sheet.side, @sheet.widest)
-    else return toasts.show("That link's marks couldn't be read.", kind: :warning, duration: 0s)
-
-  if @is_blank or linked == @sheet or await ask_to_replace() { put_on_bed(linked) }
-}
-
-fn put_on_bed(linked: Sheet) { change_sheet(linked, is_replacement: not @is_blank) }
-
-// Undo would bring the player's marks back, but only until the bed next changes.
-fn ask_to_replace() -> Bool {
-  stop_waiting()
-  await dialog.confirm(
-    "Replace your marks on this bed?",
-    detail: "This link has marks on it, and you already have different ones here.",
-    accept: "Use the link's",
-    decline: "Keep mine",
-    is_destructive: true,
-  )
-}
-
-fn open(wanted: BedId) {
+pub fn open(wanted: BedId) {
   @saved.change(it => it.visit(wanted))
   if wanted == @id { return }
   @id = wanted
@@ -230,7 +186,7 @@ pub fn redo() {
   if @history.redo(edit later) { save_marks(later, :redo) }
 }
 
-fn change_sheet(changed: Sheet, is_replacement: Bool = false) {
+pub fn change_sheet(changed: Sheet, is_replacement: Bool = false) {
   if changed == @sheet { return }
   @history.record(@version)
   save_marks(
