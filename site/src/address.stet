@@ -7,6 +7,7 @@ import ./progress { Progress }
 import ./rules/level { BedId }
 import ./rules/link
 import ./rules/sheet { Sheet }
+import ./work
 
 pub fn bed() -> BedId? { BedId.parse(try router.query("bed")) }
 
@@ -22,20 +23,20 @@ task follow_address {
   }
 
   // A link's marks leave the address, or a reload would put them over the player's later work.
-  router.replace("?bed={game.id.key()}")
+  router.replace("?bed={work.bed_id.key()}")
 }
 
 fn take_linked_marks(digits: Str) {
   claim never uses Progress.keep except [put_on_bed]
 
   // The warning stays until it's dismissed, since a link is often opened behind another tab.
-  linked = link.read_marks(digits, game.sheet.side, game.sheet.widest)
+  linked = link.read_marks(digits, work.sheet.side, work.sheet.widest)
     else return toasts.show("That link's marks couldn't be read.", kind: :warning, duration: 0s)
 
-  if game.is_blank or linked == game.sheet or await ask_to_replace() { put_on_bed(linked) }
+  if game.is_blank or linked == work.sheet or await ask_to_replace() { put_on_bed(linked) }
 }
 
-fn put_on_bed(linked: Sheet) { game.change_sheet(linked, is_replacement: not game.is_blank) }
+fn put_on_bed(linked: Sheet) { work.change_sheet(linked, is_replacement: not game.is_blank) }
 
 // Undo would bring the player's marks back, but only until the bed next changes.
 fn ask_to_replace() -> Bool {

@@ -16,6 +16,7 @@ import ./progress
 import ./rules/level { first_bed }
 import ./sharing { Copier, CopyButton, Uncopied, WebCopier }
 import ./status { Status }
+import ./work
 
 with Copier = WebCopier {}
 with Lettering = CanvasLettering {}
@@ -24,12 +25,12 @@ with Speaker = WebSpeaker {}
 const config = site.Config { base: "./" }
 
 // A grade is only ever asked for the bed that's open, and with the player's own marks on it.
-claim before game.save_grade(setting, sheet) { setting.id == game.id and sheet == game.sheet }
-claim never uses progress.Progress.grade except [game.save_grade]
+claim before work.save_grade(setting, sheet) { setting.id == work.bed_id and sheet == work.sheet }
+claim never uses progress.Progress.grade except [work.save_grade]
 
 // A link's marks never take the place of other marks without a yes.
 claim before address.put_on_bed(linked) {
-  game.is_blank or linked == game.sheet or dialog.confirm returned true
+  game.is_blank or linked == work.sheet or dialog.confirm returned true
 }
 
 view Page() {
@@ -43,7 +44,7 @@ view Page() {
     </header>
 
     // On a phone the rules are below the fold, so the very first bed has a word above it.
-    if game.id == first_bed {
+    if work.bed_id == first_bed {
       <p class="narrow-only intro">
         "Each potato drops through the first hole that fits. Number the holes from what landed in each bin."
       </p>
@@ -65,11 +66,11 @@ view Page() {
 
 view Tools() {
   <div class="tools">
-    <button class="ghost" disabled={not game.history.can_undo()} on.click={game.undo()}>
+    <button class="ghost" disabled={not work.history.can_undo()} on.click={work.undo()}>
       <Icon name={icons.undo_2}/>
       "Undo"
     </button>
-    <button class="ghost" disabled={not game.history.can_redo()} on.click={game.redo()}>
+    <button class="ghost" disabled={not work.history.can_redo()} on.click={work.redo()}>
       <Icon name={icons.redo_2}/>
       "Redo"
     </button>

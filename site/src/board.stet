@@ -10,6 +10,7 @@ import ./rules/bed { Bin }
 import ./rules/grid { spots }
 import ./scrolling { Part }
 import ./words
+import ./work
 
 pub view Board() {
   live layout = Layout.of(game.setting.puzzle)
@@ -26,7 +27,7 @@ pub view Board() {
     <Belt scene={@picture} description={words.crop(game.setting.puzzle)}/>
     <div role="group" aria-label="Holes">
       for spot in spots(@layout.side) key spot.name() {
-        name = words.hole(game.setting.puzzle, game.sheet, spot, check: game.check_on(:under(spot)))
+        name = words.hole(game.setting.puzzle, work.sheet, spot, check: game.check_on(:under(spot)))
         <BinButton layout={@layout} bin={:under(spot)} name={name}/>
       }
       for label in game.setting.puzzle.labels key bin_key(label.bin) {
@@ -46,7 +47,7 @@ fn current_scene() -> Scene {
   // The selection would only distract from the potatoes while they ride.
   selected = if game.stage == :running { none } else { some(game.selected) }
   focus = Focus { selected, cited: cited_bin() }
-  still = scene.compose(game.setting.puzzle, game.sheet, focus, checks: game.checks)
+  still = scene.compose(game.setting.puzzle, work.sheet, focus, checks: game.checks)
   if playback.run is some(run) {
     still.during(game.setting.puzzle, run, playback.run_seconds)
   } else if playback.tried is some(tried) {

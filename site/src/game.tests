@@ -1,5 +1,6 @@
 import ./picture/scene { Focus }
 import ./rules/grid { spots }
+import ./rules/sheet { Limits }
 import ./words
 
 type EarliesGauge = Int where 1 <= it <= 4

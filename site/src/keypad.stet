@@ -9,9 +9,10 @@ import ./rules/puzzle { Label }
 import ./rules/sheet { Limits, Mark }
 import ./scrolling { Part }
 import ./words
+import ./work
 
 pub view Keypad() {
-  live sizes = Limits.open(game.sheet.widest).sizes()
+  live sizes = Limits.open(work.sheet.widest).sizes()
 
   <section
     class="card keypad"
@@ -27,7 +28,7 @@ pub view Keypad() {
       <Waiting/>
       <button
         class="ghost small"
-        disabled={not (game.selected is :under(spot) and not game.sheet.shows(spot, :erase))}
+        disabled={not (game.selected is :under(spot) and not work.sheet.shows(spot, :erase))}
         on.click={game.mark(:erase)}
       >
         <Icon name={icons.eraser}/>
@@ -36,7 +37,7 @@ pub view Keypad() {
     </header>
     <div id="outlook">
       <div class="loads">
-        for i, (lane, step) in game.selected.approaches(game.sheet.side) key i {
+        for i, (lane, step) in game.selected.approaches(work.sheet.side) key i {
           <Load lane={lane} step={step}/>
         }
       </div>
@@ -111,7 +112,7 @@ view Waiting() {
 view Key(mark: Mark, name: Str, face: Str) {
   <button
     aria-label={name}
-    aria-pressed={game.selected is :under(spot) and game.sheet.shows(spot, mark)}
+    aria-pressed={game.selected is :under(spot) and work.sheet.shows(spot, mark)}
     disabled={game.selected is :beyond(_)}
     on.click={game.mark(mark)}
   >
@@ -124,7 +125,7 @@ view Load(lane: Lane, step: Int) {
   <p>
     <span>"{words.capitalized(lane.name())}" <span class="sr-only">": "</span></span>
     for i, size in game.setting.puzzle.crop.load(lane) key i {
-      fate = outlook.fate(game.sheet, lane, step, size)
+      fate = outlook.fate(work.sheet, lane, step, size)
       <span class="fate {fate.name}">
         <b class="spud">"{size} "</b>
         {fate.title}

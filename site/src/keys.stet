@@ -6,6 +6,7 @@ import ./game { Bound, Way }
 import ./playback
 import ./rules/bed { Gauge }
 import ./rules/sheet { Limits }
+import ./work
 
 pub type Action =
   | digit(Gauge)
@@ -45,7 +46,7 @@ var listener = shortcuts.Listener()
 live commands = marking_commands() + tool_commands + other_commands
 
 fn marking_commands() -> List<Command<Action>> {
-  digits = Limits.open(game.sheet.widest)
+  digits = Limits.open(work.sheet.widest)
     .sizes()
     .map(size => Command { id: Action.digit(size), label: "Size {size}", keys: "{size}" })
 
@@ -85,8 +86,8 @@ pub fn press(event: KeyEvent) {
       game.move_selection(down, right)
       board.focus_selection()
     }
-    :undo => game.undo()
-    :redo => game.redo()
+    :undo => work.undo()
+    :redo => work.redo()
     :hint => if not event.repeat { game.hint_or_follow() }
     :try_lane(way) => if not event.repeat { game.try_lane(way) }
     :run => if not event.repeat { game.run_or_skip() }

@@ -3,14 +3,15 @@ import icons { Icon }
 import widgets/dialog
 import ./game
 import ./rules/level { BedId, Level, beds_per_level }
+import ./work
 
 pub view Levels() {
   <nav class="levels" aria-label="Levels">
     for level in Level.all {
       <a
-        href="?bed={game.progress.last_bed_at(level).key()}"
+        href="?bed={work.progress.last_bed_at(level).key()}"
         aria-label={level.title}
-        aria-current={if level == game.id.level { "page" }}
+        aria-current={if level == work.bed_id.level { "page" }}
       >
         {level.title}
         <small>"{level.side}×{level.side}"</small>
@@ -30,18 +31,20 @@ pub view BedChooser() {
       @is_open = true
     }
   >
-    <Icon name={if game.progress.is_graded(game.id) { icons.award } else { icons.layout_grid }}/>
-    "Bed {game.id.number}"
+    <Icon
+      name={if work.progress.is_graded(work.bed_id) { icons.award } else { icons.layout_grid }}
+    />
+    "Bed {work.bed_id.number}"
   </button>
   if @is_open {
-    <Beds level={game.id.level} on.close={@is_open = false}/>
+    <Beds level={work.bed_id.level} on.close={@is_open = false}/>
   }
 }
 
 view Beds(level: Level, on.close) {
   <dialog.Dialog aria-label="Choose a bed" on.close={on.close()}>
     <h2>{level.title}</h2>
-    <p>"{game.progress.graded_count(level)} of {beds_per_level} graded"</p>
+    <p>"{work.progress.graded_count(level)} of {beds_per_level} graded"</p>
     <div class="beds">
       for id in level.beds() key id.number { <BedLink id={id} on.choose={on.close()}/> }
     </div>
@@ -50,8 +53,8 @@ view Beds(level: Level, on.close) {
 }
 
 view BedLink(id: BedId, on.choose) {
-  live is_graded = game.progress.is_graded(id)
-  live is_begun = game.progress.is_begun(id)
+  live is_graded = work.progress.is_graded(id)
+  live is_begun = work.progress.is_begun(id)
   live note = if @is_graded { ", graded" } else if @is_begun { ", begun" } else { "" }
 
   <a
@@ -59,8 +62,8 @@ view BedLink(id: BedId, on.choose) {
     class.graded={@is_graded}
     class.begun={@is_begun}
     aria-label="Number {id.number}{@note}"
-    aria-current={if id == game.id { "page" }}
-    autofocus={id == game.id}
+    aria-current={if id == work.bed_id { "page" }}
+    autofocus={id == work.bed_id}
     on.click={on.choose()}
   >
     "{id.number}"

@@ -2,9 +2,9 @@
 import browser
 import icons { Icon }
 import widgets/toasts
-import ./game
 import ./progress { Progress }
 import ./rules/link
+import ./work
 
 // The clipboard is behind this port so that a test can have the browser refuse.
 pub port Copier {
@@ -20,7 +20,7 @@ pub WebCopier is Copier {
 }
 
 var page_address = window.location.origin + window.location.pathname
-live address = @page_address + link.query_for(game.id, game.sheet)
+live address = @page_address + link.query_for(work.bed_id, work.sheet)
 
 var is_refused = false
 

@@ -4,6 +4,7 @@ import ./game
 import ./playback
 import ./scrolling { Part }
 import ./words
+import ./work
 
 pub view Status() {
   <section
@@ -13,7 +14,7 @@ pub view Status() {
   >
     <div role="status">
       if game.hint is some(hint) {
-        <p class="hint">{words.hint(game.setting.puzzle, game.sheet, hint)}</p>
+        <p class="hint">{words.hint(game.setting.puzzle, work.sheet, hint)}</p>
       } else {
         <Message/>
       }
@@ -22,7 +23,7 @@ pub view Status() {
       if game.has_hint { <HintButton/> }
       <RunButton/>
       if game.stage is :graded | :already_graded
-          and game.progress.next_ungraded(game.id) is some(next) {
+          and work.progress.next_ungraded(work.bed_id) is some(next) {
         <a class="button primary" href="?bed={next.key()}">
           "Next bed" <Icon name={icons.arrow_right}/>
         </a>
@@ -72,7 +73,7 @@ view Message() {
 
   match game.stage {
     :numbering => {
-      <h2>"{game.sheet.unnumbered().size.with_noun("hole", "holes")} to number"</h2>
+      <h2>"{work.sheet.unnumbered().size.with_noun("hole", "holes")} to number"</h2>
       <p>
         "Sizes go from 1 to {@puzzle.widest}, and none repeats in a row or column."
         if @puzzle.widest > @puzzle.side { " Each lane leaves one size out." }
@@ -80,7 +81,7 @@ view Message() {
     }
     :repeating => {
       <h2>"A size repeats"</h2>
-      <p>"Look at {words.series(game.sheet.clashes().map(spot => spot.name()), "and")}."</p>
+      <p>"Look at {words.series(work.sheet.clashes().map(spot => spot.name()), "and")}."</p>
     }
     :ready => {
       <h2>"Every hole is numbered"</h2>
