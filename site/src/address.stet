@@ -36,7 +36,9 @@ fn take_linked_marks(digits: Str) {
   if game.is_blank or linked == work.sheet or await ask_to_replace() { put_on_bed(linked) }
 }
 
-fn put_on_bed(linked: Sheet) { work.change_sheet(linked, is_replacement: not game.is_blank) }
+fn put_on_bed(linked: Sheet) {
+  if game.is_blank { work.mark(linked) } else { work.replace(linked) }
+}
 
 // Undo would bring the player's marks back, but only until the bed next changes.
 fn ask_to_replace() -> Bool {

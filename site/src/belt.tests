@@ -58,7 +58,7 @@ fn text_in(frame: [Figure], area: Area) -> Text {
 // Each figure is slow to reach the test, so this saves the marks and spares a frame for each key.
 fn first_bed_with(sheet: Sheet) -> BrowserTab {
   var progress = Progress()
-  progress.keep(first_bed, progress.sheet(first_bed), sheet)
+  progress.keep(first_bed, progress.version(first_bed), :mark(sheet))
   tab = open_blank_tab()
   tab.store(:local, "harvester-belt", json.encode(progress))
   tab.set_frame_rate(4)

@@ -115,7 +115,7 @@ pub fn mark(it: Mark) {
   :under(spot) = @selected else return
   var marked = copy work.sheet
   marked.toggle(spot, it)
-  work.change_sheet(marked)
+  work.mark(marked)
 }
 
 pub fn wait_for_digit(bound: Bound) {
@@ -133,9 +133,7 @@ pub fn type_digit(size: Gauge) {
   })
 }
 
-pub fn start_over() {
-  work.change_sheet(@setting.puzzle.blank_sheet(), is_replacement: true)
-}
+pub fn start_over() { work.replace(@setting.puzzle.blank_sheet()) }
 
 // work.stet calls this whenever it shows other marks, whichever tab made them.
 pub fn clear_all_but_marks() {
@@ -155,7 +153,7 @@ pub live has_hint = @stage is :numbering | :repeating | :misgraded
 pub fn hint_or_follow() {
   if @hint is some(shown) {
     select(:under(shown.spot()))
-    return work.change_sheet(follow(shown, work.sheet))
+    return work.mark(follow(shown, work.sheet))
   }
 
   if not @has_hint { return }

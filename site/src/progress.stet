@@ -6,6 +6,7 @@ import ./rules/level { BedId, Level, beds_per_level, first_bed }
 import ./rules/link
 import ./rules/setter { Setting }
 import ./rules/sheet { Limits, Sheet }
+import ./rules/version { Move, Version, saved_after }
 
 // `marks` has two digits for each hole, its lower and upper limits. `met` names the holes that are
 // numbered by their limits, and not outright. `kept` has the two digits of the limits beneath a
@@ -27,40 +28,24 @@ pub type Progress {
 
 pub Progress is Json
 
-// A bed's marks at one step of Undo. If they came by Start over or "Use the link's", `replaced` has
-// the ones that they took the place of.
-pub data Version { sheet: Sheet, replaced: Sheet? = none }
-
 pub fn Progress.new() -> Progress {
   claim every id: BedId { not result.is_graded(id) }
 
   Progress {}
 }
 
-// Only the holes that the player changed are written, since another tab may have marked others.
-pub fn Progress.keep(
-  edit self,
-  id: BedId,
-  before: Sheet,
-  after: Sheet,
-  is_replacement: Bool = false,
-) {
-  spec had = old @sheet(id)
-  spec is_changed = any spot: Spot {
-    spot.is_within(id.level.side)
-      and after.marks_on(spot) != before.marks_on(spot)
-      and after.marks_on(spot) != had.marks_on(spot)
-  }
-
-  // A replacement remembers exactly the marks that were saved, and any other change forgets them.
-  claim if not is_changed {
-    @replaced == old @replaced
-  } else if is_replacement {
-    @replaced_marks(id) is some(remembered) and every spot: Spot {
-      if spot.is_within(id.level.side) { remembered.marks_on(spot) == had.marks_on(spot) }
+// Saves a move that's made in a tab which shows `shown`.
+pub fn Progress.keep(edit self, id: BedId, shown: Version, move: Move) {
+  // Replaced marks come back exactly as the move left them.
+  claim match saved_after(old @version(id), shown, move) {
+    none => identical(self, old self)
+    some(next) => if next.replaced is some(had) {
+      @version(id).replaced is some(remembered) and every spot: Spot {
+        if spot.is_within(id.level.side) { remembered.marks_on(spot) == had.marks_on(spot) }
+      }
+    } else {
+      @version(id).replaced is none
     }
-  } else {
-    @replaced_marks(id) is none
   }
 
   // Marking one bed never loses another's marks.
@@ -72,13 +57,10 @@ pub fn Progress.keep(
         and @replaced.get(other.key()) == old @replaced.get(other.key()))
   }
 
-  saved = @sheet(id)
-  var sheet = copy saved
-  sheet.take_changes(before, after)
-  if not spots(sheet.side).any(spot => sheet.differs_at(saved, spot)) { return }
-
-  if is_replacement {
-    @replaced[id.key()] = link.write_marks(saved)
+  next = saved_after(@version(id), shown, move) else return
+  sheet = next.sheet
+  if next.replaced is some(marks) {
+    @replaced[id.key()] = link.write_marks(marks)
   } else {
     _ = @replaced.swap_remove(id.key())
   }
@@ -99,7 +81,7 @@ pub fn Progress.keep(
 fn digits_of(limits: Limits) -> Text { "{limits.low}{limits.high}" }
 
 // Marks that make no sense for the bed, as if someone had edited them, give a blank sheet.
-pub fn Progress.sheet(self, id: BedId) -> Sheet {
+fn Progress.sheet(self, id: BedId) -> Sheet {
   claim result.side == id.level.side and result.widest == id.level.widest
 
   digits = @marks.get(id.key()) else return blank_sheet(id)
@@ -107,35 +89,12 @@ pub fn Progress.sheet(self, id: BedId) -> Sheet {
     else blank_sheet(id)
 }
 
-pub fn Progress.replaced_marks(self, id: BedId) -> Sheet? {
+pub fn Progress.version(self, id: BedId) -> Version {
+  Version { sheet: @sheet(id), replaced: @replaced_marks(id) }
+}
+
+fn Progress.replaced_marks(self, id: BedId) -> Sheet? {
   link.read_marks(try @replaced.get(id.key()), id.level.side, id.level.widest)
-}
-
-// Whether another tab has been at work on a bed. It may have ended on the marks that are shown, by
-// replacing others.
-pub fn Progress.has_moved_on(self, id: BedId, shown: Version) -> Bool {
-  @sheet(id) != shown.sheet or (@replaced_marks(id) is some(latest) and latest != shown.replaced)
-}
-
-// Whether Undo or Redo may go from the version that a tab shows to another.
-pub fn Progress.can_retrace(self, id: BedId, shown: Version, wanted: Version) -> Bool {
-  // It never changes a hole that another tab has marked since.
-  claim if result {
-    every spot: Spot {
-      if spot.is_within(id.level.side) and @sheet(id).marks_on(spot) != shown.sheet.marks_on(spot) {
-        wanted.sheet.marks_on(spot) == shown.sheet.marks_on(spot)
-      }
-    }
-  }
-
-  // Replaced marks are never mixed with later ones, and nothing else stands in their way.
-  claim if result and shown.replaced is not none { @sheet(id) == shown.sheet }
-  claim if @sheet(id) == shown.sheet and @replaced_marks(id) == shown.replaced { result }
-
-  if shown.replaced is not none { return not @has_moved_on(id, shown) }
-  saved = @sheet(id)
-  not spots(id.level.side)
-    .any(spot => saved.differs_at(shown.sheet, spot) and wanted.sheet.differs_at(shown.sheet, spot))
 }
 
 fn blank_sheet(id: BedId) -> Sheet { Sheet.blank(id.level.side, id.level.widest) }

@@ -28,17 +28,17 @@ test "a sheet reads back as it was kept" (id: BedId, notes: List<(Spot, Limits, 
     if number is some(size) and size <= sheet.widest { sheet.give_number(spot, size) }
   }
 
-  progress.keep(id, blank_sheet(id), sheet)
-  expect json.decode<Progress>(json.encode(progress)).sheet(id) == sheet
+  progress.keep(id, progress.version(id), :mark(sheet))
+  expect json.decode<Progress>(json.encode(progress)).version(id).sheet == sheet
   expect progress.is_begun(id) == (sheet != blank_sheet(id))
 }
 
 // Presses a key as the page does, and then reloads.
 fn press(edit progress: Progress, id: BedId, spot: Spot, mark: Mark) {
-  before = progress.sheet(id)
-  var after = copy before
+  before = progress.version(id)
+  var after = copy before.sheet
   after.toggle(spot, mark)
-  progress.keep(id, before, after)
+  progress.keep(id, before, :mark(after))
   progress = json.decode<Progress>(json.encode(progress))
 }
 
@@ -54,11 +54,11 @@ test "trying any number that a hole allows changes nothing, with a reload after 
 
     at = Spot { row: anywhere.row % id.level.side, column: anywhere.column % id.level.side }
     press(edit progress, id, at, mark)
-    before = progress.sheet(id)
+    before = progress.version(id).sheet
     if before.at(at).number() is not none { continue }
     for size in before.at(at).sizes() {
       for _ in 0..2 { press(edit progress, id, at, :exactly(size)) }
-      expect progress.sheet(id) == before
+      expect progress.version(id).sheet == before
     }
   }
 }
@@ -67,7 +67,7 @@ test "marks that make no sense give a blank sheet" {
   id = BedId { level: :seedlings, number: 1 }
   var progress = Progress()
   progress.marks[id.key()] = "22" + "13".repeat(7) + each("", "31", "14", "03", "1x", "é", "1313")
-  expect progress.sheet(id) == blank_sheet(id)
+  expect progress.version(id).sheet == blank_sheet(id)
 }
 
 test "a kept limit that makes no sense is never shown" {
@@ -77,7 +77,7 @@ test "a kept limit that makes no sense is never shown" {
   var progress = Progress()
   progress.marks[id.key()] = a1 + "14".repeat(15)
   progress.kept[id.key()] = Map.of(["A1"], name => (Text(name), Text(kept)))
-  expect digits_of(progress.sheet(id).noted(Spot { row: 0, column: 0 })) == shown
+  expect digits_of(progress.version(id).sheet.noted(Spot { row: 0, column: 0 })) == shown
 }
 
 test "the next bed skips those that are graded, and goes round" {

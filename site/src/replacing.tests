@@ -68,7 +68,7 @@ test "each bed remembers its own replaced marks, until another tab marks it" {
 
 fn saved_marks(tab: BrowserTab, bed: Str) -> Sheet {
   saved = json.decode<Progress>(tab.stored(:local, "harvester-belt") else "\{}")
-  saved.sheet(BedId.parse(bed) else panic("{bed} is no bed"))
+  saved.version(BedId.parse(bed) else panic("{bed} is no bed")).sheet
 }
 
 // `owed` has the marks that Undo has to bring back on each bed, in whichever tab it's pressed.
