@@ -5,7 +5,7 @@ import widgets/toasts
 import ./game
 import ./progress { Progress }
 import ./rules/level { BedId }
-import ./rules/link
+import ./rules/notation
 import ./rules/sheet { Sheet }
 import ./work
 
@@ -30,7 +30,7 @@ fn take_linked_marks(digits: Str) {
   claim never uses Progress.keep except [put_on_bed]
 
   // The warning stays until it's dismissed, since a link is often opened behind another tab.
-  linked = link.read_marks(digits, work.sheet.side, work.sheet.widest)
+  linked = notation.read_marks(digits, work.sheet.side, work.sheet.widest)
     else return toasts.show("That link's marks couldn't be read.", kind: :warning, duration: 0s)
 
   if game.is_blank or linked == work.sheet or await ask_to_replace() { put_on_bed(linked) }

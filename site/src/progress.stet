@@ -3,7 +3,7 @@ import json { Json }
 import ./rules/bed { Bed, Gauge }
 import ./rules/grid { Spot, spots }
 import ./rules/level { BedId, Level, beds_per_level, first_bed }
-import ./rules/link
+import ./rules/notation
 import ./rules/setter { Setting }
 import ./rules/sheet { Limits, Sheet }
 import ./rules/version { Move, Version, saved_after }
@@ -60,7 +60,7 @@ pub fn Progress.keep(edit self, id: BedId, shown: Version, move: Move) {
   next = saved_after(@version(id), shown, move) else return
   sheet = next.sheet
   if next.replaced is some(marks) {
-    @replaced[id.key()] = link.write_marks(marks)
+    @replaced[id.key()] = notation.write_marks(marks)
   } else {
     _ = @replaced.swap_remove(id.key())
   }
@@ -94,7 +94,7 @@ pub fn Progress.version(self, id: BedId) -> Version {
 }
 
 fn Progress.replaced_marks(self, id: BedId) -> Sheet? {
-  link.read_marks(try @replaced.get(id.key()), id.level.side, id.level.widest)
+  notation.read_marks(try @replaced.get(id.key()), id.level.side, id.level.widest)
 }
 
 fn blank_sheet(id: BedId) -> Sheet { Sheet.blank(id.level.side, id.level.widest) }

@@ -3,8 +3,8 @@ import ./level { Level }
 import ./samples { spot }
 import ./sheet { Mark }
 
-// A round trip would still pass if the digits changed their meaning, and break the links that
-// people have sent. This wouldn't.
+// A round trip would still pass if the digits changed their meaning, and break people's links
+// and saves. This wouldn't.
 test "each hole is written as its number, its lower limit and its upper limit" {
   var sheet = Sheet.blank(3, 4)
   for mark in [Mark.at_least(2), :at_most(3), :exactly(3)] { sheet.toggle(spot("A1"), mark) }
