@@ -1,18 +1,15 @@
 // What's kept between visits. Each bed goes by its key, such as "earlies-3".
 import json { Json }
-import ./rules/bed { Bed, Gauge }
+import ./entry { Entry }
+import ./rules/bed { Bed }
 import ./rules/grid { Spot, spots }
 import ./rules/level { BedId, Level, beds_per_level, first_bed }
-import ./rules/notation
 import ./rules/setter { Setting }
-import ./rules/sheet { Limits, Sheet }
+import ./rules/sheet { Sheet }
 import ./rules/version { Move, Version, saved_after }
 
-// `marks` has two digits for each hole, its lower and upper limits. `met` names the holes that are
-// numbered by their limits, and not outright. `kept` has the two digits of the limits beneath a
-// number, by the hole's name. `replaced` has the marks that Start over or a link took the place of,
-// in a link's digits, until the bed next changes. `recent` has the last bed that was opened at each
-// level, with the latest at the end.
+// The four maps each hold one part of a bed's Entry. `recent` has the last bed that was opened at
+// each level, with the latest at the end.
 pub type Progress {
   marks: Map<Text, Text> = Map(),
   met: Map<Text, List<Text>> = Map(),
@@ -36,16 +33,9 @@ pub fn Progress.new() -> Progress {
 
 // Saves a move that's made in a tab which shows `shown`.
 pub fn Progress.keep(edit self, id: BedId, shown: Version, move: Move) {
-  // Replaced marks come back exactly as the move left them.
   claim match saved_after(old @version(id), shown, move) {
     none => identical(self, old self)
-    some(next) => if next.replaced is some(had) {
-      @version(id).replaced is some(remembered) and every spot: Spot {
-        if spot.is_within(id.level.side) { remembered.marks_on(spot) == had.marks_on(spot) }
-      }
-    } else {
-      @version(id).replaced is none
-    }
+    some(next) => identical(@entry(id), Entry.of(next))
   }
 
   // Marking one bed never loses another's marks.
@@ -58,63 +48,32 @@ pub fn Progress.keep(edit self, id: BedId, shown: Version, move: Move) {
   }
 
   next = saved_after(@version(id), shown, move) else return
-  sheet = next.sheet
-  if next.replaced is some(marks) {
-    @replaced[id.key()] = notation.write_marks(marks)
-  } else {
-    _ = @replaced.swap_remove(id.key())
+  parts = Entry.of(next)
+  put(edit @marks, id, parts.marks)
+  put(edit @met, id, parts.by_limits)
+  put(edit @kept, id, parts.kept)
+  put(edit @replaced, id, parts.replaced)
+}
+
+fn put<T: Copy + Owned>(edit by_bed: Map<Text, T>, id: BedId, part: T?) {
+  claim identical(by_bed.get(id.key()), part)
+  claim every other: BedId {
+    other == id or identical(by_bed.get(other.key()), old by_bed.get(other.key()))
   }
 
-  if sheet == blank_sheet(id) {
-    _ = @marks.swap_remove(id.key())
-  } else {
-    @marks[id.key()] = spots(sheet.side).map(spot => digits_of(sheet.at(spot))).join("")
+  if part is some(it) { by_bed[id.key()] = it } else { _ = by_bed.swap_remove(id.key()) }
+}
+
+pub fn Progress.version(self, id: BedId) -> Version { @entry(id).version(id.level) }
+
+fn Progress.entry(self, id: BedId) -> Entry {
+  key = id.key()
+  Entry {
+    marks: @marks.get(key),
+    by_limits: @met.get(key),
+    kept: @kept.get(key),
+    replaced: @replaced.get(key),
   }
-
-  met = sheet.met_spots().map(spot => spot.name())
-  if met.is_empty() { _ = @met.swap_remove(id.key()) } else { @met[id.key()] = met }
-
-  kept = Map.of(sheet.keeping_spots(), spot => (spot.name(), digits_of(sheet.noted(spot))))
-  if kept.is_empty() { _ = @kept.swap_remove(id.key()) } else { @kept[id.key()] = kept }
-}
-
-fn digits_of(limits: Limits) -> Text { "{limits.low}{limits.high}" }
-
-// Marks that make no sense for the bed, as if someone had edited them, give a blank sheet.
-fn Progress.sheet(self, id: BedId) -> Sheet {
-  claim result.side == id.level.side and result.widest == id.level.widest
-
-  digits = @marks.get(id.key()) else return blank_sheet(id)
-  read_sheet(id, digits, @met.get(id.key()) else [], @kept.get(id.key()) else Map())
-    else blank_sheet(id)
-}
-
-pub fn Progress.version(self, id: BedId) -> Version {
-  Version { sheet: @sheet(id), replaced: @replaced_marks(id) }
-}
-
-fn Progress.replaced_marks(self, id: BedId) -> Sheet? {
-  notation.read_marks(try @replaced.get(id.key()), id.level.side, id.level.widest)
-}
-
-fn blank_sheet(id: BedId) -> Sheet { Sheet.blank(id.level.side, id.level.widest) }
-
-fn read_sheet(id: BedId, digits: [u8], met: [Text], kept: Map<Text, Text>) -> Sheet? {
-  var sheet = blank_sheet(id)
-  if digits.size != 2 * sheet.side * sheet.side { return none }
-  for i, spot in spots(sheet.side) {
-    limits = try read_limits(digits[2 * i..2 * i + 2], sheet.widest)
-    if kept.get(spot.name()) is some(pair) { sheet.note(spot, try read_limits(pair, sheet.widest)) }
-    if met.has(spot.name()) { sheet.note(spot, limits) } else { sheet.conclude(spot, limits) }
-  }
-
-  sheet
-}
-
-fn read_limits(digits: [u8], widest: Gauge) -> Limits? {
-  [first, second] = digits else return none
-  (low, high) = (try first.to_digit(10), try second.to_digit(10))
-  if 1 <= low <= high <= widest { Limits { low, high } } else { none }
 }
 
 pub fn Progress.is_begun(self, id: BedId) -> Bool { @marks.has(id.key()) }

@@ -1,8 +1,11 @@
+import ./rules/bed { Gauge }
 import ./rules/samples { sheet_of }
 import ./rules/setter
-import ./rules/sheet { Mark }
+import ./rules/sheet { Limits, Mark }
 
 fn earlies(number: Int) -> BedId { BedId { level: :earlies, number } }
+
+fn blank_sheet(id: BedId) -> Sheet { Sheet.blank(id.level.side, id.level.widest) }
 
 fn solve_and_grade(edit progress: Progress, id: BedId) {
   setting = setter.set(id)
@@ -77,7 +80,8 @@ test "a kept limit that makes no sense is never shown" {
   var progress = Progress()
   progress.marks[id.key()] = a1 + "14".repeat(15)
   progress.kept[id.key()] = Map.of(["A1"], name => (Text(name), Text(kept)))
-  expect digits_of(progress.version(id).sheet.noted(Spot { row: 0, column: 0 })) == shown
+  noted = progress.version(id).sheet.noted(Spot { row: 0, column: 0 })
+  expect "{noted.low}{noted.high}" == shown
 }
 
 test "the next bed skips those that are graded, and goes round" {

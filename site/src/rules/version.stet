@@ -47,7 +47,7 @@ pub fn saved_after(saved: Version, shown: Version, move: Move) -> Version? {
 
   // A replacement remembers exactly the marks that were saved, and any other change forgets them.
   claim if result is some(next) {
-    if is_replacing { next.replaced == saved.sheet } else { next.replaced is none }
+    if is_replacing { identical(next.replaced, some(saved.sheet)) } else { next.replaced is none }
   }
 
   // Neither Undo nor Redo ever changes a hole that another tab has marked since.
