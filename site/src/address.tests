@@ -1,17 +1,11 @@
 import test_tabs { BrowserTab, css, open_blank_tab, open_tab, wait }
-import ./player { marks_on, play, status }
+import ./player { marks_of, marks_on, play, sample_link, status, unread_warning }
 
 with test_tabs
 
-// A1 is a 3 over limits of 2 and 3, B1 has limits that meet at 2, and C1 is at most 3.
-const sent = "/?bed=earlies-3&marks=323022003" + "000".repeat(13)
+const top_row = "A1 B1 C1 D1"
 const sent_row: List<Text> = ["size 3", "size 2", "at most 3", "unknown"]
 const question = "Replace your marks on this bed?"
-const unread = "That link's marks couldn't be read."
-
-fn top_row(tab: BrowserTab) -> List<Text> {
-  ["A1", "B1", "C1", "D1"].map(name => marks_on(tab, name))
-}
 
 // A tab that has just opened a link, in a browser where D1 of the same bed was already marked.
 fn opened_over_own_marks(link: Str) -> BrowserTab {
@@ -24,28 +18,28 @@ fn opened_over_own_marks(link: Str) -> BrowserTab {
 const own_row: List<Text> = ["unknown", "unknown", "unknown", "size 1"]
 
 test "a link's marks are saved, and neither a reload nor Back puts them over later work" {
-  tab = open_tab(sent)
-  expect top_row(tab) == sent_row and tab.address() == "/?bed=earlies-3"
-  expect not tab.is_visible(question) and not tab.is_visible(unread)
+  tab = open_tab(sample_link)
+  expect marks_of(tab, top_row) == sent_row and tab.address() == "/?bed=earlies-3"
+  expect not tab.is_visible(question) and not tab.is_visible(unread_warning)
   play(tab, "B1, Erase, Prize")
   tab.back()
   tab.reload()
-  expect top_row(tab) == ["size 3", "unknown", "at most 3", "unknown"]
+  expect marks_of(tab, top_row) == ["size 3", "unknown", "at most 3", "unknown"]
   expect not tab.is_visible(question)
 }
 
 test "a link asks before it replaces the player's marks, and that can be undone" {
-  tab = opened_over_own_marks(sent)
+  tab = opened_over_own_marks(sample_link)
   expect tab.is_visible(question) and tab.is_focused("Keep mine")
   tab.click("Use the link's")
-  expect top_row(tab) == sent_row and tab.address() == "/?bed=earlies-3"
+  expect marks_of(tab, top_row) == sent_row and tab.address() == "/?bed=earlies-3"
   tab.click("Undo")
-  expect top_row(tab) == own_row
+  expect marks_of(tab, top_row) == own_row
 }
 
 test "the player's marks stay unless they say otherwise" {
   set_time_limit(2m)
-  tab = opened_over_own_marks(sent)
+  tab = opened_over_own_marks(sample_link)
   tab.reload()
   tab.press("2")
   expect tab.is_visible(question)
@@ -54,30 +48,30 @@ test "the player's marks stay unless they say otherwise" {
     answer => play(tab, answer)
   }
 
-  expect top_row(tab) == own_row and tab.address() == "/?bed=earlies-3"
+  expect marks_of(tab, top_row) == own_row and tab.address() == "/?bed=earlies-3"
   tab.reload()
-  expect top_row(tab) == own_row and not tab.is_visible(question)
+  expect marks_of(tab, top_row) == own_row and not tab.is_visible(question)
 }
 
 test "a link doesn't ask when the bed has those very marks" {
-  tab = open_tab(sent)
-  tab.visit(sent)
-  expect not tab.is_visible(question) and top_row(tab) == sent_row
+  tab = open_tab(sample_link)
+  tab.visit(sample_link)
+  expect not tab.is_visible(question) and marks_of(tab, top_row) == sent_row
 }
 
 test "a link replaces what another tab marks while it asks, and both then show it" {
-  asking = opened_over_own_marks(sent)
+  asking = opened_over_own_marks(sample_link)
   other = open_tab("/?bed=earlies-3")
   play(other, "A2, Size 4")
   wait(100ms)
   asking.click("Use the link's")
   wait(100ms)
   for tab in [asking, other] {
-    expect top_row(tab) == sent_row and marks_on(tab, "A2") == "unknown"
+    expect marks_of(tab, top_row) == sent_row and marks_on(tab, "A2") == "unknown"
   }
 
   asking.click("Undo")
-  expect top_row(asking) == own_row and marks_on(asking, "A2") == "size 4"
+  expect marks_of(asking, top_row) == own_row and marks_on(asking, "A2") == "size 4"
 }
 
 test "marks that can't be read leave the player's own, and the page says so" {
@@ -86,17 +80,17 @@ test "marks that can't be read leave the player's own, and the page says so" {
     each(
       "/?bed=earlies-3&marks=",
       "/?bed=earlies-3&marks",
-      sent.replace("323", "523"),
-      sent + "%ff".repeat(1000),
+      sample_link.replace("323", "523"),
+      sample_link + "%ff".repeat(1000),
     )
   )
-  expect tab.is_visible(unread) and not tab.is_visible(question)
-  expect top_row(tab) == own_row and tab.address() == "/?bed=earlies-3"
+  expect tab.is_visible(unread_warning) and not tab.is_visible(question)
+  expect marks_of(tab, top_row) == own_row and tab.address() == "/?bed=earlies-3"
 }
 
 test "the marks of a link to no bed don't go on the bed that opens instead" {
   tab = open_tab("/?bed=earlies-3")
-  tab.visit(sent.replace("earlies-3", "earlies-300"))
+  tab.visit(sample_link.replace("earlies-3", "earlies-300"))
   expect tab.is_visible("That link doesn't lead to a bed.") and tab.address() == "/?bed=earlies-3"
   expect status(tab).starts_with("16 holes to number")
 }
@@ -114,21 +108,21 @@ test "a link that's opened behind another tab still says that its marks couldn't
   tab.visit("/?bed=earlies-3&marks=32")
   wait(1m)
   tab.show()
-  expect tab.is_visible(unread)
+  expect tab.is_visible(unread_warning)
 }
 
 test "the warning about a link's marks follows the player to other beds until it's dismissed" {
   tab = open_tab("/?bed=earlies-3&marks=32")
   play(tab, "Prize")
   wait(1m)
-  expect tab.address() == "/?bed=prize-1" and tab.is_visible(unread)
+  expect tab.address() == "/?bed=prize-1" and tab.is_visible(unread_warning)
   tab.click(css(".toast button"))
   wait(1s)
-  expect not tab.is_visible(unread)
+  expect not tab.is_visible(unread_warning)
 }
 
 test "a link that's cut before the end of the word marks opens its bed without a warning" {
   tab = opened_over_own_marks("/?bed=earlies-3&mark")
-  expect top_row(tab) == own_row and tab.address() == "/?bed=earlies-3&mark"
-  expect not tab.is_visible(unread) and not tab.is_visible(question)
+  expect marks_of(tab, top_row) == own_row and tab.address() == "/?bed=earlies-3&mark"
+  expect not tab.is_visible(unread_warning) and not tab.is_visible(question)
 }

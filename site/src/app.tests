@@ -1,5 +1,6 @@
 import test_tabs { BrowserTab, css, open_blank_tab, open_tab, wait }
-import ./player { fates, fill, hole, marks_on, paint_at, play, says, seedlings }
+import ./pixels { blue_tag, dark_hole, paint_at, repeated_hole, seedlings }
+import ./player { fates, fill, hole, marks_on, play, says }
 import ./rules/grid { spots }
 import ./rules/samples { spot }
 
@@ -103,15 +104,13 @@ test "undo and redo go a mark at a time, and starting over can be undone" {
 
 test "a hole is painted at its size, and in red while it repeats" {
   tab = open_tab("/")
-  dark = (0x1e, 0x15, 0x11)
-  red = (0x7c, 0x16, 0x08)
   beside = seedlings.hole(spot("C1")).plus(25.0, 0.0)
   fill(tab, "..1 ... ...")
-  expect paint_at(tab, beside) != dark
+  expect paint_at(tab, beside) != dark_hole
   fill(tab, "..3 ... ...")
-  expect paint_at(tab, beside) == dark
+  expect paint_at(tab, beside) == dark_hole
   fill(tab, "3.. ... ...")
-  expect paint_at(tab, beside) == red
+  expect paint_at(tab, beside) == repeated_hole
   expect says(tab, "C1") == "C1, size 3, repeated."
 }
 
@@ -128,7 +127,7 @@ test "the whole bed is painted when the canvas happens to have its default width
   tab.resize(316, 700)
   tab.visit("/")
   expect tab.bounding_box(css("canvas")).width == 300.0
-  expect paint_at(tab, seedlings.tag(:under(spot("A3"))).plus(-6.0, -10.5)) == (0x24, 0x50, 0x8c)
+  expect paint_at(tab, seedlings.tag(:under(spot("A3"))).plus(-6.0, -10.5)) == blue_tag
 }
 
 test "the picture stays sharp when its window moves between screens, and keeps its size" {

@@ -1,9 +1,10 @@
 // Reads back the figures that are painted on the canvas, which are the player's clues.
 import json
-import test_tabs { BrowserTab, open_blank_tab, open_tab, wait }
+import test_tabs { BrowserTab, open_tab, wait }
 import ./picture/brush { Lettering, Pen }
 import ./picture/layout { Area, Layout, Point }
-import ./player { fill, first_answer, paint_at, play, seedlings }
+import ./pixels { blue_tag, dark_hole, green_tag, paint_at, red_tag, seedlings }
+import ./player { fill, first_answer, open_with_save, play }
 import ./progress { Progress }
 import ./rules/bed { Bin }
 import ./rules/grid { Lane, lanes, spots }
@@ -59,10 +60,8 @@ fn text_in(frame: [Figure], area: Area) -> Text {
 fn first_bed_with(sheet: Sheet) -> BrowserTab {
   var progress = Progress()
   progress.keep(first_bed, progress.version(first_bed), :mark(sheet))
-  tab = open_blank_tab()
-  tab.store(:local, "harvester-belt", json.encode(progress))
+  tab = open_with_save(json.encode(progress))
   tab.set_frame_rate(4)
-  tab.visit("/")
   tab
 }
 
@@ -163,15 +162,12 @@ test "a tag gets a tick or a cross as well as its color, unless labels aren't be
   set_time_limit(2m)
   tab = first_bed_with(sheet_of("33. ... ...", 3))
   edges = ["A1", "B1", "A3"].map(name => seedlings.tag(:under(spot(name))).plus(-6.0, -11.0))
-  green = (0x23, 0x75, 0x3c)
-  red = (0xc8, 0x1e, 0x1e)
-  blue = (0x24, 0x50, 0x8c)
   wait(100ms)
   expect reading(seedlings).tiles[..2] == ["3 Σ7 ✓", "3 Σ1 ✗"]
-  expect edges.map(edge => paint_at(tab, edge)) == [green, red, blue]
+  expect edges.map(edge => paint_at(tab, edge)) == [green_tag, red_tag, blue_tag]
   tab.click("Check labels")
   expect reading(seedlings).tiles[..2] == ["3 Σ7", "3 Σ1"]
-  expect edges.map(edge => paint_at(tab, edge)) == [blue, blue, blue]
+  expect edges.map(edge => paint_at(tab, edge)) == [blue_tag, blue_tag, blue_tag]
 }
 
 test "a tried potato is painted where it ended, with a question mark if it stopped"
@@ -185,14 +181,14 @@ test "a tried potato is painted where it ended, with a question mark if it stopp
   expect reading(seedlings).tiles[3..6] == ["1", "≥2 Σ8 2 3?", "? Σ2"]
   expect reading(seedlings).hoppers == first_loads
   pits = [0, 1].map(place => seedlings.berth(:under(spot("B2")), place).plus(0.0, -16.0))
-  expect pits.map(at => paint_at(tab, at) == (0x1e, 0x15, 0x11)) == [true, false]
+  expect pits.map(at => paint_at(tab, at) == dark_hole) == [true, false]
   tab.press("escape")
   expect reading(seedlings).tiles[3..6] == ["1", "≥2 Σ8", "? Σ2"]
 }
 
 // Whether a point has a wrong tag's color.
 fn is_red(tab: BrowserTab, layout: Layout, at: Point) -> Bool {
-  paint_at(tab, at, layout: layout) == (0xc8, 0x1e, 0x1e)
+  paint_at(tab, at, layout: layout) == red_tag
 }
 
 // The wood of a crate's wall is from 2 to 7 units inside its area, and the chassis covers one wall.

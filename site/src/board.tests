@@ -1,6 +1,7 @@
 import test_tabs { BrowserTab, css, open_tab }
 import ./picture/layout { Point }
-import ./player { crate, facts, fates, hole, marks_on, paint_at, play }
+import ./pixels { paint_at }
+import ./player { crate, facts, fates, hole, marks_on, play, save_in }
 import ./rules/level { BedId }
 import ./rules/setter
 
@@ -76,13 +77,13 @@ test "the keypad follows the potatoes to a crate" {
 test "a crate can't be marked, and L and M don't wait there" {
   tab = open_tab("/?bed=wonky-12")
   play(tab, "E5, 2, m")
-  saved = tab.stored(:local, "harvester-belt")
+  saved = save_in(tab)
   tab.click(crate("row 5"))
   expect tab.count(css(".keys button:enabled, .keys [aria-pressed=true]")) == 0
   expect tab.is_disabled("Erase")
   for key in ["3", "backspace", "l", "m"] {
     tab.press(key)
-    expect tab.count(css(".keys.waiting")) == 0 and tab.stored(:local, "harvester-belt") == saved
+    expect tab.count(css(".keys.waiting")) == 0 and save_in(tab) == saved
   }
 
   play(tab, "ctrl+z")

@@ -1,5 +1,5 @@
-import test_tabs { BrowserTab, open_tab, wait }
-import ./player { fill, first_answer }
+import test_tabs { wait }
+import ./player { filled, first_answer, play }
 
 // It plays nothing. The tests read the calls that were made to it.
 type SilentSpeaker {}
@@ -9,14 +9,6 @@ SilentSpeaker is Speaker {
 }
 
 with test_tabs, Speaker = SilentSpeaker {}
-
-fn running(rows: Str) -> BrowserTab {
-  tab = open_tab("/")
-  tab.set_frame_rate(5)
-  fill(tab, rows)
-  tab.click("Run the belt")
-  tab
-}
 
 fn heard() -> List<Int> {
   Speaker.play.calls.map(call => call.args.pitch.round().to_int_clamped(0, 20000))
@@ -28,20 +20,20 @@ const fanfare_notes = [523, 659, 784, 1047]
 
 test "each potato plops once, at its size's pitch, and only a right answer gets the fanfare" {
   rows = each(first_answer, "321 213 132")
-  _ = running(rows)
+  play(filled(rows), "Run the belt")
   wait(12s)
   expect heard()[..12].sorted() == plops
   expect heard()[12..] == if rows == first_answer { fanfare_notes[..] } else { [] }
 }
 
 test "skipping a run skips its plops" {
-  running(first_answer).click("Skip to the end")
+  play(filled(first_answer), "Run the belt, Skip to the end")
   wait(12s)
   expect heard() == fanfare_notes
 }
 
 test "nothing plays once the sound is switched off" {
-  running(first_answer).click("Sound")
+  play(filled(first_answer), "Run the belt, Sound")
   wait(12s)
   expect heard() == []
 }

@@ -1,6 +1,7 @@
 import test_tabs { BrowserTab, css, open_tab, role, wait }
 import ./picture/layout { Layout }
-import ./player { facts, fill, paint_at, play, says }
+import ./pixels { blue_tag, green_tag, paint_at }
+import ./player { facts, fill, open_slowly, play, says }
 import ./rules/level { Level }
 import ./rules/outlook { Fate }
 import ./rules/samples { spot }
@@ -8,14 +9,13 @@ import ./rules/samples { spot }
 with test_tabs
 
 test "the guide's example runs by itself" {
-  tab = open_tab("/")
-  tab.set_frame_rate(5)
+  tab = open_slowly("/")
   tab.click("How to play")
   small = Layout { side: 2, widest: 3, load: 2 }
   tag_edge = small.tag(:under(spot("B1"))).plus(-6.0, -10.5)
-  expect paint_at(tab, tag_edge, layout: small, canvas: ".guide canvas") == (0x24, 0x50, 0x8c)
+  expect paint_at(tab, tag_edge, layout: small, canvas: ".guide canvas") == blue_tag
   wait(8s)
-  expect paint_at(tab, tag_edge, layout: small, canvas: ".guide canvas") == (0x23, 0x75, 0x3c)
+  expect paint_at(tab, tag_edge, layout: small, canvas: ".guide canvas") == green_tag
 }
 
 test "keys don't mark the bed while the guide covers it" {
@@ -45,8 +45,7 @@ test "the levels fit a phone that's 320 pixels wide" {
 // The layout changes at 880 pixels.
 test "at any width, nothing runs out of the window, the levels or a dialog" {
   set_time_limit(2m)
-  tab = open_tab("/?bed=prize-100")
-  tab.set_frame_rate(1)
+  tab = open_slowly("/?bed=prize-100", frame_rate: 1)
   opener = each("Sound", "Bed 100", "How to play")
   tab.click(opener)
   for width in [280, 320, 360, 412, 600, 880, 881, 1280] {
@@ -57,8 +56,7 @@ test "at any width, nothing runs out of the window, the levels or a dialog" {
 }
 
 test "the guide explains each word that the keypad uses, and lists the keys for a try" {
-  tab = open_tab("/")
-  tab.set_frame_rate(1)
+  tab = open_slowly("/", frame_rate: 1)
   tab.click("How to play")
   expect tab.texts(css(".following b")) == Fate.all.map(it => Text(it.title)) + ["met", "broken"]
   expect tab.has_text(css(".guide .shortcuts"), "Try row")
@@ -66,8 +64,7 @@ test "the guide explains each word that the keypad uses, and lists the keys for 
 }
 
 test "the guide explains Copy link" {
-  tab = open_tab("/")
-  tab.set_frame_rate(1)
+  tab = open_slowly("/", frame_rate: 1)
   tab.click("How to play")
   expect tab.has_text(css(".guide .sending"), "Copy link copies a link to this bed")
 }
@@ -89,8 +86,7 @@ fn key_places(tab: BrowserTab) -> List<Text> {
 // The most that's ever said is of a wrong run that puts eight potatoes in one labelled bin.
 test "no key moves as the words change, at any width" {
   set_time_limit(3m)
-  tab = open_tab("/?bed=wonky-14")
-  tab.set_frame_rate(1)
+  tab = open_slowly("/?bed=wonky-14", frame_rate: 1)
   widths = [280, 320, 353, 360, 412, 881, 1280]
   var blank = List<List<Text>>()
   for width in widths {

@@ -1,6 +1,8 @@
-import test_tabs { BrowserTab, css, open_blank_tab, open_tab, wait }
+import test_tabs { css, open_blank_tab, open_tab, wait }
+import ./pixels { dark_hole, paint_at, seedlings }
 import ./player {
-  endings, facts, fates, fill, hole, labels, marks_on, paint_at, play, seedlings, status,
+  endings, facts, fates, fill, first_answer, hole, labels, marks_on, open_slowly, play, save_in,
+  status,
 }
 import ./rules/samples { spot }
 
@@ -84,8 +86,7 @@ test "Check labels hides how the labels stand, on every bed, visit and tab, and 
 
 test "broken labels don't stop a hint or a run, and no lane is tried while that's on show" {
   set_time_limit(2m)
-  tab = open_tab("/?bed=earlies-3")
-  tab.set_frame_rate(1)
+  tab = open_slowly("/?bed=earlies-3", frame_rate: 1)
   fill(tab, "3214 4123 1432 2341")
   expect (labels(tab, "broken"), labels(tab, "met")) == ("A3 B3 B4", "A1 C1 D1 A2 C3")
   play(tab, "Try row, r, t")
@@ -99,14 +100,8 @@ test "broken labels don't stop a hint or a run, and no lane is tried while that'
   expect endings(tab).starts_with("Column A:")
 }
 
-fn slow_tab(bed: Str) -> BrowserTab {
-  tab = open_tab("/?bed={bed}")
-  tab.set_frame_rate(4)
-  tab
-}
-
 test "a try says where each potato ends, and stays on show while other holes are picked" {
-  tab = slow_tab("prize-7")
+  tab = open_slowly("/?bed=prize-7")
   play(tab, "At least 2, At most 3, B1, At most 5, l, Try row")
   expect tab.count(css(".keys.waiting")) == 0
   play(tab, "F6")
@@ -118,7 +113,7 @@ test "a try says where each potato ends, and stays on show while other holes are
 }
 
 test "a lane can be tried with a repeat in it" {
-  tab = slow_tab("prize-7")
+  tab = open_slowly("/?bed=prize-7")
   play(tab, "2, B1, 2, C1, At least 4, At most 5, Try row")
   expect status(tab).starts_with("A size repeats") and labels(tab, "met").contains("B1")
   expect endings(tab)
@@ -128,7 +123,7 @@ test "a lane can be tried with a repeat in it" {
 }
 
 test "a crate has just its own lane to try" {
-  tab = slow_tab("wonky-12")
+  tab = open_slowly("/?bed=wonky-12")
   play(tab, "A5, 5, E5, right, c")
   expect endings(tab) == "" and tab.is_disabled("Try column")
   play(tab, "t, C5, down, t")
@@ -138,7 +133,7 @@ test "a crate has just its own lane to try" {
 
 test "a try ends on just the things that the rules name" {
   set_time_limit(3m)
-  tab = slow_tab("earlies-3")
+  tab = open_slowly("/?bed=earlies-3")
   play(tab, "D4, 1, 2, Undo, A1, t")
   for steps in [
     "B2",
@@ -170,7 +165,7 @@ test "a try ends on just the things that the rules name" {
 }
 
 test "a try leaves a hint on show, and so does the Escape that ends it" {
-  tab = slow_tab("earlies-3")
+  tab = open_slowly("/?bed=earlies-3")
   play(tab, "Hint")
   hint = status(tab)
   for step in ["Try row", "escape"] {
@@ -187,17 +182,17 @@ test "tried potatoes take under three seconds to settle, or none with reduced mo
   tab.visit("/")
   play(tab, "t")
   pit = seedlings.berth(:under(spot("A1")), 0).plus(0.0, -16.0)
-  expect (paint_at(tab, pit) == (0x1e, 0x15, 0x11)) == is_reduced
+  expect (paint_at(tab, pit) == dark_hole) == is_reduced
   wait(3s)
-  expect paint_at(tab, pit) == (0x1e, 0x15, 0x11)
+  expect paint_at(tab, pit) == dark_hole
 }
 
 test "picking, trying and the switch save nothing, leave Undo alone, and grade nothing" {
   set_time_limit(3m)
-  tab = slow_tab("earlies-3")
+  tab = open_slowly("/?bed=earlies-3")
   fill(tab, "3214 4123 2341 1432")
   expect labels(tab, "met") == "A1 C1 D1 A2 A3 B3 C3 B4"
-  saved = tab.stored(:local, "harvester-belt")
+  saved = save_in(tab)
   for name in ["A1", "B2", "C3", "D4"] {
     for button in ["Try row", "Try column"] {
       play(tab, "{name}, {button}, Check labels")
@@ -205,7 +200,7 @@ test "picking, trying and the switch save nothing, leave Undo alone, and grade n
     }
   }
 
-  expect tab.stored(:local, "harvester-belt") == saved
+  expect save_in(tab) == saved
   play(tab, "Undo")
   expect marks_on(tab, "D4") == "unknown"
   play(tab, "Redo")
@@ -216,8 +211,8 @@ test "picking, trying and the switch save nothing, leave Undo alone, and grade n
 }
 
 test "the keys still work after a run disables the Try button that had the focus" {
-  tab = slow_tab("seedlings-1")
-  fill(tab, "321 132 213")
+  tab = open_slowly("/?bed=seedlings-1")
+  fill(tab, first_answer)
   play(tab, "Try row, r, r")
   expect status(tab).starts_with("Graded!")
 }

@@ -1,7 +1,7 @@
 import random
 import test_tabs { BrowserTab, css, open_tab, wait }
 import unicode
-import ./player { endings, fill, first_answer, hole, marks_on, play }
+import ./player { endings, fill, first_answer, hole, marks_on, open_slowly, play, save_in }
 import ./rules/samples { spot }
 import ./rules/sheet { Sheet }
 import ./words
@@ -142,24 +142,26 @@ test "a letter stops waiting once the player turns to something else" {
     "Maincrop",
     "reload",
   )
-  expect marks_after(interruption) == "size 2"
+
+  // Redo puts a 2 back on D1, in the same row.
+  is_repeated = interruption == "ctrl+shift+z"
+  expect marks_after(interruption) == if is_repeated { "size 2, repeated" } else { "size 2" }
 }
 
 test "a letter stops waiting when a run starts or is skipped" {
   set_time_limit(2m)
-  tab = open_tab("/")
-  tab.set_frame_rate(1)
+  tab = open_slowly("/", frame_rate: 1)
   fill(tab, first_answer)
   play(tab, each("m, r", "m, Run the belt", "r, m, Skip to the end"))
   tab.press("2")
-  expect marks_on(tab, "C3") == "size 2"
+  expect marks_on(tab, "C3") == "size 2, repeated"
 }
 
 test "a wait is neither saved nor a step to undo" {
   tab = open_tab("/?bed=earlies-3")
-  saved = tab.stored(:local, "harvester-belt")
+  saved = save_in(tab)
   tab.press("l")
-  expect tab.is_disabled("Undo") and tab.stored(:local, "harvester-belt") == saved
+  expect tab.is_disabled("Undo") and save_in(tab) == saved
   play(tab, "2, Undo")
   expect marks_on(tab, "A1") == "unknown" and tab.is_disabled("Undo") and prompt(tab).is_empty()
 }

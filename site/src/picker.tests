@@ -1,5 +1,8 @@
-import test_tabs { BrowserTab, css, open_blank_tab, open_tab, wait }
-import ./player { fill, first_answer, hole, marks_on, play, says, status }
+import test_tabs { css, open_tab, wait }
+import ./player {
+  fill, filled, first_answer, hole, marks_of, marks_on, open_slowly, open_with_save, play,
+  save_unheard, says, status,
+}
 import ./rules/grid { spots }
 import ./rules/level { BedId, Level }
 import ./rules/setter
@@ -29,15 +32,10 @@ test "a later visit comes back to the same bed, with its marks" {
 
 // A round trip would still pass if the digits changed their meaning, and this wouldn't.
 test "what the first release saved still opens" {
-  tab = open_blank_tab()
-  tab.store(
-    :local,
-    "harvester-belt",
-    `{"marks":{"seedlings-2":"133323121313131313"},"graded":["seedlings-7"],"recent":["seedlings-2"]}`,
+  tab = open_with_save(
+    `{"marks":{"seedlings-2":"133323121313131313"},"graded":["seedlings-7"],"recent":["seedlings-2"]}`
   )
-  tab.visit("/")
-  expect ["A1", "B1", "C1", "A2"].map(name => Text(says(tab, name).cut('.').0))
-    == ["A1, unknown", "B1, size 3", "C1, at least 2", "A2, at most 2"]
+  expect marks_of(tab, "A1 B1 C1 A2") == ["unknown", "size 3", "at least 2", "at most 2"]
   tab.click(hole("B1"))
   expect tab.texts(css(".keys [aria-pressed=true]")) == ["3"]
   tab.click("Bed 2")
@@ -45,32 +43,24 @@ test "what the first release saved still opens" {
 }
 
 test "what the second release saved still opens, with nothing beneath its numbers" {
-  tab = open_blank_tab()
-  tab.store(
-    :local,
-    "harvester-belt",
-    `{"marks":{"seedlings-2":"223323131313131313"},"met":{"seedlings-2":["A1"]},"graded":["seedlings-7"],"recent":["seedlings-2"]}`,
+  tab = open_with_save(
+    `{"marks":{"seedlings-2":"223323131313131313"},"met":{"seedlings-2":["A1"]},"graded":["seedlings-7"],"recent":["seedlings-2"]}`
   )
-  tab.visit("/")
-  expect top_row(tab) == ["A1, size 2", "B1, size 3", "C1, at least 2"]
+  expect marks_of(tab, "A1 B1 C1") == ["size 2", "size 3", "at least 2"]
   expect tab.texts(css(".keys [aria-pressed=true]")) == ["2", "≥2", "≤2"]
   play(tab, "At most 2, B1, Size 3")
-  expect top_row(tab) == ["A1, at least 2", "B1, unknown", "C1, at least 2"]
+  expect marks_of(tab, "A1 B1 C1") == ["at least 2", "unknown", "at least 2"]
   tab.click("Bed 2")
   expect tab.is_visible("1 of 100 graded") and tab.is_visible("Number 7, graded")
 }
 
 test "what the third release saved still opens, with nothing to undo" {
-  tab = open_blank_tab()
-  tab.store(
-    :local,
-    "harvester-belt",
-    `{"marks":{"seedlings-2":"223323131313131313"},"met":{"seedlings-2":["A1"]},"kept":{"seedlings-2":{"B1":"23"}},"graded":[],"recent":["seedlings-2"]}`,
+  tab = open_with_save(
+    `{"marks":{"seedlings-2":"223323131313131313"},"met":{"seedlings-2":["A1"]},"kept":{"seedlings-2":{"B1":"23"}},"graded":[],"recent":["seedlings-2"]}`
   )
-  tab.visit("/")
-  expect top_row(tab) == ["A1, size 2", "B1, size 3", "C1, at least 2"] and tab.is_disabled("Undo")
+  expect marks_of(tab, "A1 B1 C1") == ["size 2", "size 3", "at least 2"] and tab.is_disabled("Undo")
   play(tab, "At most 2, B1, Size 3")
-  expect top_row(tab) == ["A1, at least 2", "B1, at least 2", "C1, at least 2"]
+  expect marks_of(tab, "A1 B1 C1") == ["at least 2", "at least 2", "at least 2"]
 }
 
 test "an undo and a redo are both saved" {
@@ -97,9 +87,7 @@ test "the list of beds shows which are graded and which are begun" {
 }
 
 test "neither a wrong run nor one that's left halfway grades a bed" {
-  tab = open_tab("/")
-  tab.set_frame_rate(5)
-  fill(tab, each("321 213 132", first_answer))
+  tab = filled(each("321 213 132", first_answer))
   tab.click("Run the belt")
   if says(tab, "A2") == "A2, size 2." { tab.click("Skip to the end") }
   tab.click("Earlies")
@@ -130,21 +118,12 @@ test "two tabs share one bed's marks, and leave each other's beds alone" {
   expect says(third, "A1").starts_with("A1, size 4.")
 }
 
-fn top_row(tab: BrowserTab) -> List<Text> {
-  ["A1", "B1", "C1"].map(name => Text(says(tab, name).cut('.').0))
-}
-
 test "a tab that hasn't heard of another's marks doesn't save over them" {
   tab = open_tab("/")
-  tab.store(
-    :local,
-    "harvester-belt",
-    `{"marks":{"seedlings-1":"132211131313131313"}}`,
-    is_heard: false,
-  )
+  save_unheard(tab, `{"marks":{"seedlings-1":"132211131313131313"}}`)
   tab.click("Size 3")
   tab.reload()
-  expect top_row(tab) == ["A1, size 3", "B1, size 2", "C1, size 1"]
+  expect marks_of(tab, "A1 B1 C1") == ["size 3", "size 2", "size 1"]
 }
 
 // Each of these changes A1 or B1, the only holes that this tab knows to be marked.
@@ -162,21 +141,19 @@ test "whatever the player does next, a mark that this tab hasn't heard of is kep
   for key in ["1", "right", "2", "3", "ctrl+z"] { tab.press(key) }
   if button == "Rub it out" { tab.click("Hint") }
   with_c1 = `{"marks":{"seedlings-1":"112212131313131313"}}`
-  tab.store(:local, "harvester-belt", with_c1, is_heard: false)
+  save_unheard(tab, with_c1)
   tab.click(button)
-  expect top_row(tab) == ["A1, {a1}", "B1, {b1}", "C1, at most 2"]
+  expect marks_of(tab, "A1 B1 C1") == [a1, b1, "at most 2"]
   expect tab.is_enabled("Undo") == (button == "Start over")
   tab.reload()
-  expect top_row(tab) == ["A1, {a1}", "B1, {b1}", "C1, at most 2"]
+  expect marks_of(tab, "A1 B1 C1") == [a1, b1, "at most 2"]
 }
 
 test "limits that another tab has kept beneath a number outlast this tab's save" {
   tab = open_tab("/")
-  tab.store(
-    :local,
-    "harvester-belt",
+  save_unheard(
+    tab,
     `{"marks":{"seedlings-1":"132213131313131313"},"kept":{"seedlings-1":{"B1":"23"}}}`,
-    is_heard: false,
   )
   tab.click("Size 3")
   tab.reload()
@@ -186,14 +163,13 @@ test "limits that another tab has kept beneath a number outlast this tab's save"
 
 test "a mark stays on show when its save finds that another tab has been to another bed" {
   tab = open_tab("/")
-  tab.store(:local, "harvester-belt", `{"recent":["earlies-1"]}`, is_heard: false)
+  save_unheard(tab, `{"recent":["earlies-1"]}`)
   tab.click("Size 3")
   expect says(tab, "A1").starts_with("A1, size 3.") and tab.is_enabled("Undo")
 }
 
 test "a run is stopped, and grades nothing, when another tab changes its holes" {
-  running = open_tab("/")
-  running.set_frame_rate(5)
+  running = open_slowly("/")
   other = open_tab("/")
   fill(running, first_answer)
   running.click("Run the belt")
@@ -235,7 +211,6 @@ test "each level's last bed has the answer that the setter gave outside the brow
 
 test "clicking about at random breaks nothing" {
   set_time_limit(2m)
-  tab = open_tab(each("/", "/?bed=wonky-3"))
-  tab.set_frame_rate(2)
+  tab = open_slowly(each("/", "/?bed=wonky-3"), frame_rate: 2)
   tab.run_random_steps(60)
 }

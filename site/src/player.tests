@@ -1,7 +1,43 @@
 // What a player does and sees, for the page tests to share.
-import test_tabs { BrowserTab, css }
-import ./picture/layout { Layout, Point }
+import test_tabs { BrowserTab, css, open_blank_tab, open_tab }
 import ./rules/grid { spots }
+
+pub const first_answer = "321 132 213"
+
+// A1 is a 3 over limits of 2 and 3, B1 has limits that meet at 2, and C1 is at most 3.
+pub const sample_link = "/?bed=earlies-3&marks=323022003" + "000".repeat(13)
+
+pub const unread_warning = "That link's marks couldn't be read."
+
+const save_key = "harvester-belt"
+
+// A wait has to play every frame, so a test with an animation in it asks for few.
+pub fn open_slowly(address: Str, frame_rate: Int = 5) -> BrowserTab {
+  tab = open_tab(address)
+  tab.set_frame_rate(frame_rate)
+  tab
+}
+
+// The first bed, with these rows typed in.
+pub fn filled(rows: Str) -> BrowserTab {
+  tab = open_slowly("/")
+  fill(tab, rows)
+  tab
+}
+
+pub fn open_with_save(save: Str) -> BrowserTab {
+  tab = open_blank_tab()
+  tab.store(:local, save_key, save)
+  tab.visit("/")
+  tab
+}
+
+pub fn save_in(tab: BrowserTab) -> Text? { tab.stored(:local, save_key) }
+
+// Saves as another tab would, before this one has had word of it.
+pub fn save_unheard(tab: BrowserTab, save: Str?) {
+  tab.store(:local, save_key, save, is_heard: false)
+}
 
 pub fn hole(name: Str) -> Text { css(".hole[aria-label^='{name},']") }
 
@@ -11,9 +47,9 @@ pub fn crate(lane: Str) -> Text { css(".crate[aria-label^='Crate of {lane}.']") 
 // What a screen reader says of a hole.
 pub fn says(tab: BrowserTab, name: Str) -> Text { tab.name_of(hole(name)) }
 
-// Just the marks of that, such as "from 2 to 3".
+// Just the marks of that, such as "from 2 to 3" or "size 2, repeated".
 pub fn marks_on(tab: BrowserTab, name: Str) -> Text {
-  Text(says(tab, name).cut('.').0.split_text(", ").list()[1])
+  Text(says(tab, name).cut('.').0["{name}, ".size..])
 }
 
 // The marks of several holes, such as "A1 B1".
@@ -42,23 +78,6 @@ pub fn fill(tab: BrowserTab, text: Str) {
     tab.press(digit)
   }
 }
-
-// The first bed's picture. Its answer is 321 132 213.
-pub const seedlings = Layout { side: 3, widest: 3, load: 2 }
-
-// The canvas's color at a point that's given in the picture's units.
-pub fn paint_at(
-  tab: BrowserTab,
-  at: Point,
-  layout: Layout = seedlings,
-  canvas: Str = ".board canvas",
-) -> (Int, Int, Int) {
-  scale = tab.bounding_box(css(canvas)).width / layout.extent()
-  color = tab.color_at(css(canvas), at.x * scale, at.y * scale)
-  (color.r, color.g, color.b)
-}
-
-pub const first_answer = "321 132 213"
 
 pub fn status(tab: BrowserTab) -> Text { tab.texts(css(".standing [role=status] > *")).join(": ") }
 

@@ -1,15 +1,16 @@
 // Undo after Start over and "Use the link's".
 import json
 import random
-import test_tabs { BrowserTab, css, open_blank_tab, open_tab, wait }
-import ./player { fill, first_answer, marks_of, marks_on, play, status }
+import test_tabs { BrowserTab, css, open_tab, wait }
+import ./player {
+  filled, first_answer, marks_of, marks_on, open_with_save, play, sample_link, save_in,
+  save_unheard, status,
+}
 import ./progress { Progress }
 import ./rules/level { BedId }
 import ./rules/sheet { Sheet }
 
 with test_tabs
-
-const linked = "/?bed=earlies-3&marks=323022003" + "0".repeat(39)
 
 test "Undo brings back what Start over replaced, after another bed and a reload" {
   set_time_limit(2m)
@@ -31,7 +32,7 @@ test "Undo brings back what a link replaced after a reload, and again after Redo
   set_time_limit(2m)
   tab = open_tab("/?bed=earlies-3")
   play(tab, "Size 1, B1, Size 4")
-  tab.visit(linked)
+  tab.visit(sample_link)
   tab.click("Use the link's")
   for _ in 0..2 {
     tab.reload()
@@ -67,7 +68,7 @@ test "each bed remembers its own replaced marks, until another tab marks it" {
 }
 
 fn saved_marks(tab: BrowserTab, bed: Str) -> Sheet {
-  saved = json.decode<Progress>(tab.stored(:local, "harvester-belt") else "\{}")
+  saved = json.decode<Progress>(save_in(tab) else "\{}")
   saved.version(BedId.parse(bed) else panic("{bed} is no bed")).sheet
 }
 
@@ -121,10 +122,10 @@ test "in two tabs that wander, Undo offers each bed's replaced marks until that 
 // Plays on as another tab would while this one is frozen, and gives the marks that it left.
 fn behind_its_back(tab: BrowserTab, steps: Str) -> Sheet {
   other = open_tab("/?bed=earlies-3", browser: "unheard")
-  other.store(:local, "harvester-belt", tab.stored(:local, "harvester-belt"))
+  save_unheard(other, save_in(tab))
   other.reload()
   play(other, steps)
-  tab.store(:local, "harvester-belt", other.stored(:local, "harvester-belt"), is_heard: false)
+  save_unheard(tab, save_in(other))
   saved_marks(other, "earlies-3")
 }
 
@@ -160,37 +161,30 @@ test "a tab that hasn't heard of a Start over loses no marks by starting over to
 // The save once the link has replaced a 1 on A1 and a 4 on B1.
 const save_after_link = `{"marks":{"earlies-3":"33221314141414141414141414141414"},"met":{"earlies-3":["B1"]},"kept":{"earlies-3":{"A1":"23"}},"replaced":{"earlies-3":"100400000000000000000000000000000000000000000000"},"graded":[],"recent":["earlies-3"]}`
 
-fn opened_with(save: Str) -> BrowserTab {
-  tab = open_blank_tab()
-  tab.store(:local, "harvester-belt", save)
-  tab.visit("/")
-  tab
-}
-
 test "a link's marks and those that it replaced are saved as exactly this text" {
   tab = open_tab("/?bed=earlies-3")
   play(tab, "Size 1, B1, Size 4")
-  tab.visit(linked)
+  tab.visit(sample_link)
   tab.click("Use the link's")
-  expect tab.stored(:local, "harvester-belt") == save_after_link
+  expect save_in(tab) == save_after_link
 }
 
 test "replaced marks come back from a save with their kept limits" {
-  tab = opened_with(save_after_link.replace("100400", "420040"))
+  tab = open_with_save(save_after_link.replace("100400", "420040"))
   expect marks_of(tab, "A1 B1 C1") == ["size 3", "size 2", "at most 3"]
   play(tab, "Undo")
-  expect marks_of(tab, "A1 B1 C1") == ["size 4", "size 4", "unknown"]
+  expect marks_of(tab, "A1 B1 C1") == ["size 4, repeated", "size 4, repeated", "unknown"]
   play(tab, "A1, Size 4")
   expect marks_on(tab, "A1") == "at least 2"
 }
 
 test "replaced marks that are a digit short aren't offered, and the bed's own still open" {
-  tab = opened_with(save_after_link.replace("100400", "42004"))
+  tab = open_with_save(save_after_link.replace("100400", "42004"))
   expect marks_of(tab, "A1 B1 C1") == ["size 3", "size 2", "at most 3"] and tab.is_disabled("Undo")
 }
 
 test "a save that's cut short opens a blank first bed without a notice, and is saved over" {
-  tab = opened_with(save_after_link[..save_after_link.size - 1])
+  tab = open_with_save(save_after_link[..save_after_link.size - 1])
   expect tab.address() == "/?bed=seedlings-1" and status(tab).starts_with("9 holes to number")
   expect tab.is_disabled("Start over") and tab.count(css(".toast, [role=alert]:not(:empty)")) == 0
   play(tab, "Size 3")
@@ -218,9 +212,7 @@ test "a link that opens on a blank bed asks nothing, and forgets what Start over
 
 test "a link that replaces a graded bed's answer keeps its grade, and Undo brings the answer back" {
   set_time_limit(2m)
-  tab = open_tab("/")
-  tab.set_frame_rate(5)
-  fill(tab, first_answer)
+  tab = filled(first_answer)
   play(tab, "r, r")
   tab.visit("/?bed=seedlings-1&marks=100" + "0".repeat(24))
   tab.click("Use the link's")

@@ -1,5 +1,8 @@
-import test_tabs { BrowserTab, css, open_tab, role, wait }
-import ./player { endings, fill, first_answer, labels, marks_of, marks_on, play, status }
+import test_tabs { BrowserTab, css, open_tab, wait }
+import ./player {
+  endings, fill, first_answer, labels, marks_of, marks_on, open_slowly, play, save_in, status,
+  unread_warning,
+}
 import ./rules/grid { spots }
 
 with test_tabs
@@ -11,7 +14,6 @@ RefusingCopier is Copier {
 }
 
 const copied = "Link copied."
-const unread = "That link's marks couldn't be read."
 const field = "Link to this bed"
 
 // A whole link's path and query, which is what a test's tab is opened at.
@@ -61,7 +63,7 @@ test "a link's marks and those made after them are kept, on that bed alone" {
 
 test "a link carries repeats" {
   tab = elsewhere(link_after("wonky-12", "Size 6, B1, Size 6, E5, At least 2, At most 5"))
-  expect marks_of(tab, "A1 B1 E5") == ["size 6", "size 6", "from 2 to 5"]
+  expect marks_of(tab, "A1 B1 E5") == ["size 6, repeated", "size 6, repeated", "from 2 to 5"]
   expect status(tab) == "A size repeats: Look at A1 and B1."
 }
 
@@ -87,8 +89,8 @@ test "a link that's cut short, or is for another kind of bed, opens a blank bed 
 
   expect tab.address() == "/?bed=earlies-3" and status(tab).starts_with("16 holes to number")
   expect tab.is_disabled("Start over")
-    and tab.is_visible(unread)
-    and announced(tab).contains(unread)
+    and tab.is_visible(unread_warning)
+    and announced(tab).contains(unread_warning)
 }
 
 test "the fullest bed fits in 150 characters" {
@@ -98,19 +100,18 @@ test "the fullest bed fits in 150 characters" {
   sent = copy_from(tab)
   expect sent.size <= "/?bed=prize-7".size + 150
   other = elsewhere(sent)
-  expect spots(6).all(spot => marks_on(other, spot.name()) == "size 3")
+  expect spots(6).all(spot => marks_on(other, spot.name()) == "size 3, repeated")
   play(other, "F6, Size 3")
   expect marks_on(other, "F6") == "from 2 to 5"
 }
 
 // Copies with a hint and a try on show and L waiting, and expects all three to go on.
 fn copy_while_busy() -> BrowserTab {
-  tab = open_tab("/?bed=earlies-3")
-  tab.set_frame_rate(2)
+  tab = open_slowly("/?bed=earlies-3", frame_rate: 2)
   play(tab, "Check labels, Size 3, Hint, Try row, l")
-  before = (status(tab), endings(tab), tab.stored(:local, "harvester-belt"))
+  before = (status(tab), endings(tab), save_in(tab))
   tab.click("Copy link")
-  expect (status(tab), endings(tab), tab.stored(:local, "harvester-belt")) == before
+  expect (status(tab), endings(tab), save_in(tab)) == before
   expect tab.is_visible(css(".hint")) and endings(tab) != ""
   expect tab.is_visible("At least… type a size")
   tab
@@ -126,8 +127,7 @@ test "copying leaves a hint, a try and a wait, and sends none of them" {
 }
 
 test "copying leaves a run running" {
-  tab = open_tab("/")
-  tab.set_frame_rate(2)
+  tab = open_slowly("/", frame_rate: 2)
   fill(tab, first_answer)
   play(tab, "r, Copy link")
   expect tab.is_visible(copied) and status(tab).starts_with("Here they come")

@@ -1,16 +1,12 @@
 import test_tabs { BrowserTab, css, open_blank_tab, open_tab, wait }
-import ./player { fill, first_answer, hole, marks_on, paint_at, play, says, seedlings, status }
+import ./pixels { blue_tag, cited_frame, green_tag, paint_at, red_tag, rosette_face, seedlings }
+import ./player {
+  fill, filled, first_answer, hole, marks_on, open_slowly, open_with_save, play, says, status,
+}
 import ./rules/grid { Side, spots }
 import ./rules/samples { spot }
 
 with test_tabs
-
-fn filled(rows: Str) -> BrowserTab {
-  tab = open_tab("/")
-  tab.set_frame_rate(5)
-  fill(tab, rows)
-  tab
-}
 
 // The color at the top edge of a bin's tag, clear of its text. With Check labels off, only a run
 // changes it.
@@ -19,7 +15,7 @@ fn tag_color(tab: BrowserTab, name: Str) -> (Int, Int, Int) {
 }
 
 fn has_rosette(tab: BrowserTab) -> Bool {
-  paint_at(tab, seedlings.wheel().plus(-22.0, 4.0)) == (0xff, 0xf6, 0xdf)
+  paint_at(tab, seedlings.wheel().plus(-22.0, 4.0)) == rosette_face
 }
 
 test "the belt won't run until every hole is numbered without a repeat" {
@@ -37,13 +33,13 @@ test "the belt won't run until every hole is numbered without a repeat" {
 test "the right answer is graded once the crop has gone through" {
   tab = filled(first_answer)
   tab.click("Check labels")
-  expect tag_color(tab, "A1") == (0x24, 0x50, 0x8c)
+  expect tag_color(tab, "A1") == blue_tag
   tab.click("Run the belt")
   wait(2s)
   expect status(tab).starts_with("Here they come")
   wait(8s)
   expect status(tab) == "Graded!: All 12 potatoes are in, and every label is right."
-  expect tag_color(tab, "A1") == (0x23, 0x75, 0x3c)
+  expect tag_color(tab, "A1") == green_tag
   expect has_rosette(tab)
   tab.click(hole("B2"))
   expect tab.texts(css(".facts"))
@@ -58,7 +54,7 @@ test "a wrong answer shows which bins differ, and wins no rosette" {
   wait(3s)
   expect status(tab)
     == "Not quite: 4 labels don't match. The bin under B2 caught nothing. Its label says 8."
-  expect (tag_color(tab, "A1"), tag_color(tab, "B2")) == ((0x23, 0x75, 0x3c), (0xc8, 0x1e, 0x1e))
+  expect (tag_color(tab, "A1"), tag_color(tab, "B2")) == (green_tag, red_tag)
   expect not has_rosette(tab)
 }
 
@@ -70,7 +66,7 @@ test "changing a hole stops the run, and so does undo" {
   tab.click(each("Erase", "Undo"))
   wait(12s)
   expect status(tab).starts_with("1 hole to number")
-  expect tag_color(tab, "A1") == (0x24, 0x50, 0x8c)
+  expect tag_color(tab, "A1") == blue_tag
 }
 
 test "a run can be watched again, even while the confetti falls" {
@@ -85,8 +81,7 @@ test "a run can be watched again, even while the confetti falls" {
 
 test "a graded bed says so after a reload, and leads on to the next" {
   set_time_limit(2m)
-  tab = open_tab("/?bed=wonky-12")
-  tab.set_frame_rate(1)
+  tab = open_slowly("/?bed=wonky-12", frame_rate: 1)
   fill(tab, "42563 16342 25614 31456 54231")
   expect status(tab).starts_with("Every hole is numbered")
   play(tab, "Run the belt, Skip to the end")
@@ -128,10 +123,8 @@ test "however its answer comes back on show, a graded bed offers what it did aft
 
 test "once all of a level's beds are graded, there's no Next bed" {
   others = List.filled_by(99, i => "\"seedlings-{i + 2}\"")
-  tab = open_blank_tab()
-  tab.store(:local, "harvester-belt", `{"graded":[` + others.join(",") + "]}")
+  tab = open_with_save(`{"graded":[` + others.join(",") + "]}")
   tab.set_frame_rate(5)
-  tab.visit("/")
   fill(tab, first_answer)
   play(tab, "r, r")
   expect offer(tab) == "Graded!, Watch again"
@@ -171,13 +164,13 @@ test "a hint explains a step, and only marks it when asked" {
     .starts_with("The bin under A3 caught a total size of 3. If A2 were 2, the total would be 1.")
   expect tab.is_visible("Hole A2") and says(tab, "A2") == "A2, unknown."
   cited_edge = seedlings.tile(spot("A3")).middle().plus(-45.0, 0.0)
-  expect paint_at(tab, cited_edge) == (0x7a, 0x35, 0xc9)
+  expect paint_at(tab, cited_edge) == cited_frame
 
   // The mark goes to the hint's hole, though the player has looked at another since.
   tab.click(hole("C1"))
   tab.click("Mark it")
   expect (says(tab, "A2"), says(tab, "C1")) == ("A2, size 1.", "C1, unknown.")
-  expect paint_at(tab, cited_edge) != (0x7a, 0x35, 0xc9)
+  expect paint_at(tab, cited_edge) != cited_frame
   tab.click("Undo")
   expect says(tab, "A2") == "A2, unknown."
 }
