@@ -126,3 +126,9 @@ test "a link that's cut before the end of the word marks opens its bed without a
   expect marks_of(tab, top_row) == own_row and tab.address() == "/?bed=earlies-3&mark"
   expect not tab.is_visible(unread_warning) and not tab.is_visible(question)
 }
+
+test "a link to no bed says so, and opens one that exists" {
+  tab = open_tab("/?bed=prize-101")
+  expect tab.is_visible("That link doesn't lead to a bed.")
+  expect tab.address() == "/?bed=seedlings-1"
+}

@@ -1,8 +1,10 @@
 import test_tabs { BrowserTab, css, open_blank_tab, open_tab, wait }
 import ./pixels { blue_tag, dark_hole, paint_at, repeated_hole, seedlings }
-import ./player { fates, fill, hole, marks_on, play, says }
+import ./player { fates, fill, hole, marks_on, open_slowly, play, says, status }
 import ./rules/grid { spots }
+import ./rules/level { BedId, Level }
 import ./rules/samples { spot }
+import ./rules/setter
 
 with test_tabs
 
@@ -203,4 +205,28 @@ test "trying a number and rubbing it out brings the notes back" {
   tab = open_tab("/?bed=earlies-3")
   play(tab, "At least 2, At most 3, Size 3, Size 3")
   expect marks_on(tab, "A1") == "from 2 to 3"
+}
+
+// The tests of the setter don't run in a browser, so this checks that it sets the same beds there.
+test "each level's last bed has the answer that the setter gave outside the browser" {
+  set_time_limit(2m)
+  id = BedId { level: each(Level.all), number: 100 }
+  answer = setter.set(id).answer
+  tab = open_tab("/?bed={id.key()}")
+  for spot in spots(answer.side) {
+    tab.click(hole(spot.name()))
+    tab.click("Size {answer.hole(spot)}")
+  }
+
+  tab.click("Run the belt")
+  tab.click("Skip to the end")
+  expect status(tab).starts_with("Graded!: All {2 * id.level.side * id.level.load} potatoes")
+  tab.click("Next bed")
+  expect tab.address() == "/?bed={id.level.name}-1"
+}
+
+test "clicking about at random breaks nothing" {
+  set_time_limit(2m)
+  tab = open_slowly(each("/", "/?bed=wonky-3"), frame_rate: 2)
+  tab.run_random_steps(60)
 }

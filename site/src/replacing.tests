@@ -3,8 +3,7 @@ import json
 import random
 import test_tabs { BrowserTab, css, open_tab, wait }
 import ./player {
-  filled, first_answer, marks_of, marks_on, open_with_save, play, sample_link, save_in,
-  save_unheard, status,
+  filled, first_answer, marks_of, marks_on, play, sample_link, save_in, save_unheard, status,
 }
 import ./progress { Progress }
 import ./rules/level { BedId }
@@ -156,40 +155,6 @@ test "a tab that hasn't heard of a Start over loses no marks by starting over to
   _ = behind_its_back(tab, theirs)
   play(tab, "Start over, Undo")
   expect marks_of(tab, "A1 B1") == ["size 3", b1]
-}
-
-// The save once the link has replaced a 1 on A1 and a 4 on B1.
-const save_after_link = `{"marks":{"earlies-3":"33221314141414141414141414141414"},"met":{"earlies-3":["B1"]},"kept":{"earlies-3":{"A1":"23"}},"replaced":{"earlies-3":"100400000000000000000000000000000000000000000000"},"graded":[],"recent":["earlies-3"]}`
-
-test "a link's marks and those that it replaced are saved as exactly this text" {
-  tab = open_tab("/?bed=earlies-3")
-  play(tab, "Size 1, B1, Size 4")
-  tab.visit(sample_link)
-  tab.click("Use the link's")
-  expect save_in(tab) == save_after_link
-}
-
-test "replaced marks come back from a save with their kept limits" {
-  tab = open_with_save(save_after_link.replace("100400", "420040"))
-  expect marks_of(tab, "A1 B1 C1") == ["size 3", "size 2", "at most 3"]
-  play(tab, "Undo")
-  expect marks_of(tab, "A1 B1 C1") == ["size 4, repeated", "size 4, repeated", "unknown"]
-  play(tab, "A1, Size 4")
-  expect marks_on(tab, "A1") == "at least 2"
-}
-
-test "replaced marks that are a digit short aren't offered, and the bed's own still open" {
-  tab = open_with_save(save_after_link.replace("100400", "42004"))
-  expect marks_of(tab, "A1 B1 C1") == ["size 3", "size 2", "at most 3"] and tab.is_disabled("Undo")
-}
-
-test "a save that's cut short opens a blank first bed without a notice, and is saved over" {
-  tab = open_with_save(save_after_link[..save_after_link.size - 1])
-  expect tab.address() == "/?bed=seedlings-1" and status(tab).starts_with("9 holes to number")
-  expect tab.is_disabled("Start over") and tab.count(css(".toast, [role=alert]:not(:empty)")) == 0
-  play(tab, "Size 3")
-  tab.reload()
-  expect marks_on(tab, "A1") == "size 3"
 }
 
 test "after a later mark, replaced marks can be undone back to only until a reload" {

@@ -294,3 +294,15 @@ test "whatever the first button says, a double click does just what one click do
 
   expect outcomes[1] == outcomes[0]
 }
+
+test "neither a wrong run nor one that's left halfway grades a bed" {
+  tab = filled(each("321 213 132", first_answer))
+  tab.click("Run the belt")
+  if says(tab, "A2") == "A2, size 2." { tab.click("Skip to the end") }
+  tab.click("Earlies")
+  wait(15s)
+  expect status(tab).starts_with("16 holes to number")
+  tab.click("Seedlings")
+  tab.click("Bed 1")
+  expect tab.is_visible("0 of 100 graded")
+}
