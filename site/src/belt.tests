@@ -1,10 +1,10 @@
 // Reads back the figures that are painted on the canvas, which are the player's clues.
 import json
-import test_tabs { BrowserTab, open_tab, wait }
+import test_tabs { BrowserTab, css, open_blank_tab, open_tab, wait }
 import ./picture/brush { Lettering, Pen }
 import ./picture/layout { Area, Layout, Point }
-import ./pixels { blue_tag, dark_hole, green_tag, paint_at, red_tag, seedlings }
-import ./player { fill, first_answer, open_with_save, play }
+import ./pixels { blue_tag, dark_hole, green_tag, paint_at, red_tag, repeated_hole, seedlings }
+import ./player { fill, first_answer, hole, open_with_save, play, says }
 import ./progress { Progress }
 import ./rules/bed { Bin }
 import ./rules/grid { Lane, lanes, spots }
@@ -210,5 +210,63 @@ test "a crate's tag stays inside the crate, even when it's a wrong run's tally" 
     ] {
       expect not is_red(tab, layout, outside)
     }
+  }
+}
+
+test "a hole is painted at its size, and in red while it repeats" {
+  tab = open_tab("/")
+  beside = seedlings.hole(spot("C1")).plus(25.0, 0.0)
+  fill(tab, "..1 ... ...")
+  expect paint_at(tab, beside) != dark_hole
+  fill(tab, "..3 ... ...")
+  expect paint_at(tab, beside) == dark_hole
+  fill(tab, "3.. ... ...")
+  expect paint_at(tab, beside) == repeated_hole
+  expect says(tab, "C1") == "C1, size 3, repeated."
+}
+
+test "the holes ahead of the selected one are lit, in its row and its column" {
+  tab = open_tab("/")
+  tab.click(hole("C2"))
+  lit = spots(3).filter(it => paint_at(tab, seedlings.tile(it).middle().plus(-41.0, -31.0)).0 > 160)
+  expect lit.map(it => it.name()) == ["C1", "A2", "B2", "C2"]
+}
+
+// Which points of a hole's middle have pencil on them.
+fn pencil_marks(tab: BrowserTab, name: Str) -> List<Bool> {
+  middle = seedlings.hole(spot(name))
+  List.filled_by(
+    30,
+    i => paint_at(tab, middle.plus(F64(i % 10 * 2 - 18), F64(i / 10 * 4 - 4))).1 < 90,
+  )
+}
+
+test "a lower limit and an upper limit are written differently on the belt" {
+  tab = open_tab("/")
+  tab.click(hole("C1"))
+  expect not pencil_marks(tab, "C1").has(true)
+  tab.click("At least 2")
+  lower = pencil_marks(tab, "C1")
+  tab.click("Erase")
+  tab.click("At most 2")
+  upper = pencil_marks(tab, "C1")
+  expect lower.has(true) and upper.has(true) and lower != upper
+}
+
+test "the whole bed is painted when the canvas happens to have its default width" {
+  tab = open_blank_tab()
+  tab.resize(316, 700)
+  tab.visit("/")
+  expect tab.bounding_box(css("canvas")).width == 300.0
+  expect paint_at(tab, seedlings.tag(:under(spot("A3"))).plus(-6.0, -10.5)) == blue_tag
+}
+
+test "the picture stays sharp when its window moves between screens, and keeps its size" {
+  tab = open_tab("/")
+  width = tab.bounding_box(css("canvas")).width
+  for ratio in [2.0, 1.5, 1.0] {
+    tab.resize(1280, 800, pixel_ratio: ratio)
+    wait(100ms)
+    expect tab.attribute(css("canvas"), "width") == (width * ratio).to_fixed(0)
   }
 }

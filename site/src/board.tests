@@ -1,7 +1,8 @@
 import test_tabs { BrowserTab, css, open_tab }
 import ./picture/layout { Point }
 import ./pixels { paint_at }
-import ./player { crate, facts, fates, hole, marks_on, play, save_in }
+import ./player { crate, facts, fates, hole, marks_on, play, save_in, says }
+import ./rules/grid { spots }
 import ./rules/level { BedId }
 import ./rules/setter
 
@@ -111,4 +112,14 @@ test "a picked crate is lit, with all of its lane and no other" {
     ).0 > 165
   )
   expect lit.map(bin_key) == ["C1", "C2", "C3", "C4", "C5", "column-2"]
+}
+
+test "each hole and each lane is read out" {
+  tab = open_tab("/")
+  expect says(tab, "A1") == "A1, unknown. Its bin caught a total size of 7. The label is open."
+  expect says(tab, "C1") == "C1, unknown."
+  expect says(tab, "C3") == "C3, unknown. Its bin caught 1 potato. The label is open."
+  expect tab.name_of(css("canvas"))
+    == "Row 1 carries 1 and 2. Row 2 carries 2 and 3. Row 3 carries 1 and 2."
+      + " Column A carries 1 and 3. Column B carries 1 and 3. Column C carries 2 and 3."
 }

@@ -1,4 +1,4 @@
-import test_tabs { wait }
+import test_tabs { open_tab, wait }
 import ./player { filled, first_answer, play }
 
 // It plays nothing. The tests read the calls that were made to it.
@@ -36,4 +36,12 @@ test "nothing plays once the sound is switched off" {
   play(filled(first_answer), "Run the belt, Sound")
   wait(12s)
   expect heard() == []
+}
+
+test "the sound stays off once it's switched off" {
+  tab = open_tab("/")
+  expect tab.attribute("Sound", "aria-pressed") == "true"
+  tab.click("Sound")
+  tab.reload()
+  expect tab.attribute("Sound", "aria-pressed") == "false"
 }

@@ -216,3 +216,12 @@ test "the keys still work after a run disables the Try button that had the focus
   play(tab, "Try row, r, r")
   expect status(tab).starts_with("Graded!")
 }
+
+test "the keypad lists the potatoes that ride toward the selected hole" {
+  tab = open_tab("/")
+  tab.click(hole("C1"))
+  expect fates(tab) == ["Row 1: 1 gone. 2 may arrive.", "Column C: 2 arrives. 3 arrives."]
+  expect tab.texts(css(".facts")) == ["Its bin has no label."]
+  tab.click(hole("A2"))
+  expect fates(tab) == ["Row 2: 2 arrives. 3 arrives.", "Column A: 1 gone. 3 may arrive."]
+}

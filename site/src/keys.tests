@@ -1,7 +1,7 @@
 import random
 import test_tabs { BrowserTab, css, open_tab, wait }
 import unicode
-import ./player { endings, fill, first_answer, hole, marks_on, open_slowly, play, save_in }
+import ./player { endings, fill, first_answer, hole, marks_on, open_slowly, play, save_in, says }
 import ./rules/samples { spot }
 import ./rules/sheet { Sheet }
 import ./words
@@ -229,4 +229,25 @@ test "on any layout, in either case, a letter does its own job and no other key 
 test "a key that types no letter goes by what it types, wherever it is" {
   key = each("", "Dead", "Process", "Unidentified", "/", "µ", "٣", "ArrowUp", "Backspace")
   expect heard(KeyEvent { key, code: "KeyM", shift: true }) is none
+}
+
+test "the keyboard moves within the bed, and marks it" {
+  tab = open_tab("/")
+  for key in ["up", "right", "right", "right", "l", "2"] { tab.press(key) }
+  expect says(tab, "C1") == "C1, at least 2." and tab.is_focused(hole("C1"))
+  for key in ["down", "left", "left", "m", "2"] { tab.press(key) }
+  expect says(tab, "A2") == "A2, at most 2."
+  for key in ["3", "4", "0"] { tab.press(key) }
+  expect says(tab, "A2") == "A2, size 3."
+  tab.press("backspace")
+  expect says(tab, "A2") == "A2, unknown."
+}
+
+test "holding a number down marks the hole once" {
+  tab = open_tab("/")
+  tab.click(hole("C1"))
+  tab.key_down("2")
+  tab.key_repeat("2")
+  tab.key_up("2")
+  expect says(tab, "C1") == "C1, size 2."
 }

@@ -1,15 +1,29 @@
-// Undo after Start over and "Use the link's".
+// Undo and Redo, above all after Start over and "Use the link's".
 import json
 import random
 import test_tabs { BrowserTab, css, open_tab, wait }
 import ./player {
-  filled, first_answer, marks_of, marks_on, play, sample_link, save_in, save_unheard, status,
+  fill, filled, first_answer, marks_of, marks_on, play, sample_link, save_in, save_unheard, says,
+  status,
 }
 import ./progress { Progress }
 import ./rules/level { BedId }
 import ./rules/sheet { Sheet }
 
 with test_tabs
+
+test "undo and redo go a mark at a time, and starting over can be undone" {
+  tab = open_tab("/")
+  expect tab.is_disabled("Undo") and tab.is_disabled("Start over")
+  fill(tab, "..1 2.. ...")
+  tab.press("ctrl+z")
+  expect (says(tab, "C1"), says(tab, "A2")) == ("C1, size 1.", "A2, unknown.")
+  tab.click("Redo")
+  tab.click("Start over")
+  expect (says(tab, "C1"), says(tab, "A2")) == ("C1, unknown.", "A2, unknown.")
+  tab.click("Undo")
+  expect (says(tab, "C1"), says(tab, "A2")) == ("C1, size 1.", "A2, size 2.")
+}
 
 test "Undo brings back what Start over replaced, after another bed and a reload" {
   set_time_limit(2m)
