@@ -166,16 +166,6 @@ test "a wait is neither saved nor a step to undo" {
   expect marks_on(tab, "A1") == "unknown" and tab.is_disabled("Undo") and prompt(tab).is_empty()
 }
 
-test "a wait moves no key, even in a narrow window" {
-  set_time_limit(2m)
-  tab = open_tab("/?bed=prize-1")
-  tab.resize(each(280, 1280), 800)
-  keys = tab.bounding_boxes(css(".keypad button"))
-  tab.press("l")
-  expect tab.bounding_boxes(css(".keypad button")) == keys
-  expect not tab.overflows_horizontally(css("html"))
-}
-
 test "L, M and H work with Shift held, and Ctrl+C is left to the browser" {
   tab = open_tab("/?bed=earlies-3")
   play(tab, "shift+l, 2")

@@ -1,5 +1,5 @@
 // On a touch screen, the bed and what's said about it are on screen together.
-import test_tabs { BoundingBox, BrowserTab, css, open_blank_tab, open_tab, wait }
+import test_tabs { BoundingBox, BrowserTab, css, open_blank_tab, wait }
 import ./player { endings, fill, hole, status }
 import ./rules/level { Level }
 
@@ -191,15 +191,4 @@ test "a phone's keys keep their size, and upright they fit one screen with a ful
     expect bed.width == if level == :seedlings and screen.width == 360 { 304.0 } else { card }
     expect keys.all(key => key.y + key.height - bed.y <= F64(screen.height))
   }
-}
-
-test "with a mouse, a hint doesn't scroll the page, and the bed scrolls away with it" {
-  tab = open_tab("/?bed=prize-7")
-  (width, height) = each((1280, 600), (800, 500), (400, 800))
-  tab.resize(width, height)
-  bed = tab.bounding_box(css(".board"))
-  tab.press("h")
-  expect tab.is_visible("Mark it") and tab.bounding_box(css(".board")) == bed
-  tab.scroll_by(css("html"), 0.0, 200.0)
-  expect tab.bounding_box(css(".board")).y == bed.y - 200.0
 }

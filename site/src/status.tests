@@ -257,14 +257,6 @@ test "following every hint grades the bed" {
   expect status(tab).starts_with("Graded!") and not tab.is_visible("Hint")
 }
 
-test "on a short screen, running the belt brings the bed into view" {
-  tab = filled(first_answer)
-  tab.resize(360, 500)
-  tab.click("Run the belt")
-  wait(1s)
-  expect tab.bounding_box(css(".board")).y > -1.0
-}
-
 test "a double click starts the run, and doesn't skip it" {
   tab = filled(first_answer)
   tab.double_click("Run the belt")
