@@ -6,11 +6,11 @@ import widgets/tooltips
 import ./address
 import ./board { Board }
 import ./chimes { SoundButton, Speaker, WebSpeaker }
+import ./chooser { BedChooser, Levels }
 import ./game
 import ./help { HelpButton, Rules }
 import ./keypad { Keypad }
 import ./keys
-import ./picker { BedChooser, Levels }
 import ./picture/brush { CanvasLettering, Lettering }
 import ./progress
 import ./rules/level { first_bed }

@@ -225,7 +225,7 @@ test "a hole is painted at its size, and in red while it repeats" {
   expect says(tab, "C1") == "C1, size 3, repeated."
 }
 
-test "the holes ahead of the selected one are lit, in its row and its column" {
+test "the holes ahead of the picked one are lit, in its row and its column" {
   tab = open_tab("/")
   tab.click(hole("C2"))
   lit = spots(3).filter(it => paint_at(tab, seedlings.tile(it).middle().plus(-41.0, -31.0)).0 > 160)

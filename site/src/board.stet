@@ -16,11 +16,11 @@ pub view Board() {
   live layout = Layout.of(game.setting.puzzle)
   live picture = current_scene()
 
-  // Keys mark the selected hole, so the focus is never left on another.
-  task follow_selection {
-    restart on game.selected
+  // Keys mark the picked hole, so the focus is never left on another.
+  task follow_pick {
+    restart on game.picked
 
-    if page.exists(".hole:focus, .crate:focus") { focus_selection() }
+    if page.exists(".hole:focus, .crate:focus") { focus_picked() }
   }
 
   <div id={Part.board.name} class="board">
@@ -44,9 +44,9 @@ pub view Board() {
 }
 
 fn current_scene() -> Scene {
-  // The selection would only distract from the potatoes while they ride.
-  selected = if game.stage == :running { none } else { some(game.selected) }
-  focus = Focus { selected, cited: cited_bin() }
+  // Lighting the picked hole would only distract from the potatoes while they ride.
+  picked = if game.stage == :running { none } else { some(game.picked) }
+  focus = Focus { picked, cited: cited_bin() }
   still = scene.compose(game.setting.puzzle, work.sheet, focus, checks: game.checks)
   if playback.run is some(run) {
     still.during(game.setting.puzzle, run, playback.run_seconds)
@@ -64,24 +64,24 @@ fn cited_bin() -> Bin? {
 view BinButton(layout: Layout, bin: Bin, name: Str) {
   live area = layout.area(bin)
   live percent = 100.0 / layout.extent()
-  live is_selected = bin == game.selected
+  live is_picked = bin == game.picked
 
-  // The focus also comes back to the selected hole with its window, which mustn't end a wait.
+  // The focus also comes back to the picked hole with its window, which mustn't end a wait.
   <button
     id="bin-{bin_key(bin)}"
     class="plain"
     class.hole={bin is :under(_)}
     class.crate={bin is :beyond(_)}
     aria-label={name}
-    aria-describedby={if @is_selected { "outlook" }}
-    aria-current={if @is_selected { "true" }}
-    tabindex={if @is_selected { 0 } else { -1 }}
+    aria-describedby={if @is_picked { "outlook" }}
+    aria-current={if @is_picked { "true" }}
+    tabindex={if @is_picked { 0 } else { -1 }}
     style.left="{@area.x * @percent}%"
     style.top="{@area.y * @percent}%"
     style.width="{@area.width * @percent}%"
     style.height="{@area.height * @percent}%"
-    on.click={game.select(bin)}
-    on.focus={if not @is_selected { game.select(bin) }}
+    on.click={game.pick(bin)}
+    on.focus={if not @is_picked { game.pick(bin) }}
   ></button>
 }
 
@@ -93,4 +93,4 @@ fn bin_key(bin: Bin) -> Text {
   }
 }
 
-pub fn focus_selection() { Window.focus("bin-{bin_key(game.selected)}") }
+pub fn focus_picked() { Window.focus("bin-{bin_key(game.picked)}") }

@@ -24,7 +24,7 @@ fn take_step(tab: BrowserTab, step: Str) {
   }
 }
 
-test "whatever moves the selection or the focus, a hole that has the focus is the selected one" {
+test "whatever moves the pick or the focus, a hole that has the focus is the picked one" {
   set_time_limit(2m)
   tab = open_tab("/")
   tab.click("Earlies")
@@ -91,7 +91,7 @@ test "a crate can't be marked, and L and M don't wait there" {
   expect marks_on(tab, "E5") == "unknown" and tab.is_disabled("Undo")
 }
 
-test "a hint or another bed takes the selection and the focus off a crate" {
+test "a hint or another bed takes the pick and the focus off a crate" {
   tab = open_tab("/?bed=wonky-12")
   play(tab, "E5, right, h")
   expect heading(tab).starts_with("Hole") and tab.is_focused(css(".hole[aria-current]"))

@@ -47,7 +47,7 @@ fn write_shown(sheet: Sheet) -> Text? {
 }
 
 fn write_by_limits(sheet: Sheet) -> List<Text>? {
-  names = sheet.met_spots().map(spot => spot.name())
+  names = sheet.spots_numbered_by_limits().map(spot => spot.name())
   if names.is_empty() { none } else { names }
 }
 

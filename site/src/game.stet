@@ -26,10 +26,10 @@ live checking = storage.slot("harvester-belt-checking", true, shows_notice: fals
 pub live is_checking = @checking.value
 
 pub live setting = setter.set(work.bed_id)
-pub var selected = first_hole
+pub var picked = first_hole
 pub var hint: Hint? = none
 
-// The limit that L or M has begun on the selected hole, until its digit comes.
+// The limit that L or M has begun on the picked hole, until its digit comes.
 pub var waiting: Bound? = none
 
 pub live stage = current_stage()
@@ -53,7 +53,7 @@ tested claim if @stage == :ready and work.progress.is_graded(work.bed_id) {
 }
 
 // A crate is only picked if it has a label, and no limit waits there.
-tested claim @setting.puzzle.can_pick(@selected) and (@selected is :under(_) or @waiting is none)
+tested claim @setting.puzzle.can_pick(@picked) and (@picked is :under(_) or @waiting is none)
 
 tested claim @hint is none or @hint == next_hint(@setting, work.sheet)
 
@@ -88,7 +88,7 @@ pub fn set_checking(is_on: Bool) {
 }
 
 pub fn open(wanted: BedId) {
-  if wanted != work.bed_id { @selected = first_hole }
+  if wanted != work.bed_id { @picked = first_hole }
   work.open(wanted)
 }
 
@@ -99,27 +99,25 @@ task record_grade {
   chimes.fanfare()
 }
 
-pub fn select(bin: Bin) {
+pub fn pick(bin: Bin) {
   claim never uses Progress.keep
   claim never uses Progress.grade
 
-  @selected = bin
+  @picked = bin
   stop_waiting()
 }
 
-pub fn move_selection(down: Int, right: Int) {
-  select(@setting.puzzle.beside(@selected, down, right))
-}
+pub fn move_pick(down: Int, right: Int) { pick(@setting.puzzle.beside(@picked, down, right)) }
 
 pub fn mark(it: Mark) {
-  :under(spot) = @selected else return
+  :under(spot) = @picked else return
   var marked = copy work.sheet
   marked.toggle(spot, it)
   work.mark(marked)
 }
 
 pub fn wait_for_digit(bound: Bound) {
-  if @selected is :under(_) { @waiting = bound }
+  if @picked is :under(_) { @waiting = bound }
 }
 
 pub fn stop_waiting() { @waiting = none }
@@ -152,13 +150,13 @@ pub live has_hint = @stage is :numbering | :repeating | :misgraded
 // The first call shows a hint, and the second acts on it.
 pub fn hint_or_follow() {
   if @hint is some(shown) {
-    select(:under(shown.spot()))
+    pick(:under(shown.spot()))
     return work.mark(follow(shown, work.sheet))
   }
 
   if not @has_hint { return }
   found = next_hint(@setting, work.sheet) else return
-  select(:under(found.spot()))
+  pick(:under(found.spot()))
   playback.end_try()
   @hint = found
   scrolling.show_words()
@@ -178,10 +176,10 @@ pub fn run_or_skip() {
   }
 }
 
-// The selected hole's row or column, or a crate's own lane. None can be tried during a run.
+// The picked hole's row or column, or a crate's own lane. None can be tried during a run.
 pub fn lane_to_try(way: Way) -> Lane? {
   if playback.run is not none { return none }
-  lanes = @selected.approaches(work.sheet.side).map(((lane, _)) => lane)
+  lanes = @picked.approaches(work.sheet.side).map(((lane, _)) => lane)
   lanes.first_where(lane => (lane is :row(_)) == (way == :row))
 }
 

@@ -1,4 +1,4 @@
-// What's known about the selected hole or crate, and the buttons that mark it.
+// What's known about the picked hole or crate, and the buttons that mark it.
 import icons { Icon }
 import ./game { Way }
 import ./picture/scene
@@ -16,11 +16,11 @@ pub view Keypad() {
 
   <section
     class="card keypad"
-    aria-label={if game.selected is :under(_) { "The selected hole" } else { "The selected crate" }}
+    aria-label={if game.picked is :under(_) { "The selected hole" } else { "The selected crate" }}
   >
     <header>
       <h2>
-        match game.selected {
+        match game.picked {
           :under(spot) => "Hole {spot.name()}"
           :beyond(lane) => "{words.capitalized(lane.name())} crate"
         }
@@ -28,7 +28,7 @@ pub view Keypad() {
       <Waiting/>
       <button
         class="ghost small"
-        disabled={not (game.selected is :under(spot) and not work.sheet.shows(spot, :erase))}
+        disabled={not (game.picked is :under(spot) and not work.sheet.shows(spot, :erase))}
         on.click={game.mark(:erase)}
       >
         <Icon name={icons.eraser}/>
@@ -37,7 +37,7 @@ pub view Keypad() {
     </header>
     <div id="outlook">
       <div class="loads">
-        for i, (lane, step) in game.selected.approaches(work.sheet.side) key i {
+        for i, (lane, step) in game.picked.approaches(work.sheet.side) key i {
           <Load lane={lane} step={step}/>
         }
       </div>
@@ -112,8 +112,8 @@ view Waiting() {
 view Key(mark: Mark, name: Str, face: Str) {
   <button
     aria-label={name}
-    aria-pressed={game.selected is :under(spot) and work.sheet.shows(spot, mark)}
-    disabled={game.selected is :beyond(_)}
+    aria-pressed={game.picked is :under(spot) and work.sheet.shows(spot, mark)}
+    disabled={game.picked is :beyond(_)}
     on.click={game.mark(mark)}
   >
     {face}
@@ -139,7 +139,7 @@ view Facts() {
   live puzzle = game.setting.puzzle
 
   <p class="facts">
-    if @puzzle.label_on(game.selected) is some(label) {
+    if @puzzle.label_on(game.picked) is some(label) {
       <Tag label={label}/>
       if label.bin is :under(_) { " Its bin" } else { " It" }
       " caught {words.amount(label.measure, label.amount)}."
@@ -150,7 +150,7 @@ view Facts() {
       "Its bin has no label."
     }
     if game.stage is :graded | :misgraded and playback.run is some(run) {
-      " This run put in {words.contents(@puzzle.crop.caught(run.bed, game.selected))}."
+      " This run put in {words.contents(@puzzle.crop.caught(run.bed, game.picked))}."
     }
   </p>
 }

@@ -217,7 +217,7 @@ test "the keys still work after a run disables the Try button that had the focus
   expect status(tab).starts_with("Graded!")
 }
 
-test "the keypad lists the potatoes that ride toward the selected hole" {
+test "the keypad lists the potatoes that ride toward the picked hole" {
   tab = open_tab("/")
   tab.click(hole("C1"))
   expect fates(tab) == ["Row 1: 1 gone. 2 may arrive.", "Column C: 2 arrives. 3 arrives."]

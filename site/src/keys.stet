@@ -83,8 +83,8 @@ pub fn press(event: KeyEvent) {
     :cancel => game.cancel()
     :erase => if not event.repeat { game.mark(:erase) }
     :move(down, right) => {
-      game.move_selection(down, right)
-      board.focus_selection()
+      game.move_pick(down, right)
+      board.focus_picked()
     }
     :undo => work.undo()
     :redo => work.redo()

@@ -94,7 +94,7 @@ fn interrupt(tab: BrowserTab, what: Str) {
 }
 
 // Presses M on A1, where there's a step to undo and one to redo. Then, after the interruption, it
-// presses 2, and gives the marks of whichever hole is selected.
+// presses 2, and gives the marks of whichever hole is picked.
 fn marks_after(interruption: Str) -> Text {
   tab = open_tab("/?bed=earlies-3")
   play(tab, "D1, 1, 2, Undo, A1, m")

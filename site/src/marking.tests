@@ -10,7 +10,7 @@ import ./rules/setter
 import ./rules/sheet { Limits }
 import ./words
 
-test "the keypad numbers the selected hole, notes its limits, and rubs them out" with test_tabs {
+test "the keypad numbers the picked hole, notes its limits, and rubs them out" with test_tabs {
   tab = open_tab("/")
   tab.click(hole("C1"))
   expect tab.is_visible("Hole C1") and tab.is_disabled("Erase")

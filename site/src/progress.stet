@@ -12,7 +12,7 @@ import ./rules/version { Move, Version, saved_after }
 // each level, with the latest at the end.
 pub type Progress {
   marks: Map<Text, Text> = Map(),
-  met: Map<Text, List<Text>> = Map(),
+  by_limits: Map<Text, List<Text>> = Map(),
   kept: Map<Text, Map<Text, Text>> = Map(),
   replaced: Map<Text, Text> = Map(),
   graded: Set<Text> = Set(),
@@ -20,10 +20,14 @@ pub type Progress {
 }
   claim every method except [grade] { @graded == old @graded }
   claim every method except [keep] {
-    @marks == old @marks and @met == old @met and @kept == old @kept and @replaced == old @replaced
+    @marks == old @marks
+      and @by_limits == old @by_limits
+      and @kept == old @kept
+      and @replaced == old @replaced
   }
 
-pub Progress is Json
+// Elsewhere "met" is said of a label, but this is the name that saves have.
+pub Progress is Json { by_limits as "met" }
 
 pub fn Progress.new() -> Progress {
   claim every id: BedId { not result.is_graded(id) }
@@ -42,7 +46,7 @@ pub fn Progress.keep(edit self, id: BedId, shown: Version, move: Move) {
   claim every other: BedId {
     other == id
       or (@marks.get(other.key()) == old @marks.get(other.key())
-        and @met.get(other.key()) == old @met.get(other.key())
+        and @by_limits.get(other.key()) == old @by_limits.get(other.key())
         and @kept.get(other.key()) == old @kept.get(other.key())
         and @replaced.get(other.key()) == old @replaced.get(other.key()))
   }
@@ -50,7 +54,7 @@ pub fn Progress.keep(edit self, id: BedId, shown: Version, move: Move) {
   next = saved_after(@version(id), shown, move) else return
   parts = Entry.of(next)
   put(edit @marks, id, parts.marks)
-  put(edit @met, id, parts.by_limits)
+  put(edit @by_limits, id, parts.by_limits)
   put(edit @kept, id, parts.kept)
   put(edit @replaced, id, parts.replaced)
 }
@@ -70,7 +74,7 @@ fn Progress.entry(self, id: BedId) -> Entry {
   key = id.key()
   Entry {
     marks: @marks.get(key),
-    by_limits: @met.get(key),
+    by_limits: @by_limits.get(key),
     kept: @kept.get(key),
     replaced: @replaced.get(key),
   }

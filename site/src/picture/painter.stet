@@ -35,9 +35,9 @@ pub fn paint(canvas: HTMLCanvasElement, scene: Scene) {
 
 fn paint_scene(pen: Pen, scene: Scene) {
   layout = scene.layout
-  watched = scene.focus.selected.map(bin => layout.mouth(bin))
+  watched = scene.focus.picked.map(bin => layout.mouth(bin))
   machine.paint(pen, layout, scene.running_for)
-  if scene.focus.selected is some(bin) { paint_selection(pen, layout, bin) }
+  if scene.focus.picked is some(bin) { paint_pick(pen, layout, bin) }
   if scene.focus.cited is some(bin) { paint_citation(pen, layout, bin) }
   for ghost in scene.ghosts { potato.paint_ghost(pen, ghost) }
   for hole in scene.holes { paint_hole(pen, layout, hole) }
@@ -54,8 +54,8 @@ fn paint_scene(pen: Pen, scene: Scene) {
   if scene.won_for is some(seconds) { prize.paint(pen, layout, seconds) }
 }
 
-// The lanes are lit as far as the selected bin, since only those parts decide what it catches.
-fn paint_selection(pen: Pen, layout: Layout, bin: Bin) {
+// The lanes are lit as far as the picked bin, since only those parts decide what it catches.
+fn paint_pick(pen: Pen, layout: Layout, bin: Bin) {
   for (lane, ahead) in bin.approaches(layout.side) {
     brush.slab(
       pen,

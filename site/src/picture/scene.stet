@@ -16,7 +16,7 @@ pub type Verdict = undecided | right | wrong
 pub data Tag { at: Point, room: F64, measure: Measure, text: Text, verdict: Verdict = :undecided }
 
 // What the player's attention is drawn to. `cited` is the bin that a hint reasons from.
-pub data Focus { selected: Bin? = none, cited: Bin? = none }
+pub data Focus { picked: Bin? = none, cited: Bin? = none }
 
 // `running_for` is how long the machine has been going, and `won_for` is how long ago a run ended
 // with every label right. Both are in seconds.

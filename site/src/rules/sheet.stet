@@ -57,7 +57,7 @@ pub fn Sheet.noted(self, spot: Spot) -> Limits {
   @beneath.get(spot) else Limits.open(@widest)
 }
 
-pub fn Sheet.met_spots(self) -> List<Spot> {
+pub fn Sheet.spots_numbered_by_limits(self) -> List<Spot> {
   spots(@side).filter(spot => @beneath.get(spot) == @at(spot))
 }
 
