@@ -12,6 +12,10 @@
   --edge: light-dark(#d9c398, #54422f);
   --chosen: light-dark(#2f5d48, #3d7a5e);
   --leaf: light-dark(#2c6e3f, #8fd6a0);
+  /* The canvas has these too, in src/picture/palette.stet. */
+  --ink: #3a2412;
+  --ivory: #fff6df;
+  --ribbon-blue: #24508c;
 }
 
 body {
@@ -41,8 +45,8 @@ main { display: grid; grid-template-columns: var(--board) 1fr; gap: 1.5rem; alig
 dialog { background: var(--paper); }
 .beds { display: grid; grid-template-columns: repeat(10, minmax(0, 1fr)); gap: 0.2rem; font-size: 0.85rem; }
 .beds a { display: grid; place-items: center; aspect-ratio: 1; border-radius: 50%; background: var(--straw); color: inherit; text-decoration: none; }
-.beds a.begun { background: #ffd970; color: #3a2412; }
-.beds a.graded { background: #24508c; color: white; }
+.beds a.begun { background: #ffd970; color: var(--ink); }
+.beds a.graded { background: var(--ribbon-blue); color: white; }
 .beds a[aria-current] { box-shadow: 0 0 0 2px var(--primary-text); font-weight: 700; }
 
 .board { position: relative; }
@@ -64,7 +68,7 @@ button { touch-action: manipulation; }
 /* The potatoes and the facts have room for the most that can be said, so the keys never move. */
 .loads p { display: grid; grid-template-columns: 3.6rem; grid-auto-flow: column; grid-auto-columns: minmax(0, 1fr); align-items: center; font-size: 0.72rem; line-height: 0.8rem; color: var(--muted-foreground); }
 .fate { display: grid; justify-items: center; white-space: nowrap; }
-.spud { width: 1.4rem; border-radius: 55% 45% 50% 48%; background: #e9c27c; color: #3a2412; font-size: 0.9rem; line-height: 1.15rem; text-align: center; }
+.spud { width: 1.4rem; border-radius: 55% 45% 50% 48%; background: #e9c27c; color: var(--ink); font-size: 0.9rem; line-height: 1.15rem; text-align: center; }
 .fate:is(.gone, .too_big) .spud { background: none; color: inherit; }
 .fate.may_arrive .spud { background: none; color: var(--foreground); outline: 1px dashed; outline-offset: -1px; }
 .fate.lands { color: var(--leaf); font-weight: 700; }
@@ -75,8 +79,8 @@ button { touch-action: manipulation; }
 .holding.broken { color: var(--primary-text); }
 
 .tag { margin-inline-end: 0.2em; padding: 0.1em 0.45em; border-radius: 0.4em; font-weight: 700; white-space: nowrap; }
-.tag.count { background: #fff6df; color: #3a2412; box-shadow: 0 0 0 1px #b99f6d; }
-.tag.total { background: #24508c; color: white; }
+.tag.count { background: var(--ivory); color: var(--ink); box-shadow: 0 0 0 1px #b99f6d; }
+.tag.total { background: var(--ribbon-blue); color: white; }
 
 .keys { display: grid; grid-template-columns: 3.9rem; grid-auto-flow: column; grid-auto-columns: 1fr; gap: 0.3rem; align-items: center; }
 .keys span { font-size: 0.85rem; color: var(--muted-foreground); }
@@ -85,7 +89,7 @@ button { touch-action: manipulation; }
 .keys.sizes button { height: 3rem; font-size: 1.35rem; }
 .keys button[aria-pressed="true"] { background: var(--chosen); border-color: var(--chosen); color: white; }
 .keys.waiting { border-radius: 0.4rem; background: #ffd970; box-shadow: 0 0 0 3px #ffd970; }
-.keys.waiting span { color: #3a2412; font-weight: 700; }
+.keys.waiting span { color: var(--ink); font-weight: 700; }
 .prompt { flex: 1; color: var(--primary-text); font-size: 0.8rem; font-weight: 700; line-height: 1; text-align: center; white-space: normal; }
 
 .tries { display: grid; grid-template-columns: 1fr 1fr; gap: 0.35rem 0.5rem; margin-block-start: 0.2rem; }

@@ -2,7 +2,7 @@
 // it has played out, until game.stet ends it.
 import ./chimes
 import ./frames
-import ./picture/prize
+import ./picture/rosette
 import ./picture/run { Run }
 import ./picture/tryout { Tryout }
 
@@ -15,7 +15,7 @@ pub var tried_seconds = 0.0
 pub action play_run(take started: Run) {
   restart if running
 
-  end = started.duration() + prize.duration
+  end = started.duration() + rosette.duration
   @run = started
   @run_seconds = if frames.is_motion_reduced() { end } else { 0.0 }
   var clock = await frames.start()

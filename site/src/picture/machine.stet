@@ -3,10 +3,9 @@ import browser
 import ../rules/grid { Lane, column_letter, lanes, spots }
 import ./brush { Pen }
 import ./layout { Area, Layout, Point, rail }
+import ./palette { barn_red, cream }
 
-const paint_red = "#c2402b"
 const dark_red = "#84261a"
-const cream = "#fff3d6"
 const belt_green = "#86a893"
 const steel = "#4a4f53"
 const turns_a_second = 0.4
@@ -39,7 +38,7 @@ fn paint_chassis(pen: Pen, layout: Layout) {
   (from, to) = (layout.hopper_end(), layout.crate_start())
   body = Area { x: from, y: from, width: to - from, height: to - from }
   brush.slab(pen, Area { ..body, y: body.y + 3.0 }, 12.0, dark_red)
-  brush.slab(pen, body, 12.0, paint_red)
+  brush.slab(pen, body, 12.0, barn_red)
   (start, length) = (layout.belt_start(), layout.belt_end() - layout.belt_start())
   brush.slab(
     pen,
@@ -103,5 +102,5 @@ fn paint_wheel(pen: Pen, hub: Point, radius: F64, turns: F64) {
     brush.disc(pen, hub.around(radius * 0.45, turns + F64(number) / 6.0), radius * 0.11, "#a87714")
   }
 
-  brush.disc(pen, hub, radius * 0.2, paint_red)
+  brush.disc(pen, hub, radius * 0.2, barn_red)
 }

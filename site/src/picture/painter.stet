@@ -6,12 +6,11 @@ import ../rules/sheet { Limits }
 import ./brush { Pen }
 import ./layout { Area, Layout, margin }
 import ./machine
+import ./palette { cream, gold, ink, ivory, pit, ribbon_blue }
 import ./potato
-import ./prize
+import ./rosette
 import ./scene { Hole, Scene, Tag, Verdict }
 
-const darkness = "#1e1511"
-const chalk = "#fff3d6"
 const pencil = "#20362b"
 const rim = "#4d685a"
 const alarm = "#ff5a3c"
@@ -51,7 +50,7 @@ fn paint_scene(pen: Pen, scene: Scene) {
     if not it.is_in_hole { potato.paint(pen, it, watched) }
   }
 
-  if scene.won_for is some(seconds) { prize.paint(pen, layout, seconds) }
+  if scene.won_for is some(seconds) { rosette.paint(pen, layout, seconds) }
 }
 
 // The lanes are lit as far as the picked bin, since only those parts decide what it catches.
@@ -69,7 +68,7 @@ fn paint_pick(pen: Pen, layout: Layout, bin: Bin) {
   }
 
   brush.slab(pen, layout.area(bin).inset(1.2), 6.0, "rgb(255 226 120 / 0.7)")
-  brush.frame(pen, layout.area(bin).inset(1.5), 7.0, "#ffc933", 4.5)
+  brush.frame(pen, layout.area(bin).inset(1.5), 7.0, gold, 4.5)
 }
 
 fn paint_citation(pen: Pen, layout: Layout, bin: Bin) {
@@ -84,7 +83,7 @@ fn paint_hole(pen: Pen, layout: Layout, hole: Hole) {
   radius = layout.radius(size)
   brush.disc(pen, at.plus(0.0, 1.5), radius + 2.5, "#c5dbcb")
   brush.disc(pen, at, radius + 2.0, if hole.is_repeated { alarm } else { rim })
-  brush.disc(pen, at, radius, if hole.is_repeated { "#7c1608" } else { darkness })
+  brush.disc(pen, at, radius, if hole.is_repeated { "#7c1608" } else { pit })
 }
 
 // An unnumbered hole is chalked on the belt, as a band from its lower limit to its upper one.
@@ -109,7 +108,7 @@ fn paint_caption(pen: Pen, layout: Layout, hole: Hole) {
       hole.caption,
       at,
       14.0 + layout.radius(size) * 0.55,
-      chalk,
+      cream,
       halo: "rgb(30 21 17 / 0.85)",
     )
   } else if has_notes(layout, hole) {
@@ -122,13 +121,13 @@ fn paint_caption(pen: Pen, layout: Layout, hole: Hole) {
 table tag_colors(verdict: Verdict, measure: Measure) -> (Str, Str) {
   :right     | _      => ("#23753c", "#ffffff")
   :wrong     | _      => ("#c81e1e", "#ffffff")
-  :undecided | :count => ("#fff6df", "#3a2412")
-  :undecided | :total => ("#24508c", "#ffffff")
+  :undecided | :count => (ivory, ink)
+  :undecided | :total => (ribbon_blue, "#ffffff")
 }
 
 // A long tally is squeezed to stay within its room.
 fn paint_tag(pen: Pen, tag: Tag) {
-  (paper, ink) = tag_colors(tag.verdict, tag.measure)
+  (paper, text_color) = tag_colors(tag.verdict, tag.measure)
   room = tag.room - tag_padding
   brush.set_font(pen, tag_font)
   text_width = pen.measure_text(tag.text).width
@@ -136,5 +135,5 @@ fn paint_tag(pen: Pen, tag: Tag) {
   card = Area { x: tag.at.x - width / 2.0, y: tag.at.y - 12.5, width, height: 25.0 }
   brush.slab(pen, Area { ..card, y: card.y + 2.0 }, 7.0, "rgb(0 0 0 / 0.3)")
   brush.slab(pen, card, 7.0, paper)
-  brush.write(pen, tag.text, tag.at, tag_font * min(room / text_width, 1.0), ink)
+  brush.write(pen, tag.text, tag.at, tag_font * min(room / text_width, 1.0), text_color)
 }

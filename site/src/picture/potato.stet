@@ -4,11 +4,10 @@ import math { tau }
 import ./brush { Pen }
 import ./layout { Point }
 import ./motion { Potato }
+import ./palette { ink, pit }
 
 const skins: List<Text> = ["#e9c27c", "#e2b36c", "#efcf93", "#e6b583"]
 const peel = "#7b4f24"
-const ink = "#3a2412"
-const pit = "#1e1511"
 const outline_points = 28
 
 pub fn paint(pen: Pen, potato: Potato, watched: Point?) {

@@ -3,11 +3,12 @@ import browser
 import math { tau }
 import ./brush { Pen }
 import ./layout { Area, Layout, Point }
+import ./palette { barn_red, cream, gold, ivory, ribbon_blue }
 
 // In seconds. After this, nothing here moves.
 pub const duration = 2.4
 
-const confetti_colors: List<Text> = ["#ffc933", "#c2402b", "#fff3d6", "#24508c", "#4caf62"]
+const confetti_colors: List<Text> = [gold, barn_red, cream, ribbon_blue, "#4caf62"]
 const confetti_count = 90
 
 pub fn paint(pen: Pen, layout: Layout, seconds: F64) {
@@ -26,14 +27,14 @@ fn paint_rosette(pen: Pen, layout: Layout, seconds: F64) {
   pen.rotate(-0.15)
   for side in [-1.0, 1.0] { paint_ribbon(pen, side) }
   for pleat in 0..18 {
-    color = if pleat % 2 == 0 { "#24508c" } else { "#3669b0" }
+    color = if pleat % 2 == 0 { ribbon_blue } else { "#3669b0" }
     brush.disc(pen, middle.around(37.0, F64(pleat) / 18.0), 9.5, color)
   }
 
-  brush.disc(pen, middle, 35.0, "#ffc933")
-  brush.disc(pen, middle, 30.0, "#fff6df")
-  brush.write(pen, "GRADE", middle.plus(0.0, -12.0), 10.5, "#24508c")
-  brush.write(pen, "A", middle.plus(0.0, 8.0), 28.0, "#c2402b")
+  brush.disc(pen, middle, 35.0, gold)
+  brush.disc(pen, middle, 30.0, ivory)
+  brush.write(pen, "GRADE", middle.plus(0.0, -12.0), 10.5, ribbon_blue)
+  brush.write(pen, "A", middle.plus(0.0, 8.0), 28.0, barn_red)
   pen.restore()
 }
 
