@@ -26,6 +26,8 @@ body {
 .page {
   /* The board is as big as the window's height allows, and the panel takes a column beside it. */
   --board: max(26rem, min(100dvh - 6.5rem, 100vw - 27rem, 60rem));
+  /* On a narrow or a touch screen, this is the space around the bed, and between it and the cards. */
+  --gutter: 0.5rem;
   width: calc(var(--board) + 24rem);
   margin-inline: auto;
   padding-block: 1rem;
@@ -119,13 +121,14 @@ button { touch-action: manipulation; }
 :is(.following, .sending) :is(h3, ul) { margin-block: 0; }
 .lesson .stack, .following, .sending { --gap: 0.6rem; }
 
+/* Up to 55rem, the panel goes below the bed. The touch rules below change at the same width. */
 @media (max-width: 55rem) {
-  .page { width: auto; max-width: 36rem; padding: 0.5rem; }
+  .page { --widest-page: 36rem; width: auto; max-width: var(--widest-page); padding: var(--gutter); }
   .masthead { flex-wrap: wrap; gap: 0.25rem 0; margin-block-end: 0.25rem; }
   h1 { font-size: 1rem; }
   .levels { order: 1; width: 100%; font-size: min(0.8rem, 3.5vw); }
   .levels a { padding-inline: 0.2rem; }
-  main { grid-template-columns: minmax(0, 1fr); gap: 0.5rem; }
+  main { grid-template-columns: minmax(0, 1fr); gap: var(--gutter); }
   /* The first bed gives up the height that its introduction takes, to keep the keys on screen. */
   .intro + main .board { justify-self: center; width: min(100%, max(19rem, 100dvh - 28rem)); }
   dialog { padding: 1rem 0.75rem; }
@@ -142,33 +145,52 @@ button { touch-action: manipulation; }
   .fate { height: 2.75rem; align-content: start; text-align: center; white-space: normal; }
 }
 
-/* On a touch screen, the whole bed can be seen along with a hint, a try's words or a verdict. */
+/* On a touch screen, the whole bed can be seen along with a hint, a try's words or a verdict.
+   These rules make the room, and src/scrolling.stet scrolls to them. */
 @media (pointer: coarse) {
-  .board, .standing, #endings { scroll-margin: 0.5rem; }
-  /* A run leaves room for its verdict, so that the buttons stay on screen when it ends. */
+  .board, .standing, #endings { scroll-margin: var(--gutter); }
+  /* A run leaves room for its verdict, so that the buttons stay on screen when it ends. 8rem holds
+     a heading and four lines, and makes the whole card about 12.5rem high. */
   :is(.stage-running, .stage-misgraded, .stage-graded) [role="status"] { min-height: 8rem; }
 }
 
 /* Where the panel is beside the bed, it scrolls past it. */
 @media (pointer: coarse) and (width > 55rem) {
-  .board { position: sticky; top: 0.5rem; max-width: calc(100svh - 1rem); }
+  .board { position: sticky; top: var(--gutter); max-width: calc(100svh - 2 * var(--gutter)); }
 }
 
-/* Upright, it scrolls beneath the bed, so long as that leaves room to use it. */
+/* Upright, it scrolls beneath the bed, so long as that leaves room to use it. A query can't use a
+   variable, so these two have to be kept in step by hand:
+   - The bed is as high as the screen is wide, less two gutters. On a phone that's 20rem wide, 5/8
+     leaves 13rem below it, which is a gutter and a verdict's card. A wider one has more.
+   - The bed stops growing at 35rem, which is --widest-page less two gutters. So a screen that's
+     52rem high has 17rem below it, whatever its shape. */
 @media (pointer: coarse) and (max-width: 55rem) and (max-aspect-ratio: 5/8),
   (pointer: coarse) and (max-width: 55rem) and (min-height: 52rem) and (orientation: portrait) {
+  .page { --bed-height: calc(min(100vw, var(--widest-page)) - 2 * var(--gutter)); }
+  /* The shadow spreads the bed's backing across the screen, to hide the cards that pass beneath. */
   .board { position: sticky; top: 0; z-index: 1; scroll-margin: 0; background: var(--straw); box-shadow: 0 0 0 100vw var(--straw); clip-path: inset(0 -100vw -0.25rem); }
-  .panel *, #endings { scroll-margin-block-start: min(100vw - 0.5rem, 35.5rem); }
+  .panel *, #endings { scroll-margin-block-start: calc(var(--bed-height) + var(--gutter)); }
+  /* A notice is about 4rem high and 1rem off the bottom, so this leaves 1rem above it. */
   .page:has(.toast) :is(.standing, #endings) { scroll-margin-block-end: 6rem; }
 }
 
 /* Sideways, the words go beside the bed, and the keypad below them both keeps its width. */
 @media (pointer: coarse) and (max-width: 55rem) and (orientation: landscape) {
-  .page { max-width: none; }
-  main { position: relative; grid-template-columns: min(100svh - 1rem, 100vw - 18rem) minmax(0, 1fr); grid-template-rows: auto minmax(4.75rem, 1fr); }
+  .page {
+    max-width: none;
+    /* The bed fills the screen's height, unless that would leave the words less width than this. */
+    --least-words-width: 16.5rem;
+    --bed-height: min(100svh - 2 * var(--gutter), 100vw - 3 * var(--gutter) - var(--least-words-width));
+    /* At that width a try's words take three lines, which with their padding are just under this. */
+    --endings-height: 4.75rem;
+  }
+  main { position: relative; grid-template-columns: var(--bed-height) minmax(0, 1fr); grid-template-rows: auto minmax(var(--endings-height), 1fr); }
   .board, .intro + main .board { grid-row: 1 / 3; width: 100%; }
   .panel { display: contents; }
   .panel > * { grid-column: 1 / -1; }
   .standing { grid-area: 1 / 2; }
+  /* A try's words are in the keypad's markup, but are lifted out to the cell below .standing, as a
+     card. That cell is in main's grid, so nothing between the two may be positioned. */
   #endings:not(:empty) { position: absolute; grid-area: 2 / 2 / 3 / 3; inset: 0 0 auto; padding: 0.6rem 0.75rem; border: 1px solid var(--edge); border-radius: var(--radius); background: var(--paper); }
 }

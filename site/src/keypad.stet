@@ -74,6 +74,7 @@ view Tries() {
     <TryButton way={:row} shortcut="T"/>
     <TryButton way={:column} shortcut="C"/>
     <div class="report">
+      // On a sideways touch screen, style.css lifts these words out to sit beside the bed.
       <p id={Part.endings.name} role="status">
         if playback.tried is some(tried) { {words.endings(tried)} }
       </p>
