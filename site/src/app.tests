@@ -1,11 +1,24 @@
 // The page as a whole. Its other tests are beside what they test, or in a file named for a subject.
-import test_tabs { open_tab }
-import ./player { hole, open_slowly, status }
+import test_tabs { open_tab, wait }
+import ./player { fill, hole, labels, marks_on, open_slowly, play, status }
 import ./rules/grid { spots }
 import ./rules/level { BedId, Level }
 import ./rules/setter
 
 with test_tabs
+
+test "the example in README.md goes as it says" {
+  tab = open_slowly("/?bed=seedlings-1")
+  play(tab, "3")
+  expect labels(tab, "met") == "A1"
+  play(tab, "B1, m, 2, Hint")
+  expect marks_on(tab, "B1") == "at most 2" and status(tab).ends_with("So A2 is size 1.")
+  play(tab, "Mark it")
+  fill(tab, ".21 .32 213")
+  play(tab, "Run the belt")
+  wait(12s)
+  expect status(tab).starts_with("Graded!") and tab.is_visible("Next bed")
+}
 
 // The tests of the setter don't run in a browser, so this checks that it sets the same beds there.
 test "each level's last bed has the answer that the setter gave outside the browser" {
